@@ -1,0 +1,184 @@
+// What a teacher writes, and how it's read. Each line of a file holds at most one statement.
+import scan { Scanner }
+import unicode
+import vectors { vec2 }
+import ./geometry { Extent, Point }
+
+pub data Location { file: Text, line: Int }
+
+// Something that's wrong with the text, whatever the positions of the points.
+pub data Mistake { location: Location, message: Text }
+
+pub data Script { title: Text? = none, statements: List<Statement> = [] }
+
+// For example: C = intersect(c, d) nearest A
+pub data Statement { location: Location, names: List<Text>, operation: Operation }
+
+pub type Operation =
+  | point(Point)
+  | straight(Extent, Text, Text)
+  | circle(center: Text, from: Text, to: Text)  // The radius is the distance between the last two.
+  | intersect(Text, Text, Choice<Text>?)
+
+// The ways to say which of two intersections is meant.
+pub table Rule | words: Str      | point_count: Int {
+  upper        | "upper"         | 0
+  lower        | "lower"         | 0
+  leftmost     | "leftmost"      | 0
+  rightmost    | "rightmost"     | 0
+  nearest      | "nearest"       | 1
+  farthest     | "farthest from" | 1
+  other        | "other than"    | 1
+  left         | "left of"       | 2
+  right        | "right of"      | 2
+}
+
+pub data Choice<T> { rule: Rule, points: List<T> }
+
+const digits = ascii_set("0123456789")
+
+pub fn Location.text(self) -> Text { "{@file}:{@line}" }
+
+pub fn Location.mistake(self, message: Str) -> Mistake { Mistake { location: self, message } }
+
+pub fn parse(file: Str, text: Str) -> Script {
+  var script = Script {}
+  for index, line in text.trim_prefix("\u{feff}").lines() {
+    location = Location { file, line: index + 1 }
+    var input = scan.new(line, scan.Comments { line: "#" })
+    if input.skip_to_token() is none { continue }
+    {
+      if eat_keyword(edit input, "title") {
+        if script.title is not none { fail input.error("there's already a title") }
+        script.title = parse_quoted(edit input)
+      } else {
+        script.statements.push(parse_statement(edit input, location))
+      }
+
+      if input.skip_to_token() is not none {
+        fail input.error("didn't expect `{line[input.offset()..]}` here")
+      }
+    } catch e {
+      fail location.mistake(e.message)
+    }
+  }
+
+  script
+}
+
+fn parse_statement(edit input: Scanner, location: Location) -> Statement {
+  var names = parse_names(edit input), verb = ""
+  if input.eat_token("=") {
+    verb = parse_name(edit input)
+  } else if names.size == 1 {
+    verb = names.remove(0)
+  } else {
+    fail input.error("expected `=` after the labels")
+  }
+
+  input.expect_token("(")
+  Statement { location, names, operation: parse_operation(edit input, verb) }
+}
+
+fn parse_operation(edit input: Scanner, verb: Str) -> Operation {
+  if verb == "point" {
+    x = parse_number(edit input)
+    input.expect_token(",")
+    y = parse_number(edit input)
+    input.expect_token(")")
+    return :point(vec2(x, y))
+  }
+
+  arguments = parse_arguments(edit input)
+  if Extent.from_name(verb) is some(extent) {
+    [start, end] = arguments else fail input.error("a {verb} needs two points")
+    return :straight(extent, start, end)
+  }
+
+  match (verb, arguments[..]) {
+    ("circle", [center, through]) => :circle(center, center, through)
+    ("circle", [center, from, to]) => :circle(center, from, to)
+    ("circle", _) =>
+      fail input.error("a circle needs its center, and one or two points for its radius")
+    ("intersect", [first, second]) => :intersect(first, second, parse_choice(edit input))
+    ("intersect", _) => fail input.error("intersect needs two shapes")
+    else => fail input.error("there's no step called {verb}")
+  }
+}
+
+fn parse_choice(edit input: Scanner) -> Choice<Text>? {
+  for rule in Rule.all {
+    var ahead = copy input
+    if rule.words.words().all(word => eat_keyword(edit ahead, word)) {
+      input = ahead
+      var points = List<Text>()
+      while points.size < rule.point_count {
+        name = eat_word(edit input)
+        if name.is_empty() {
+          fail input.error("`{rule.words}` needs {rule.point_count.with_noun("point", "points")}")
+        }
+
+        points.push(name)
+      }
+
+      return Choice { rule, points }
+    }
+  }
+
+  none
+}
+
+// Reads up to and including the closing parenthesis.
+fn parse_arguments(edit input: Scanner) -> List<Text> {
+  if input.eat_token(")") { return [] }
+  names = parse_names(edit input)
+  input.expect_token(")")
+  names
+}
+
+fn parse_names(edit input: Scanner) -> List<Text> {
+  var names: List<Text> = [parse_name(edit input)]
+  while input.eat_token(",") { names.push(parse_name(edit input)) }
+  names
+}
+
+fn parse_name(edit input: Scanner) -> Text {
+  name = eat_word(edit input)
+  if name.is_empty() {
+    fail input.error("expected a name, which begins with a letter")
+  }
+
+  name
+}
+
+// Returns an empty text if no word comes next.
+fn eat_word(edit input: Scanner) -> Text {
+  _ = input.skip_to_token()
+  if not (input.peek() is some(first) and unicode.is_letter(first)) { return "" }
+  input.eat_chars_while(c => unicode.is_letter(c) or c is '0'..='9' | '_' | '\'')
+}
+
+fn eat_keyword(edit input: Scanner, keyword: Str) -> Bool {
+  var ahead = copy input
+  if eat_word(edit ahead) != keyword { return false }
+  input = ahead
+  true
+}
+
+fn parse_number(edit input: Scanner) -> F64 {
+  _ = input.skip_to_token()
+  start = input.offset()
+  _ = input.eat("-")
+  input.skip_while(digits)
+  if input.eat(".") { input.skip_while(digits) }
+  written = input.text_since(start)
+  if written.find_in(digits) is none { fail input.error("expected a number, such as -2.5") }
+  written.to_float() else fail input.error("this number is too large")
+}
+
+fn parse_quoted(edit input: Scanner) -> Text {
+  if not input.eat_token("\"") { fail input.error("expected words in double quotes") }
+  words: Text = input.eat_until('"')
+  if not input.eat("\"") { fail input.error("the closing quote is missing") }
+  words
+}

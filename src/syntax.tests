@@ -1,0 +1,39 @@
+fn operation_of(line: Str) -> Operation { parse("f", line).statements[0].operation }
+
+fn complaint(text: Str) -> Text {
+  _ = parse("f", text) catch e { return "{e.location.text()}: {e.message}" }
+  "accepted"
+}
+
+test "each basic step is read" {
+  expect operation_of("A = point(-1.5, 2)") == :point(vec2(-1.5, 2.0))
+  expect operation_of("ray(A, B')") == :straight(:ray, "A", "B'")
+  expect operation_of("ω = circle(O, P)") == :circle("O", "O", "P")
+  expect operation_of("circle(O, A, B)") == :circle("O", "A", "B")
+  expect operation_of("P = intersect(c, d)") == :intersect("c", "d", none)
+}
+
+test "each way to choose is read" {
+  rule = each(Rule.all)
+  points: List<Text> = copy ["A", "B"].map(name => "{name}")[..rule.point_count]
+  expect operation_of("P = intersect(c, d) {rule.words} {points.join(" ")}")
+    == :intersect("c", "d", Choice { rule, points })
+}
+
+test "comments and blank lines are skipped, but counted" {
+  script =
+    parse("f", "\u{feff}# Euclid\r\n\r\ntitle \"No. #1\" # first\r\n  P, Q = intersect(c, d)")
+  expect script.title == "No. #1"
+  expect script.statements.map(it => (it.location.line, it.names)) == [(4, ["P", "Q"])]
+}
+
+test "a mistake is reported with its line" {
+  expect complaint("\nA = point(1, x)") == "f:2: expected a number, such as -2.5"
+  expect complaint("A = point({"9".repeat(400)}, 0)") == "f:1: this number is too large"
+  expect complaint("line(A)") == "f:1: a line needs two points"
+  expect complaint("A, B line(C, D)") == "f:1: expected `=` after the labels"
+  expect complaint("P = intersect(c, d) left of A") == "f:1: `left of` needs 2 points"
+  expect complaint("P = intersect(c, d) uppermost") == "f:1: didn't expect `uppermost` here"
+  expect complaint("title \"a") == "f:1: the closing quote is missing"
+  expect complaint("title \"a\"\ntitle \"b\"") == "f:2: there's already a title"
+}
