@@ -1,0 +1,9 @@
+import ./expand
+import ./plan { Plan }
+import ./syntax
+
+// Tests write `; ` between lines, to keep a construction short.
+pub fn plan_of(text: Str) -> Plan { expand.expand(syntax.parse("f", text.replace("; ", "\n"))) }
+
+pub const two_points = "A = point(0, 0); B = point(4, 0)"
+pub const two_circles = "{two_points}; c = circle(A, B); d = circle(B, A)"

@@ -1,0 +1,70 @@
+// A construction as a flat list of basic steps. Each step makes one object.
+import ./geometry { Extent, Point }
+import ./syntax { Choice, Location }
+
+// An object is known by the position of the step that makes it. People count steps from 1.
+pub type Id = Size
+
+pub type Action =
+  | point(Point)
+  | straight(Extent, Id, Id)
+  | circle(center: Id, from: Id, to: Id)
+  | intersect(Id, Id, Pick)
+
+// Which of two intersections a step takes. `new` is the one that isn't a known point already.
+pub type Pick = new | first | chosen(Choice<Id>)
+
+pub data Step { action: Action, label: Text?, location: Location }
+
+pub type Plan { pub readonly steps: List<Step> = [], labeled: Map<Text, Id> = Map() }
+  // No step uses an object before it has been constructed, or takes a shape for a point.
+  claim every id, step in @steps { can_follow(step.action, @steps, id) }
+  // Every label names exactly one object.
+  claim every id, step in @steps {
+    if step.label is some(label) { @labeled.get(label) == id }
+  }
+
+pub fn Action.makes_point(self) -> Bool { self is :point(_) | :intersect(_, _, _) }
+
+pub fn Action.points_used(self) -> List<Id> {
+  match self {
+    :point(_) | :intersect(_, _, :new | :first) => []
+    :straight(_, start, end) => [start, end]
+    :circle(center, from, to) => [center, from, to]
+    :intersect(_, _, :chosen(choice)) => choice.points
+  }
+}
+
+pub fn Action.shapes_used(self) -> List<Id> {
+  if self is :intersect(first, second, _) { [first, second] } else { [] }
+}
+
+// Whether the first `count` steps make all that an action needs.
+pub spec fn can_follow(action: Action, steps: [Step], count: Int) -> Bool {
+  (every id in action.points_used() { id < count and makes(steps, id, true) })
+    and (every id in action.shapes_used() { id < count and makes(steps, id, false) })
+}
+
+pub spec fn makes(steps: [Step], id: Id, is_point: Bool) -> Bool {
+  id < steps.size and steps[id].action.makes_point() == is_point
+}
+
+pub fn Plan.new() -> Plan { Plan {} }
+
+pub fn Plan.has_label(self, label: Str) -> Bool { @labeled.has(label) }
+
+pub fn Plan.add(edit self, take step: Step) -> Id {
+  proved require can_follow(step.action, @steps, @steps.size)
+  require not (step.label is some(label) and @has_label(label))
+  claim result == (old @steps).size and identical(@steps, old @steps + [old step])
+
+  id = @steps.size
+  if step.label is some(label) { @labeled[label] = id }
+  @steps.push(step)
+  id
+}
+
+pub proof fn labels_are_unique(plan: Plan, a: Id, b: Id) {
+  require a < b < plan.steps.size, plan.steps[a].label is not none
+  claim plan.steps[a].label != plan.steps[b].label
+}
