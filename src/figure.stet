@@ -1,0 +1,171 @@
+// Carries out a plan, to find where each object lies and which intersection each step means.
+import vectors { vec2 }
+import ./geometry { Circle, Extent, Point, Shape, Straight, coincide, distance, meet, tolerance }
+import ./plan { Action, Id, Pick, Plan }
+import ./syntax { Choice }
+
+pub type Object = point(Point) | shape(Shape)
+
+// Why a step can't be carried out.
+pub type Stop = same_point(Id, Id) | miss | overlap | none_fits | both_fit | out_of_reach
+
+// The objects are in the order of their steps. If there's a stop, it's at the step after the last.
+pub data Figure { objects: List<Object> = [], stop: Stop? = none }
+
+// Farther out than this, rounding errors approach the tolerance, and a touch could pass for a miss.
+const reach = 1e6
+
+// Moves and scales the given points to be about one unit wide, so that one tolerance suits them
+// all.
+type Frame { origin: Point, unit: F64 }
+
+pub fn Figure.point(self, id: Id) -> Point {
+  :point(point) = @objects[id] else panic("a plan never takes a shape for a point")
+  point
+}
+
+pub fn Figure.shape(self, id: Id) -> Shape {
+  :shape(shape) = @objects[id] else panic("a plan never takes a point for a shape")
+  shape
+}
+
+// Whether an intersection step's point is one of those where its shapes meet.
+spec fn is_on_both(action: Action, objects: [Object], id: Id) -> Bool {
+  :intersect(first, second, _) = action else return true
+  first < id < objects.size
+    and second < id
+    and objects[first] is :shape(a)
+    and objects[second] is :shape(b)
+    and objects[id] is :point(taken)
+    and meet(a, b) is :at(points)
+    and any point in points { identical(point, taken) }
+}
+
+// Whether a step asks for an intersection of shapes that don't meet.
+spec fn misses(action: Action, objects: [Object]) -> Bool {
+  action is :intersect(first, second, _)
+    and first < objects.size
+    and second < objects.size
+    and objects[first] is :shape(a)
+    and objects[second] is :shape(b)
+    and meet(a, b) is :at(points)
+    and points.size == 0
+}
+
+pub fn construct(plan: Plan) -> Figure {
+  claim result.objects.size <= plan.steps.size
+  claim (result.stop is none) == (result.objects.size == plan.steps.size)
+
+  // The construction never gets past shapes that fail to meet, and it blames the right step.
+  claim every id in 0..result.objects.size { is_on_both(plan.steps[id].action, result.objects, id) }
+  claim if result.stop is some(stop) {
+    (stop is :miss) == misses(plan.steps[result.objects.size].action, result.objects)
+  }
+
+  frame = frame_for(plan)
+  var figure = Figure {}
+
+  // For each shape, the points that it was drawn through or that have been taken from it.
+  var points_on = plan.steps.map(step => points_drawn_through(step.action))
+  for id, step in plan.steps {
+    invariant figure.objects.size == id and figure.stop is none
+    invariant every done in 0..id { is_on_both(plan.steps[done].action, figure.objects, done) }
+
+    object = carry_out(figure, step.action, frame, points_on) catch stop {
+      return Figure { objects: figure.objects, stop }
+    }
+
+    figure.objects.push(object)
+    for shape in step.action.shapes_used() { points_on[shape].push(id) }
+  }
+
+  figure
+}
+
+fn points_drawn_through(action: Action) -> List<Id> {
+  match action {
+    :straight(_, start, end) => [start, end]
+    :circle(_, from, to) => [from, to]
+    :point(_) | :intersect(_, _, _) => []
+  }
+}
+
+fn frame_for(plan: Plan) -> Frame {
+  given = plan.steps.filter_map(step => if step.action is :point(at) { some(at) } else { none })
+  origin = given.first() else vec2(0.0, 0.0)
+  var unit = 0.0
+  for point in given {
+    unit = max(unit, half_offset(origin, point).max_abs_component())
+  }
+
+  Frame { origin, unit: if unit > 0.0 { unit } else { 1.0 } }
+}
+
+// Halving first means that the difference of two huge coordinates can't overflow.
+fn half_offset(from: Point, to: Point) -> Point { to / 2.0 - from / 2.0 }
+
+fn carry_out(figure: Figure, action: Action, frame: Frame, points_on: [List<Id>]) -> Object {
+  match action {
+    :point(given) => :point(half_offset(frame.origin, given) / frame.unit)
+    :straight(extent, start, end) => :shape(:straight(figure.straight(extent, start, end)))
+    :circle(center, from, to) => {
+      radius = figure.straight(:segment, from, to).length()
+      :shape(:circle(Circle { center: figure.point(center), radius }))
+    }
+    :intersect(first, second, pick) => {
+      :at(points) = meet(figure.shape(first), figure.shape(second)) else fail Stop.overlap
+      if points.is_empty() { fail Stop.miss }
+      point = figure.pick(points, pick, points_on[first], points_on[second])
+      if not point.length() <= reach { fail Stop.out_of_reach }
+      :point(point)
+    }
+  }
+}
+
+fn Figure.straight(self, extent: Extent, start: Id, end: Id) -> Straight {
+  if coincide(@point(start), @point(end)) { fail Stop.same_point(start, end) }
+  Straight { extent, start: @point(start), end: @point(end) }
+}
+
+fn Figure.pick(self, points: [Point], pick: Pick, on_first: [Id], on_second: [Id]) -> Point {
+  fitting = match pick {
+    :first => return points[0]
+    :new if points.size == 1 => return points[0]
+    :new =>
+      points.filter(point => not @is_among(point, on_first) and not @is_among(point, on_second))
+    :chosen(choice) => @fitting(points, choice)
+  }
+
+  match fitting {
+    [point] => point
+    // If both points are known already, neither is any likelier than the other.
+    [] if pick is not :new => fail Stop.none_fits
+    else => fail Stop.both_fit
+  }
+}
+
+fn Figure.is_among(self, point: Point, ids: [Id]) -> Bool {
+  ids.any(id => coincide(@point(id), point))
+}
+
+fn Figure.fitting(self, points: [Point], choice: Choice<Id>) -> List<Point> {
+  match choice.rule {
+    :upper => best(points, point => point.y)
+    :lower => best(points, point => -point.y)
+    :leftmost => best(points, point => -point.x)
+    :rightmost => best(points, point => point.x)
+    :nearest => best(points, point => -distance(point, @point(choice.points[0])))
+    :farthest => best(points, point => distance(point, @point(choice.points[0])))
+    :other => points.filter(point => not @is_among(point, choice.points))
+    :left | :right => {
+      line = @straight(:line, choice.points[0], choice.points[1])
+      side = if choice.rule == :left { 1.0 } else { -1.0 }
+      points.filter(point => side * line.across(point) > tolerance)
+    }
+  }
+}
+
+// Returns all the points that tie for the highest score, so that rounding never decides.
+fn best(points: [Point], score: fn(Point) -> F64) -> List<Point> {
+  points.filter(point => points.all(rival => score(point) >= score(rival) - tolerance))
+}

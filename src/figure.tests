@@ -1,0 +1,65 @@
+import ./helpers { plan_of, two_points }
+
+// The circles cross at (4, 3) and (4, -3).
+const crossing =
+  "A = point(0, 0); B = point(8, 0); R = point(0, 5); c = circle(A, R); d = circle(B, A, R)"
+
+// Returns the last point in the script's own coordinates, or the step that stopped and why.
+fn outcome(text: Str) -> Text {
+  plan = plan_of(text)
+  figure = construct(plan)
+  if figure.stop is some(stop) { return "step {figure.objects.size + 1}: {stop}" }
+  frame = frame_for(plan)
+  point = frame.origin + figure.point(figure.objects.size - 1) * frame.unit * 2.0
+  "({point.x.round_to(6) + 0.0}, {point.y.round_to(6) + 0.0})"
+}
+
+test "each rule takes the intersection that it describes" {
+  upper = each("upper", "nearest R", "left of A B", "right of B A")
+  lower = each("lower", "farthest from R", "right of A B", "left of B A")
+  shapes = each("c, d", "d, c")
+  expect outcome("{crossing}; P = intersect({shapes}) {upper}") == "(4, 3)"
+  expect outcome("{crossing}; P = intersect({shapes}) {lower}") == "(4, -3)"
+  expect outcome("{crossing}; l = line(A, B); P = intersect(l, c) leftmost") == "(-5, 0)"
+  expect outcome("{crossing}; l = line(A, B); P = intersect(l, c) rightmost") == "(5, 0)"
+}
+
+test "two labels take both points, the chosen one first" {
+  expect outcome("{crossing}; P, Q = intersect(c, d)") == "(4, -3)"
+  expect outcome("{crossing}; P, Q = intersect(c, d) lower") == "(4, 3)"
+}
+
+test "with no rule, a step takes the point that isn't known yet" {
+  expect outcome("{crossing}; l = line(R, A); P = intersect(l, c)") == "(0, -5)"
+  expect outcome("{crossing}; P = intersect(c, d) lower; Q = intersect(c, d)") == "(4, 3)"
+  expect outcome("{crossing}; r = ray(A, R); P = intersect(r, c)") == "(0, 5)"
+}
+
+test "the command never guesses between two points" {
+  rule = each("", "leftmost", "nearest A", "farthest from B", "other than R", "right of A R")
+  expect outcome("{crossing}; P = intersect(c, d) {rule}") == "step 6: both_fit"
+  expect outcome("{crossing}; P, Q = intersect(c, d); S = intersect(c, d)") == "step 8: both_fit"
+}
+
+test "a step that can't be done stops the construction there" {
+  expect outcome("{crossing}; l = line(A, R); P = intersect(l, d); line(A, B)") == "step 7: miss"
+  expect outcome("{crossing}; P = intersect(c, c)") == "step 6: overlap"
+  expect outcome("{crossing}; P = intersect(c, d) left of A R") == "step 6: none_fits"
+  expect outcome("{crossing}; r = ray(A, B); P, Q = intersect(r, c)") == "step 8: none_fits"
+  expect outcome("{two_points}; C = point(4, 0); line(B, C)") == "step 4: same_point(1, 2)"
+  expect outcome("{two_points}; circle(B, A, A)") == "step 3: same_point(0, 0)"
+  expect outcome("{crossing}; P = intersect(c, d) left of A A") == "step 6: same_point(0, 0)"
+}
+
+test "lines that are all but parallel meet out of reach" {
+  points = "{two_points}; C = point(0, 1); D = point(4, 1.0000001)"
+  expect outcome("{points}; l = line(A, B); m = line(C, D); P = intersect(l, m)")
+    == "step 7: out_of_reach"
+}
+
+test "the size of the coordinates doesn't matter" {
+  size = each("1", "0.{"0".repeat(300)}1", "1{"7".repeat(308)}")
+  text = "A = point(-{size}, 0); B = point({size}, 0); c = circle(A, B); d = circle(B, A)"
+  figure = construct(plan_of("{text}; C = intersect(c, d) upper"))
+  expect figure.stop is none and coincide(figure.point(4), vec2(0.5, 0.75.sqrt()))
+}
