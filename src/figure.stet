@@ -7,7 +7,13 @@ import ./syntax { Choice }
 pub type Object = point(Point) | shape(Shape)
 
 // Why a step can't be carried out.
-pub type Stop = same_point(Id, Id) | miss | overlap | none_fits | both_fit | out_of_reach
+pub type Stop =
+  | same_point(Id, Id)
+  | miss
+  | overlap
+  | none_fits(Choice<Id>)
+  | both_fit
+  | out_of_reach
 
 // The objects are in the order of their steps. If there's a stop, it's at the step after the last.
 pub data Figure { objects: List<Object> = [], stop: Stop? = none }
@@ -136,12 +142,11 @@ fn Figure.pick(self, points: [Point], pick: Pick, on_first: [Id], on_second: [Id
     :chosen(choice) => @fitting(points, choice)
   }
 
-  match fitting {
-    [point] => point
-    // If both points are known already, neither is any likelier than the other.
-    [] if pick is not :new => fail Stop.none_fits
-    else => fail Stop.both_fit
-  }
+  if fitting.is_empty() and pick is :chosen(choice) { fail Stop.none_fits(choice) }
+
+  // If two points are both known already, neither is any likelier than the other.
+  [point] = fitting else fail Stop.both_fit
+  point
 }
 
 fn Figure.is_among(self, point: Point, ids: [Id]) -> Bool {

@@ -44,8 +44,9 @@ test "the command never guesses between two points" {
 test "a step that can't be done stops the construction there" {
   expect outcome("{crossing}; l = line(A, R); P = intersect(l, d); line(A, B)") == "step 7: miss"
   expect outcome("{crossing}; P = intersect(c, c)") == "step 6: overlap"
-  expect outcome("{crossing}; P = intersect(c, d) left of A R") == "step 6: none_fits"
-  expect outcome("{crossing}; r = ray(A, B); P, Q = intersect(r, c)") == "step 8: none_fits"
+  expect outcome("{crossing}; P = intersect(c, d) left of A R").starts_with("step 6: none_fits")
+  expect outcome("{crossing}; r = ray(A, B); P, Q = intersect(r, c)")
+    .starts_with("step 8: none_fits")
   expect outcome("{two_points}; C = point(4, 0); line(B, C)") == "step 4: same_point(1, 2)"
   expect outcome("{two_points}; circle(B, A, A)") == "step 3: same_point(0, 0)"
   expect outcome("{crossing}; P = intersect(c, d) left of A A") == "step 6: same_point(0, 0)"

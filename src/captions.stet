@@ -1,0 +1,87 @@
+// The words that a student or a teacher reads about each step.
+import ./figure { Figure, Stop }
+import ./geometry { Shape, Straight, meet }
+import ./plan { Id, Plan }
+import ./syntax { Choice }
+
+// Returns an object's label, or describes a shape that has none by its points.
+pub fn name_of(plan: Plan, id: Id) -> Text { plan.steps[id].label else noun_phrase(plan, id) }
+
+// For example, "circle c" or "the circle about A".
+fn noun_phrase(plan: Plan, id: Id) -> Text {
+  step = plan.steps[id]
+  match (step.action, step.label) {
+    (:straight(extent, _, _), some(label)) => "{extent.name} {label}"
+    (:straight(extent, start, end), none) => "{extent.name} {pair(plan, start, end)}"
+    (:circle(_, _, _), some(label)) => "circle {label}"
+    (:circle(center, _, _), none) => "the circle about {name_of(plan, center)}"
+    (_, label) => "point {label else panic("every point has a label")}"
+  }
+}
+
+fn pair(plan: Plan, first: Id, second: Id) -> Text { name_of(plan, first) + name_of(plan, second) }
+
+// Tells a student how to do a step.
+pub fn instruction(plan: Plan, id: Id) -> Text {
+  step = plan.steps[id]
+  match step.action {
+    :point(_) => "Start with {noun_phrase(plan, id)}."
+    :straight(extent, start, end) => {
+      (a, b) = (name_of(plan, start), name_of(plan, end))
+      shape = if step.label is none { "the {extent.name}" } else { noun_phrase(plan, id) }
+      match extent {
+        :line => "Draw {shape} through {a} and {b}."
+        :ray => "Draw {shape} from {a} through {b}."
+        :segment => "Draw {shape} from {a} to {b}."
+      }
+    }
+    :circle(center, from, to) => {
+      needle = name_of(plan, center)
+      setup = if center == from {
+        "Put the needle on {needle}, open the compass to {name_of(plan, to)}"
+      } else {
+        "Open the compass to the width {pair(plan, from, to)}, put the needle on {needle}"
+      }
+
+      "{setup} and draw {if step.label is none { "the circle" } else { noun_phrase(plan, id) }}."
+    }
+    :intersect(first, second, pick) => {
+      shapes = "{noun_phrase(plan, first)} meets {noun_phrase(plan, second)}"
+      which = match pick {
+        :new | :first => ""
+        :chosen(choice) if choice.points.is_empty() => ", at the {choice.rule.words} point"
+        :chosen(choice) => ", at the point {choice_phrase(plan, choice)}"
+      }
+
+      "Mark {name_of(plan, id)} where {shapes}{which}."
+    }
+  }
+}
+
+// For example, "other than P" or "left of AB".
+fn choice_phrase(plan: Plan, choice: Choice<Id>) -> Text {
+  "{choice.rule.words} {choice.points.map(id => name_of(plan, id)).join("")}"
+}
+
+// Says why the construction stopped, at the step after the figure's last object.
+pub fn explanation(plan: Plan, figure: Figure, stop: Stop) -> Text {
+  step = plan.steps[figure.objects.size]
+  shapes = step.action.shapes_used()
+  both = shapes.map(id => noun_phrase(plan, id)).join(" and ")
+  match stop {
+    :same_point(a, b) => "{name_of(plan, a)} and {name_of(plan, b)} are at the same place"
+    :miss => {
+      meeting = meet(extended(figure.shape(shapes[0])), extended(figure.shape(shapes[1])))
+      hint = if meeting is :at([]) { "" } else { ", though they would if extended" }
+      "{both} don't meet{hint}"
+    }
+    :overlap => "{both} overlap, so they have no single intersection"
+    :none_fits(choice) => "{both} have no point in common {choice_phrase(plan, choice)}"
+    :both_fit => "{both} meet twice, and the step doesn't settle which point is meant"
+    :out_of_reach => "{both} meet too far away to draw"
+  }
+}
+
+fn extended(shape: Shape) -> Shape {
+  if shape is :straight(part) { :straight(Straight { ..part, extent: :line }) } else { shape }
+}

@@ -1,0 +1,34 @@
+import ./figure { construct }
+import ./helpers { plan_of, two_circles, two_points }
+
+fn last_instruction(text: Str) -> Text {
+  plan = plan_of(text)
+  instruction(plan, plan.steps.size - 1)
+}
+
+fn why_stopped(text: Str) -> Text {
+  plan = plan_of(text)
+  figure = construct(plan)
+  explanation(plan, figure, figure.stop else return "finished")
+}
+
+test "each kind of step has an instruction" {
+  expect last_instruction("{two_points}; r = ray(B, A)") == "Draw ray r from B through A."
+  expect last_instruction("{two_points}; line(A, B)") == "Draw the line through A and B."
+  expect last_instruction("{two_points}; circle(B, A, B)")
+    == "Open the compass to the width AB, put the needle on B and draw the circle."
+  expect last_instruction("{two_circles}; C = intersect(c, d) left of A B")
+    == "Mark C where circle c meets circle d, at the point left of AB."
+}
+
+test "a stop is explained in the teacher's labels" {
+  sides = "{two_points}; C = point(9, 1); D = point(9, 2); s = segment(A, B)"
+  expect why_stopped("{sides}; l = line(C, D); P = intersect(s, l)")
+    == "segment s and line l don't meet, though they would if extended"
+  expect why_stopped("{sides}; c = circle(D, C); P = intersect(s, c)")
+    == "segment s and circle c don't meet"
+  expect why_stopped("{sides}; c = circle(A, B); P, Q = intersect(s, c)")
+    == "segment s and circle c have no point in common other than P"
+  expect why_stopped("{two_points}; C = point(0, 0); circle(A, C)")
+    == "A and C are at the same place"
+}
