@@ -1,17 +1,112 @@
-// Turns a script into a plan, by looking up what each label names.
-import ./plan { Action, Id, Pick, Plan, Step, makes }
-import ./syntax { Choice, Location, Script, Statement }
+// Turns a script into a plan, by expanding its methods and looking up what each label names.
+import ./plan { Action, Call, CallId, Id, Pick, Plan, Step, can_follow, makes }
+import ./syntax { Choice, Location, Method, Mistake, Script, Statement }
 
-// The objects that a statement can name.
-type Scope { ids: Map<Text, Id> = Map() }
-
-pub fn expand(script: Script) -> Plan {
-  var plan = Plan.new(), scope = Scope {}
-  for statement in script.statements { expand_statement(edit plan, edit scope, statement) }
-  plan
+// The top level of the script, or the inside of one call.
+type Scope {
+  ids: Map<Text, Id> = Map(),
+  call: CallId? = none,
+  results: Map<Text, Naming> = Map(),  // What the caller calls each of the method's results.
 }
 
-fn expand_statement(edit plan: Plan, edit scope: Scope, statement: Statement) {
+// A name that was given inside a method needs a number, since the method may be used again.
+data Naming { name: Text, is_inner: Bool }
+
+type Expander {
+  plan: Plan,
+  top_level_names: Set<Text>,
+  last_numbers: Map<Text, Int> = Map(),
+  open_methods: Set<Text> = Set(),
+}
+
+pub fn expand(script: Script) -> Plan {
+  var methods = Map<Text, Method>()
+  for method in script.methods {
+    if methods.get(method.name) is some(earlier) {
+      fail method.location.mistake("{method.name} is already defined at {earlier.location.text()}")
+    }
+
+    methods[method.name] = method
+  }
+
+  top_level_names = Set.of(script.statements.flat_map(statement => statement.names))
+  var expander = Expander { plan: Plan.new(), top_level_names }, scope = Scope {}
+  for statement in script.statements { expander.add_statement(methods, edit scope, statement) }
+  expander.plan
+}
+
+fn Expander.add_statement(
+  edit self,
+  methods: Map<Text, Method>,
+  edit scope: Scope,
+  statement: Statement,
+) fails Mistake {
+  if statement.operation is :call(name, arguments) {
+    (method, inner) = @open_call(methods, scope, statement, name, arguments) catch e {
+      fail @with_trail(e, scope)
+    }
+
+    ids = @add_body(methods, method, inner)
+    for at, label in statement.names { scope.ids[label] = ids[at] }
+  } else {
+    @add_basic_steps(edit scope, statement) catch e { fail @with_trail(e, scope) }
+  }
+}
+
+fn Expander.with_trail(self, mistake: Mistake, scope: Scope) -> Mistake {
+  mistake.location.mistake(mistake.message + @plan.trail(scope.call))
+}
+
+// Checks a call, and returns the method with the scope that its body starts in.
+fn Expander.open_call(
+  edit self,
+  methods: Map<Text, Method>,
+  scope: Scope,
+  statement: Statement,
+  name: Str,
+  arguments: [Text],
+) -> (Method, Scope) {
+  Statement { location, names, .. } = statement
+  check_unused(scope, names, location)
+  method = methods.get(name) else fail location.mistake("there's no step or method called {name}")
+  if @open_methods.has(name) {
+    fail location.mistake("{name} uses itself, so it would never end")
+  }
+
+  if arguments.size != method.parameters.size {
+    fail location.mistake("{name} needs {method.parameters.size.with_noun("object", "objects")}")
+  }
+
+  if names.size != 0 and names.size != method.results.size {
+    fail location.mistake("{name} gives {method.results.size.with_noun("result", "results")}")
+  }
+
+  var inner = Scope { call: @plan.calls.size }
+  for at, parameter in method.parameters {
+    inner.ids[parameter] = scope.object(arguments[at], location)
+  }
+
+  for at, label in names { inner.results[method.results[at]] = scope.naming(label) }
+  @plan.calls.push(Call { method: name, location, parent: scope.call })
+  (method, inner)
+}
+
+// Returns the method's results.
+fn Expander.add_body(
+  edit self,
+  methods: Map<Text, Method>,
+  method: Method,
+  take scope: Scope,
+) -> List<Id> fails Mistake {
+  @open_methods.add(method.name)
+  for statement in method.body { @add_statement(methods, edit scope, statement) }
+  _ = @open_methods.swap_remove(method.name)
+  method.results.map(name => {
+    scope.ids.get(name) else fail method.location.mistake("{method.name} never constructs {name}")
+  })
+}
+
+fn Expander.add_basic_steps(edit self, edit scope: Scope, statement: Statement) {
   Statement { location, names, operation } = statement
   check_unused(scope, names, location)
   match operation {
@@ -25,15 +120,59 @@ fn expand_statement(edit plan: Plan, edit scope: Scope, statement: Statement) {
     else => {}
   }
 
-  action = resolve(plan, scope, statement)
-  id = plan.add(Step { action, label: names.first(), location })
-  if names.first() is some(name) { scope.ids[name] = id }
+  action = resolve(@plan, scope, statement)
+  id = @add_step(edit scope, action, names.first(), statement)
 
   // Taking both intersections is two steps, and the second takes whichever the first didn't.
   if action is :intersect(first, second, _) and names is [_, name] {
     other = Action.intersect(first, second, :chosen(Choice { rule: :other, points: [id] }))
-    scope.ids[name] = plan.add(Step { action: other, label: name, location })
+    _ = @add_step(edit scope, other, name, statement)
   }
+}
+
+fn Expander.add_step(
+  edit self,
+  edit scope: Scope,
+  action: Action,
+  name: Text?,
+  statement: Statement,
+) -> Id {
+  proved require can_follow(action, @plan.steps, @plan.steps.size)
+
+  var label: Text? = none
+  if name is some(local) {
+    naming = scope.naming(local)
+    if action.makes_point() or not naming.is_inner { label = @unused_label(naming) }
+  }
+
+  id = @plan.add(Step { action, label, location: statement.location, call: scope.call })
+  if name is some(local) { scope.ids[local] = id }
+  id
+}
+
+// A teacher can't write a subscript, so numbering never takes a label that a later line wants.
+fn Expander.unused_label(edit self, naming: Naming) -> Text {
+  claim not @plan.has_label(result) and identical(@plan, old @plan)
+
+  if not naming.is_inner and not @plan.has_label(naming.name) { return naming.name }
+  loop {
+    edit number = @last_numbers.get_or_insert(naming.name, 0)
+    number += 1
+    label = naming.name + subscript(number)
+
+    // P₁ is passed over if the teacher has a P1, which sounds the same in class.
+    sounds_taken = @top_level_names.has("{naming.name}{number}")
+    if not sounds_taken and not @plan.has_label(label) { return label }
+  }
+}
+
+fn subscript(number: Int) -> Text {
+  subscripts = "₀₁₂₃₄₅₆₇₈₉".char_list()
+  "{number}".bytes.map(digit => "{subscripts[digit - '0']}").join("")
+}
+
+fn Scope.naming(self, name: Str) -> Naming {
+  @results.get(name) else Naming { name, is_inner: @call is not none }
 }
 
 fn check_unused(scope: Scope, names: [Text], location: Location) {
@@ -68,6 +207,7 @@ fn resolve(plan: Plan, scope: Scope, statement: Statement) -> Action {
 
       :intersect(shapes.0, shapes.1, pick)
     }
+    :call(_, _) => panic("a call is expanded, and never becomes a step")
   }
 }
 

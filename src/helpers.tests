@@ -7,3 +7,12 @@ pub fn plan_of(text: Str) -> Plan { expand.expand(syntax.parse("f", text.replace
 
 pub const two_points = "A = point(0, 0); B = point(4, 0)"
 pub const two_circles = "{two_points}; c = circle(A, B); d = circle(B, A)"
+
+pub const midpoint = """
+  method bisector(A, B) -> l \{
+    c = circle(A, B); d = circle(B, A); P, Q = intersect(c, d); l = line(P, Q)
+  }
+  method midpoint(A, B) -> M \{
+    l = bisector(A, B); s = segment(A, B); M = intersect(l, s)
+  }
+  """

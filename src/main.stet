@@ -47,7 +47,7 @@ fn run(options: Options) {
 
   if figure.stop is some(stop) {
     id = figure.objects.size
-    reason = captions.explanation(plan, figure, stop)
+    reason = captions.explanation(plan, figure, stop) + plan.trail(plan.steps[id].call)
     fail Failure.stopped("{plan.steps[id].location.text()}: stopped at step {id + 1}: {reason}")
   }
 }

@@ -14,9 +14,18 @@ pub type Action =
 // Which of two intersections a step takes. `new` is the one that isn't a known point already.
 pub type Pick = new | first | chosen(Choice<Id>)
 
-pub data Step { action: Action, label: Text?, location: Location }
+// Every point has a label. A shape has one only if the teacher named it outside any method.
+pub data Step { action: Action, label: Text?, location: Location, call: CallId? }
 
-pub type Plan { pub readonly steps: List<Step> = [], labeled: Map<Text, Id> = Map() }
+// One use of a method, which may be inside another.
+pub data Call { method: Text, location: Location, parent: CallId? }
+pub type CallId = Size
+
+pub type Plan {
+  pub readonly steps: List<Step> = [],
+  pub calls: List<Call> = [],
+  labeled: Map<Text, Id> = Map(),
+}
   // No step uses an object before it has been constructed, or takes a shape for a point.
   claim every id, step in @steps { can_follow(step.action, @steps, id) }
   // Every label names exactly one object.
@@ -55,13 +64,31 @@ pub fn Plan.has_label(self, label: Str) -> Bool { @labeled.has(label) }
 
 pub fn Plan.add(edit self, take step: Step) -> Id {
   proved require can_follow(step.action, @steps, @steps.size)
-  require not (step.label is some(label) and @has_label(label))
+  proved require not (step.label is some(label) and @has_label(label))
   claim result == (old @steps).size and identical(@steps, old @steps + [old step])
 
   id = @steps.size
   if step.label is some(label) { @labeled[label] = id }
   @steps.push(step)
   id
+}
+
+// Returns a call and those that it's inside, innermost first.
+pub fn Plan.enclosing_calls(self, innermost: CallId?) -> List<CallId> {
+  var chain = List<CallId>(), next = innermost
+  while next is some(call) {
+    chain.push(call)
+    next = @calls[call].parent
+  }
+
+  chain
+}
+
+// Says how a line of a method came to be used, as in " (in midpoint, used at a.geo:7)".
+pub fn Plan.trail(self, innermost: CallId?) -> Text {
+  links = @enclosing_calls(innermost)
+    .map(id => "in {@calls[id].method}, used at {@calls[id].location.text()}")
+  if links.is_empty() { "" } else { " ({links.join("; ")})" }
 }
 
 pub proof fn labels_are_unique(plan: Plan, a: Id, b: Id) {

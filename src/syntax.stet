@@ -9,7 +9,20 @@ pub data Location { file: Text, line: Int }
 // Something that's wrong with the text, whatever the positions of the points.
 pub data Mistake { location: Location, message: Text }
 
-pub data Script { title: Text? = none, statements: List<Statement> = [] }
+pub data Script {
+  title: Text? = none,
+  methods: List<Method> = [],
+  statements: List<Statement> = [],
+}
+
+// For example: method midpoint(A, B) -> M { … }
+pub data Method {
+  location: Location,
+  name: Text,
+  parameters: List<Text>,
+  results: List<Text>,
+  body: List<Statement> = [],
+}
 
 // For example: C = intersect(c, d) nearest A
 pub data Statement { location: Location, names: List<Text>, operation: Operation }
@@ -19,6 +32,7 @@ pub type Operation =
   | straight(Extent, Text, Text)
   | circle(center: Text, from: Text, to: Text)  // The radius is the distance between the last two.
   | intersect(Text, Text, Choice<Text>?)
+  | call(method: Text, arguments: List<Text>)
 
 // The ways to say which of two intersections is meant.
 pub table Rule | words: Str      | point_count: Int {
@@ -35,6 +49,10 @@ pub table Rule | words: Str      | point_count: Int {
 
 pub data Choice<T> { rule: Rule, points: List<T> }
 
+const reserved_words: List<Text> = [
+  "point", "line", "ray", "segment", "circle", "intersect", "title", "method",
+]
+
 const digits = ascii_set("0123456789")
 
 pub fn Location.text(self) -> Text { "{@file}:{@line}" }
@@ -42,13 +60,24 @@ pub fn Location.text(self) -> Text { "{@file}:{@line}" }
 pub fn Location.mistake(self, message: Str) -> Mistake { Mistake { location: self, message } }
 
 pub fn parse(file: Str, text: Str) -> Script {
-  var script = Script {}
+  var script = Script {}, open_method: Method? = none
   for index, line in text.trim_prefix("\u{feff}").lines() {
     location = Location { file, line: index + 1 }
     var input = scan.new(line, scan.Comments { line: "#" })
     if input.skip_to_token() is none { continue }
     {
-      if eat_keyword(edit input, "title") {
+      if edit open_method is some(method) {
+        if input.eat_token("}") {
+          script.methods.push(method)
+          open_method = none
+        } else if eat_keyword(edit input, "method") or eat_keyword(edit input, "title") {
+          fail input.error("expected `}` first, to end the method {method.name}")
+        } else {
+          method.body.push(parse_statement(edit input, location))
+        }
+      } else if eat_keyword(edit input, "method") {
+        open_method = parse_method_head(edit input, location)
+      } else if eat_keyword(edit input, "title") {
         if script.title is not none { fail input.error("there's already a title") }
         script.title = parse_quoted(edit input)
       } else {
@@ -63,7 +92,31 @@ pub fn parse(file: Str, text: Str) -> Script {
     }
   }
 
+  if open_method is some(method) {
+    fail method.location.mistake("the method {method.name} has no closing `}`")
+  }
+
   script
+}
+
+fn parse_method_head(edit input: Scanner, location: Location) -> Method {
+  name = parse_name(edit input)
+  if reserved_words.has(name) { fail input.error("a method can't be called {name}") }
+  input.expect_token("(")
+  parameters = parse_arguments(edit input)
+  results: List<Text> = if input.eat_token("->") { parse_names(edit input) } else { [] }
+  input.expect_token("\{")
+
+  var seen = Set<Text>()
+  for label in parameters + results {
+    if seen.has(label) {
+      fail input.error("the label {label} appears twice in {name}'s first line")
+    }
+
+    seen.add(label)
+  }
+
+  Method { location, name, parameters, results }
 }
 
 fn parse_statement(edit input: Scanner, location: Location) -> Statement {
@@ -102,7 +155,7 @@ fn parse_operation(edit input: Scanner, verb: Str) -> Operation {
       fail input.error("a circle needs its center, and one or two points for its radius")
     ("intersect", [first, second]) => :intersect(first, second, parse_choice(edit input))
     ("intersect", _) => fail input.error("intersect needs two shapes")
-    else => fail input.error("there's no step called {verb}")
+    else => :call(verb, arguments)
   }
 }
 
