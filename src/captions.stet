@@ -1,7 +1,8 @@
 // The words that a student or a teacher reads about each step.
+import unicode
 import ./figure { Figure, Stop }
 import ./geometry { Shape, Straight, meet }
-import ./plan { Id, Plan }
+import ./plan { CallId, Id, Plan }
 import ./syntax { Choice }
 
 // Returns an object's label, or describes a shape that has none by its points.
@@ -21,8 +22,39 @@ fn noun_phrase(plan: Plan, id: Id) -> Text {
 
 fn pair(plan: Plan, first: Id, second: Id) -> Text { name_of(plan, first) + name_of(plan, second) }
 
+// The heading for a method that has no caption, as in "Bisect angle (A, B, C)".
+pub fn plain_heading(plan: Plan, method: Str, arguments: [Id]) -> Text {
+  var heading = ""
+  for c in method.replace("_", " ").chars {
+    heading.push_char(if heading.is_empty() { unicode.title_char(c) } else { c })
+  }
+
+  if arguments.is_empty() { return heading }
+  "{heading} ({arguments.map(id => name_of(plan, id)).join(", ")})"
+}
+
+// Lists the first `count` steps, indented under the headings of their methods.
+pub fn listing(plan: Plan, count: Int) -> Text {
+  var text = "", previous = List<CallId>()
+  for id in 0..count {
+    calls = plan.enclosing_calls(plan.steps[id].call).reversed()
+    for depth, call in calls {
+      if previous.get(depth) != call {
+        text.add("{"  ".repeat(depth)}{plan.calls[call].heading}\n")
+      }
+    }
+
+    text.add("{"  ".repeat(calls.size)}{id + 1}. {instruction(plan, id)}\n")
+    previous = calls
+  }
+
+  text
+}
+
 // Tells a student how to do a step.
 pub fn instruction(plan: Plan, id: Id) -> Text {
+  if plan.notes.get(id) is some(note) { return note.text }
+
   step = plan.steps[id]
   match step.action {
     :point(_) => "Start with {noun_phrase(plan, id)}."

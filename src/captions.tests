@@ -32,3 +32,31 @@ test "a stop is explained in the teacher's labels" {
   expect why_stopped("{two_points}; C = point(0, 0); circle(A, C)")
     == "A and C are at the same place"
 }
+
+test "a teacher's captions use the labels that the picture shows" {
+  plan = plan_of("""
+    method far_side(O, X) -> Y "Reflect \{X} in \{O} to get \{Y}" \{
+      c = circle(O, X) "Swing \{X} about \{O}."
+      l = line(O, X)
+      Y = intersect(l, c) "Call it \{Y}, on \{l}."
+    }
+    method step_out(O, X) -> Z \{
+      Y = far_side(O, X)
+      Z = far_side(Y, O) "Once more, for \{Z}"
+    }
+    {two_points}; C = step_out(A, B)
+    """)
+  expect listing(plan, plan.steps.size).lines() == [
+    "1. Start with point A.",
+    "2. Start with point B.",
+    "Step out (A, B)",
+    "  Reflect B in A to get Y₁",
+    "    3. Swing B about A.",
+    "    4. Draw the line through A and B.",
+    "    5. Call it Y₁, on line AB.",
+    "  Once more, for C",
+    "    6. Swing A about Y₁.",
+    "    7. Draw the line through Y₁ and A.",
+    "    8. Call it C, on line Y₁A.",
+  ]
+}

@@ -1,6 +1,7 @@
 // Turns a script into a plan, by expanding its methods and looking up what each label names.
-import ./plan { Action, Call, CallId, Id, Pick, Plan, Step, can_follow, makes }
-import ./syntax { Choice, Location, Method, Mistake, Script, Statement }
+import ./captions
+import ./plan { Action, Call, CallId, Id, Note, Pick, Plan, Step, can_follow, makes }
+import ./syntax { Choice, Location, Method, Mistake, Script, Statement, Template }
 
 // The top level of the script, or the inside of one call.
 type Scope {
@@ -42,12 +43,22 @@ fn Expander.add_statement(
   statement: Statement,
 ) fails Mistake {
   if statement.operation is :call(name, arguments) {
+    call = @plan.calls.size
     (method, inner) = @open_call(methods, scope, statement, name, arguments) catch e {
       fail @with_trail(e, scope)
     }
 
-    ids = @add_body(methods, method, inner)
+    ids = @add_body(methods, method, call, inner)
     for at, label in statement.names { scope.ids[label] = ids[at] }
+
+    // The caller's caption takes the place of the method's own.
+    if statement.caption is some(template) {
+      heading = fill(@plan, scope, template, statement.location) catch e {
+        fail @with_trail(e, scope)
+      }
+
+      @plan.calls[call].heading = heading.text
+    }
   } else {
     @add_basic_steps(edit scope, statement) catch e { fail @with_trail(e, scope) }
   }
@@ -96,18 +107,27 @@ fn Expander.add_body(
   edit self,
   methods: Map<Text, Method>,
   method: Method,
+  call: CallId,
   take scope: Scope,
 ) -> List<Id> fails Mistake {
   @open_methods.add(method.name)
   for statement in method.body { @add_statement(methods, edit scope, statement) }
   _ = @open_methods.swap_remove(method.name)
-  method.results.map(name => {
+  results = method.results.map(name => {
     scope.ids.get(name) else fail method.location.mistake("{method.name} never constructs {name}")
   })
+
+  @plan.calls[call].heading = if method.caption is some(template) {
+    fill(@plan, scope, template, method.location).text
+  } else {
+    captions.plain_heading(@plan, method.name, method.parameters.map(name => scope.ids[name]))
+  }
+
+  results
 }
 
 fn Expander.add_basic_steps(edit self, edit scope: Scope, statement: Statement) {
-  Statement { location, names, operation } = statement
+  Statement { location, names, operation, caption } = statement
   check_unused(scope, names, location)
   match operation {
     :point(_) if names.size != 1 => fail location.mistake("a point needs one label")
@@ -127,6 +147,11 @@ fn Expander.add_basic_steps(edit self, edit scope: Scope, statement: Statement) 
   if action is :intersect(first, second, _) and names is [_, name] {
     other = Action.intersect(first, second, :chosen(Choice { rule: :other, points: [id] }))
     _ = @add_step(edit scope, other, name, statement)
+  }
+
+  if caption is some(template) {
+    note = fill(@plan, scope, template, location)
+    for added in id..@plan.steps.size { @plan.notes[added] = note }
   }
 }
 
@@ -169,6 +194,22 @@ fn Expander.unused_label(edit self, naming: Naming) -> Text {
 fn subscript(number: Int) -> Text {
   subscripts = "₀₁₂₃₄₅₆₇₈₉".char_list()
   "{number}".bytes.map(digit => "{subscripts[digit - '0']}").join("")
+}
+
+fn fill(plan: Plan, scope: Scope, template: Template, location: Location) -> Note {
+  var note = Note { text: "", mentions: [] }
+  for piece in template {
+    match piece {
+      :words(words) => note.text.add(words)
+      :label(name) => {
+        id = scope.object(name, location)
+        note.text.add(captions.name_of(plan, id))
+        note.mentions.push(id)
+      }
+    }
+  }
+
+  note
 }
 
 fn Scope.naming(self, name: Str) -> Naming {

@@ -76,3 +76,9 @@ test "a faulty method is refused" {
   expect complaint("method f() \{; g(); }; method g() \{; f(); }; f()")
     == "5: f uses itself, so it would never end (in g, used at f:2; in f, used at f:7)"
 }
+
+test "a caption can name only what exists by the end of its line" {
+  expect complaint("A = point(0, 0) \"\{A} and \{B}\"; B = point(1, 0)")
+    == "1: B hasn't been constructed yet"
+  expect complaint("A = point(0, 0) \"\{A\"") == "1: a `\{` in the caption isn't closed"
+}

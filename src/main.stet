@@ -39,8 +39,7 @@ fn run(options: Options) {
   plan = expand.expand(script)
   figure = figure.construct(plan)
 
-  var output = ""
-  for id in 0..figure.objects.size { output.add("{id + 1}. {captions.instruction(plan, id)}\n") }
+  output = captions.listing(plan, figure.objects.size)
   io.save_or_print(options.out?.path(), add => add(output)) catch e {
     fail Failure.output_lost("the output was lost: {e}")
   }

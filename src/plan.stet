@@ -18,12 +18,16 @@ pub type Pick = new | first | chosen(Choice<Id>)
 pub data Step { action: Action, label: Text?, location: Location, call: CallId? }
 
 // One use of a method, which may be inside another.
-pub data Call { method: Text, location: Location, parent: CallId? }
+pub data Call { method: Text, location: Location, parent: CallId?, heading: Text = "" }
 pub type CallId = Size
+
+// The teacher's own caption for a step, and the objects that it names.
+pub data Note { text: Text, mentions: List<Id> }
 
 pub type Plan {
   pub readonly steps: List<Step> = [],
   pub calls: List<Call> = [],
+  pub notes: Map<Id, Note> = Map(),
   labeled: Map<Text, Id> = Map(),
 }
   // No step uses an object before it has been constructed, or takes a shape for a point.

@@ -21,11 +21,21 @@ pub data Method {
   name: Text,
   parameters: List<Text>,
   results: List<Text>,
+  caption: Template?,
   body: List<Statement> = [],
 }
 
 // For example: C = intersect(c, d) nearest A
-pub data Statement { location: Location, names: List<Text>, operation: Operation }
+pub data Statement {
+  location: Location,
+  names: List<Text>,
+  operation: Operation,
+  caption: Template?,
+}
+
+// A caption such as "Join {A} to {B}", whose labels are replaced by what the picture calls them.
+pub type Template = List<Piece>
+pub type Piece = words(Text) | label(Text)
 
 pub type Operation =
   | point(Point)
@@ -105,6 +115,7 @@ fn parse_method_head(edit input: Scanner, location: Location) -> Method {
   input.expect_token("(")
   parameters = parse_arguments(edit input)
   results: List<Text> = if input.eat_token("->") { parse_names(edit input) } else { [] }
+  caption = parse_caption(edit input)
   input.expect_token("\{")
 
   var seen = Set<Text>()
@@ -116,7 +127,7 @@ fn parse_method_head(edit input: Scanner, location: Location) -> Method {
     seen.add(label)
   }
 
-  Method { location, name, parameters, results }
+  Method { location, name, parameters, results, caption }
 }
 
 fn parse_statement(edit input: Scanner, location: Location) -> Statement {
@@ -130,7 +141,8 @@ fn parse_statement(edit input: Scanner, location: Location) -> Statement {
   }
 
   input.expect_token("(")
-  Statement { location, names, operation: parse_operation(edit input, verb) }
+  operation = parse_operation(edit input, verb)
+  Statement { location, names, operation, caption: parse_caption(edit input) }
 }
 
 fn parse_operation(edit input: Scanner, verb: Str) -> Operation {
@@ -227,6 +239,23 @@ fn parse_number(edit input: Scanner) -> F64 {
   written = input.text_since(start)
   if written.find_in(digits) is none { fail input.error("expected a number, such as -2.5") }
   written.to_float() else fail input.error("this number is too large")
+}
+
+fn parse_caption(edit input: Scanner) -> Template? {
+  if input.skip_to_token() != '"' { return none }
+  text = parse_quoted(edit input)
+  var pieces = List<Piece>()
+  for at, part in text.split('{').list() {
+    if at == 0 {
+      pieces.push(:words(part))
+    } else {
+      (label, some(words)) =
+        part.cut('}') else fail input.error("a `\{` in the caption isn't closed")
+      pieces.extend([Piece.label(label.trim()), Piece.words(words)])
+    }
+  }
+
+  pieces
 }
 
 fn parse_quoted(edit input: Scanner) -> Text {
