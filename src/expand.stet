@@ -1,17 +1,19 @@
 // Turns a script into a plan, by expanding its methods and looking up what each label names.
 import ./captions
 import ./plan { Action, Call, CallId, Id, Note, Pick, Plan, Step, can_follow, makes }
-import ./syntax { Choice, Location, Method, Mistake, Script, Statement, Template }
+import ./syntax { Choice, Location, Method, Mistake, Role, Script, Statement, Template }
 
 // The top level of the script, or the inside of one call.
 type Scope {
   ids: Map<Text, Id> = Map(),
   call: CallId? = none,
-  results: Map<Text, Naming> = Map(),  // What the caller calls each of the method's results.
+  role: Role = :unstated,               // The role of the call as a whole.
+  results: Map<Text, Purpose> = Map(),  // What the caller wants of each of the method's results.
 }
 
-// A name that was given inside a method needs a number, since the method may be used again.
-data Naming { name: Text, is_inner: Bool }
+// What an object is for. A name that was given inside a method needs a number in the picture, since
+// the method may be used again.
+data Purpose { name: Text, is_inner: Bool, role: Role }
 
 type Expander {
   plan: Plan,
@@ -77,7 +79,7 @@ fn Expander.open_call(
   name: Str,
   arguments: [Text],
 ) -> (Method, Scope) {
-  Statement { location, names, .. } = statement
+  Statement { location, role, names, .. } = statement
   check_unused(scope, names, location)
   method = methods.get(name) else fail location.mistake("there's no step or method called {name}")
   if @open_methods.has(name) {
@@ -92,12 +94,29 @@ fn Expander.open_call(
     fail location.mistake("{name} gives {method.results.size.with_noun("result", "results")}")
   }
 
-  var inner = Scope { call: @plan.calls.size }
+  purposes = if names.is_empty() {
+    method.results.map(result => Purpose {
+      name: result,
+      is_inner: true,
+      role: scope.unnamed_role(role),
+    })
+  } else {
+    names.map(label => scope.purpose(label, role))
+  }
+
+  // A call is only a helper if all of its results are.
+  call_role = if names.is_empty() {
+    scope.unnamed_role(role)
+  } else {
+    purposes.first_where(purpose => purpose.role != :helper)?.role else Role.helper
+  }
+
+  var inner = Scope { call: @plan.calls.size, role: call_role }
   for at, parameter in method.parameters {
     inner.ids[parameter] = scope.object(arguments[at], location)
   }
 
-  for at, label in names { inner.results[method.results[at]] = scope.naming(label) }
+  for at, purpose in purposes { inner.results[method.results[at]] = purpose }
   @plan.calls.push(Call { method: name, location, parent: scope.call })
   (method, inner)
 }
@@ -127,7 +146,7 @@ fn Expander.add_body(
 }
 
 fn Expander.add_basic_steps(edit self, edit scope: Scope, statement: Statement) {
-  Statement { location, names, operation, caption } = statement
+  Statement { location, names, operation, caption, .. } = statement
   check_unused(scope, names, location)
   match operation {
     :point(_) if names.size != 1 => fail location.mistake("a point needs one label")
@@ -164,29 +183,30 @@ fn Expander.add_step(
 ) -> Id {
   proved require can_follow(action, @plan.steps, @plan.steps.size)
 
-  var label: Text? = none
+  var label: Text? = none, role = scope.unnamed_role(statement.role)
   if name is some(local) {
-    naming = scope.naming(local)
-    if action.makes_point() or not naming.is_inner { label = @unused_label(naming) }
+    purpose = scope.purpose(local, statement.role)
+    role = purpose.role
+    if action.makes_point() or not purpose.is_inner { label = @unused_label(purpose) }
   }
 
-  id = @plan.add(Step { action, label, location: statement.location, call: scope.call })
+  id = @plan.add(Step { action, label, role, location: statement.location, call: scope.call })
   if name is some(local) { scope.ids[local] = id }
   id
 }
 
 // A teacher can't write a subscript, so numbering never takes a label that a later line wants.
-fn Expander.unused_label(edit self, naming: Naming) -> Text {
+fn Expander.unused_label(edit self, purpose: Purpose) -> Text {
   claim not @plan.has_label(result) and identical(@plan, old @plan)
 
-  if not naming.is_inner and not @plan.has_label(naming.name) { return naming.name }
+  if not purpose.is_inner and not @plan.has_label(purpose.name) { return purpose.name }
   loop {
-    edit number = @last_numbers.get_or_insert(naming.name, 0)
+    edit number = @last_numbers.get_or_insert(purpose.name, 0)
     number += 1
-    label = naming.name + subscript(number)
+    label = purpose.name + subscript(number)
 
     // P₁ is passed over if the teacher has a P1, which sounds the same in class.
-    sounds_taken = @top_level_names.has("{naming.name}{number}")
+    sounds_taken = @top_level_names.has("{purpose.name}{number}")
     if not sounds_taken and not @plan.has_label(label) { return label }
   }
 }
@@ -212,8 +232,17 @@ fn fill(plan: Plan, scope: Scope, template: Template, location: Location) -> Not
   note
 }
 
-fn Scope.naming(self, name: Str) -> Naming {
-  @results.get(name) else Naming { name, is_inner: @call is not none }
+// Inside a method, a named mark is a helper unless it's a result or the method says to keep it.
+fn Scope.purpose(self, name: Str, stated: Role) -> Purpose {
+  if @results.get(name) is some(purpose) { return purpose }
+  is_inner = @call is not none
+  role = if is_inner and stated == :unstated { Role.helper } else { @unnamed_role(stated) }
+  Purpose { name, is_inner, role }
+}
+
+// Nothing can use a mark that has no name, so it's there to be seen, as the call's results are.
+fn Scope.unnamed_role(self, stated: Role) -> Role {
+  if stated == :unstated or @role == :helper { @role } else { stated }
 }
 
 fn check_unused(scope: Scope, names: [Text], location: Location) {

@@ -1,6 +1,6 @@
 // A construction as a flat list of basic steps. Each step makes one object.
 import ./geometry { Extent, Point }
-import ./syntax { Choice, Location }
+import ./syntax { Choice, Location, Role }
 
 // An object is known by the position of the step that makes it. People count steps from 1.
 pub type Id = Size
@@ -15,7 +15,7 @@ pub type Action =
 pub type Pick = new | first | chosen(Choice<Id>)
 
 // Every point has a label. A shape has one only if the teacher named it outside any method.
-pub data Step { action: Action, label: Text?, location: Location, call: CallId? }
+pub data Step { action: Action, label: Text?, role: Role, location: Location, call: CallId? }
 
 // One use of a method, which may be inside another.
 pub data Call { method: Text, location: Location, parent: CallId?, heading: Text = "" }

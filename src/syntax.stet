@@ -28,10 +28,14 @@ pub data Method {
 // For example: C = intersect(c, d) nearest A
 pub data Statement {
   location: Location,
+  role: Role,
   names: List<Text>,
   operation: Operation,
   caption: Template?,
 }
+
+// Whether a mark stays in the finished picture. A statement can begin with `keep` or `helper`.
+pub type Role = kept | helper | unstated
 
 // A caption such as "Join {A} to {B}", whose labels are replaced by what the picture calls them.
 pub type Template = List<Piece>
@@ -60,7 +64,7 @@ pub table Rule | words: Str      | point_count: Int {
 pub data Choice<T> { rule: Rule, points: List<T> }
 
 const reserved_words: List<Text> = [
-  "point", "line", "ray", "segment", "circle", "intersect", "title", "method",
+  "point", "line", "ray", "segment", "circle", "intersect", "title", "method", "keep", "helper",
 ]
 
 const digits = ascii_set("0123456789")
@@ -131,6 +135,14 @@ fn parse_method_head(edit input: Scanner, location: Location) -> Method {
 }
 
 fn parse_statement(edit input: Scanner, location: Location) -> Statement {
+  role: Role = if eat_keyword(edit input, "keep") {
+    :kept
+  } else if eat_keyword(edit input, "helper") {
+    :helper
+  } else {
+    :unstated
+  }
+
   var names = parse_names(edit input), verb = ""
   if input.eat_token("=") {
     verb = parse_name(edit input)
@@ -142,7 +154,7 @@ fn parse_statement(edit input: Scanner, location: Location) -> Statement {
 
   input.expect_token("(")
   operation = parse_operation(edit input, verb)
-  Statement { location, names, operation, caption: parse_caption(edit input) }
+  Statement { location, role, names, operation, caption: parse_caption(edit input) }
 }
 
 fn parse_operation(edit input: Scanner, verb: Str) -> Operation {

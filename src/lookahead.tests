@@ -1,0 +1,33 @@
+import ./helpers { midpoint, plan_of, two_circles, two_points }
+
+// Returns a letter for each step: h for a helper and k for a mark that's kept.
+fn roles(text: Str) -> Text {
+  helpers(plan_of(text)).map(it => if it { "h" } else { "k" }).join("")
+}
+
+test "a circle is a helper if a point is taken from it, unless the teacher says otherwise" {
+  expect roles(two_circles) == "kkkk"
+  expect roles("{two_circles}; l = line(A, B); P = intersect(l, c)") == "kkhkkk"
+  expect roles("{two_points}; keep c = circle(A, B); helper l = line(A, B); P = intersect(l, c)")
+    == "kkkhk"
+}
+
+test "a method keeps its results and its unnamed marks, unless the call is a helper" {
+  expect roles("{two_points}; M = midpoint(A, B); {midpoint}") == "kkhhhhhhk"
+  expect roles("{two_points}; bisector(A, B); {midpoint}") == "kkhhhhk"
+
+  method =
+    "method f(A, B) \{; segment(A, B); l = line(A, B); keep r = ray(A, B); helper ray(B, A); }"
+  expect roles("{two_points}; f(A, B); {method}") == "kkkhkh"
+  expect roles("{two_points}; helper f(A, B); {method}") == "kkhhhh"
+}
+
+test "an object is needed until the last step that uses it or names it" {
+  expect last_uses(plan_of("{two_circles}; P = intersect(c, d) nearest B; line(A, P)"))
+    == [5, 4, 4, 4, 5, 5]
+  expect last_uses(plan_of("{two_circles}; line(A, B) \"Forget \{c}.\"")) == [4, 4, 4, 3, 4]
+
+  // P₁ and Q₁ stay until M is marked on "line P₁Q₁".
+  expect last_uses(plan_of("{two_points}; M = midpoint(A, B); {midpoint}"))
+    == [8, 8, 5, 5, 8, 8, 8, 8, 8]
+}
