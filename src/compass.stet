@@ -1,0 +1,129 @@
+// Plans how the compass is carried, opened and swung.
+import math { pi, tau }
+import vectors { vec2 }
+import ./arcs { Arc }
+import ./drawing { page_height, page_middle, page_width }
+import ./geometry { Circle, Point, distance }
+import ./motion {
+  Span, Stroke, Time, Track, drawing_time, fade_time, heading, moving_time, nearest_angle, spend,
+}
+
+// The compass is seen lying flat. `angle` points from the needle to the pencil. With a `side` of 1,
+// the hinge is above them when the pencil is on the right, and with -1 it's turned over.
+pub data Pose { needle: Point, angle: F64, width: F64, side: F64, opacity: F64 }
+
+pub type Compass { pub readonly leg: F64, pub readonly track: Track<Pose> }
+
+// Part of a circle, in the direction that it's drawn.
+data Sweep { from: F64, to: F64 }
+
+const handle_length = 50.0
+
+// The legs are long enough for the widest circle of the construction.
+pub fn Compass.new(widest: F64) -> Compass {
+  pose = Pose { needle: page_middle(), angle: 0.0, width: 20.0, side: 1.0, opacity: 0.0 }
+  Compass { leg: max(170.0, 0.6 * widest), track: Track.new(pose) }
+}
+
+// The angle between a leg and the line from the needle to the pencil.
+pub fn Compass.lean(self, width: F64) -> F64 { (width / (2.0 * @leg)).acos() }
+
+// Puts the needle on one point, and opens or closes the compass until the pencil is on the other.
+pub fn Compass.measure(edit self, edit clock: Time, from: Point, to: Point) {
+  width = distance(from, to)
+  angle = nearest_angle(heading(from, to), @track.current().angle, tau)
+  @carry(edit clock, from, angle, @better_side(from, width, [angle]))
+  opening = spend(edit clock, 250 + moving_time((width - @track.current().width).abs()))
+  @track.change(opening, Pose { ..@track.current(), width })
+  clock += 300
+}
+
+// Draws the arcs of a circle, to whose radius the compass has been opened.
+pub fn Compass.swing(edit self, edit clock: Time, circle: Circle, drawn: [Arc]) -> List<Stroke> {
+  sweeps = shortest_route(drawn, @track.current().angle)
+  angles = sweeps.flat_map(it => List.filled_by(9, i => it.from + (it.to - it.from) * F64(i) / 8.0))
+  side = @better_side(circle.center, circle.radius, angles)
+  var strokes = List<Stroke>()
+  for sweep in sweeps {
+    @carry(edit clock, circle.center, sweep.from, side)
+    span = spend(edit clock, drawing_time((sweep.to - sweep.from).abs() * circle.radius))
+    @track.change(span, Pose { ..@track.current(), angle: sweep.to })
+    strokes.push(Stroke { span, trace: :arc(circle, sweep.from, sweep.to) })
+  }
+
+  strokes
+}
+
+pub fn Compass.put_away(edit self, at: Time) {
+  if @track.current().opacity == 0.0 { return }
+  @track.change(Span { start: at, end: at + fade_time }, Pose { ..@track.current(), opacity: 0.0 })
+}
+
+// Moves the compass with its pencil lifted. It fades in on the way, if it was put away.
+fn Compass.carry(edit self, edit clock: Time, needle: Point, angle: F64, side: F64) {
+  pose = @track.current()
+  travel = distance(pose.needle, needle)
+    + (angle - pose.angle).abs() * max(pose.width, @leg)
+    + (side - pose.side).abs() * 100.0
+  if travel == 0.0 and pose.opacity == 1.0 { return }
+  @track.change(spend(edit clock, moving_time(travel)), Pose {
+    ..pose,
+    needle,
+    angle,
+    side,
+    opacity: 1.0,
+  })
+}
+
+// Chooses the side that keeps the handle on the page, and upright if it can.
+fn Compass.better_side(self, needle: Point, width: F64, angles: [F64]) -> F64 {
+  side = @track.current().side
+  staying = @awkwardness(needle, width, angles, side)
+
+  // Turning the compass over distracts the eye, so it has to be clearly better.
+  if @awkwardness(needle, width, angles, -side) + 40.0 < staying { -side } else { side }
+}
+
+fn Compass.awkwardness(self, needle: Point, width: F64, angles: [F64], side: F64) -> F64 {
+  height = @leg * @lean(width).sin() + handle_length
+  var total = 0.0
+  for angle in angles {
+    handle = needle + vec2(width / 2.0, -side * height).rotate(vec2(angle.cos(), angle.sin()))
+    on_page = handle.max(vec2(0.0, 0.0)).min(vec2(page_width, page_height))
+    total += distance(handle, on_page) + 50.0 * side * -angle.cos()
+  }
+
+  total / F64(angles.size)
+}
+
+// Orders the arcs so that the compass turns as little as it can, going one way around. They have to
+// be in clockwise order.
+fn shortest_route(drawn: [Arc], angle: F64) -> List<Sweep> {
+  // Whole circles wind back toward zero, since a browser loses accuracy on large angles.
+  if drawn[0].is_whole() {
+    return [Sweep { from: angle, to: angle + if angle > pi { -tau } else { tau } }]
+  }
+
+  var routes = List<List<Sweep>>()
+  for first in 0..drawn.size {
+    clockwise = List.filled_by(drawn.size, i => {
+      arc = drawn[(first + i) % drawn.size]
+      lap = if first + i < drawn.size { 0.0 } else { tau }
+      Sweep { from: arcs.to_radians(arc.start) + lap, to: arcs.to_radians(arc.end) + lap }
+    })
+
+    routes.push(starting_near(clockwise, angle))
+    routes.push(
+      starting_near(clockwise.reversed().map(it => Sweep { from: it.to, to: it.from }), angle)
+    )
+  }
+
+  routes.min_by(
+    route => (route[0].from - angle).abs() + (route[route.size - 1].to - route[0].from).abs()
+  ) else panic("a circle has at least one arc")
+}
+
+fn starting_near(route: [Sweep], angle: F64) -> List<Sweep> {
+  shift = nearest_angle(route[0].from, angle, tau) - route[0].from
+  route.map(sweep => Sweep { from: sweep.from + shift, to: sweep.to + shift })
+}
