@@ -1,5 +1,6 @@
 // The words that a student or a teacher reads about each step.
 import unicode
+import ./drawing { Mark }
 import ./figure { Figure, Stop }
 import ./geometry { Shape, Straight, meet }
 import ./plan { CallId, Id, Plan }
@@ -33,10 +34,10 @@ pub fn plain_heading(plan: Plan, method: Str, arguments: [Id]) -> Text {
   "{heading} ({arguments.map(id => name_of(plan, id)).join(", ")})"
 }
 
-// Lists the first `count` steps, indented under the headings of their methods.
-pub fn listing(plan: Plan, count: Int) -> Text {
+// Lists the steps that were drawn, indented under the headings of their methods.
+pub fn listing(plan: Plan, marks: [Mark]) -> Text {
   var text = "", previous = List<CallId>()
-  for id in 0..count {
+  for id, sentence in instructions(plan, marks) {
     calls = plan.enclosing_calls(plan.steps[id].call).reversed()
     for depth, call in calls {
       if previous.get(depth) != call {
@@ -44,15 +45,20 @@ pub fn listing(plan: Plan, count: Int) -> Text {
       }
     }
 
-    text.add("{"  ".repeat(calls.size)}{id + 1}. {instruction(plan, id)}\n")
+    text.add("{"  ".repeat(calls.size)}{id + 1}. {sentence}\n")
     previous = calls
   }
 
   text
 }
 
-// Tells a student how to do a step.
-pub fn instruction(plan: Plan, id: Id) -> Text {
+// Tells a student how to do each step that was drawn.
+pub fn instructions(plan: Plan, marks: [Mark]) -> List<Text> {
+  keeps_width = drawing.keeps_width(marks)
+  List.filled_by(marks.size, id => instruction(plan, id, marks[id], keeps_width[id]))
+}
+
+fn instruction(plan: Plan, id: Id, mark: Mark, keeps_width: Bool) -> Text {
   if plan.notes.get(id) is some(note) { return note.text }
 
   step = plan.steps[id]
@@ -69,13 +75,21 @@ pub fn instruction(plan: Plan, id: Id) -> Text {
     }
     :circle(center, from, to) => {
       needle = name_of(plan, center)
-      setup = if center == from {
+      setup = if keeps_width {
+        "Keep the width {pair(plan, from, to)}, put the needle on {needle}"
+      } else if center == from {
         "Put the needle on {needle}, open the compass to {name_of(plan, to)}"
       } else {
         "Open the compass to the width {pair(plan, from, to)}, put the needle on {needle}"
       }
 
-      "{setup} and draw {if step.label is none { "the circle" } else { noun_phrase(plan, id) }}."
+      circle = if step.label is none { "the circle" } else { noun_phrase(plan, id) }
+      if mark.ink is :swung(_, arcs) and not arcs[0].is_whole() {
+        part = if arcs.size == 1 { "an arc" } else { "{arcs.size} arcs" }
+        "{setup} and draw {part}{if step.label is none { "" } else { " of {circle}" }}."
+      } else {
+        "{setup} and draw {circle}."
+      }
     }
     :intersect(first, second, pick) => {
       shapes = "{noun_phrase(plan, first)} meets {noun_phrase(plan, second)}"

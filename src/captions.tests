@@ -3,7 +3,7 @@ import ./helpers { plan_of, two_circles, two_points }
 
 fn last_instruction(text: Str) -> Text {
   plan = plan_of(text)
-  instruction(plan, plan.steps.size - 1)
+  instructions(plan, drawing.draw(plan, construct(plan)))[plan.steps.size - 1]
 }
 
 fn why_stopped(text: Str) -> Text {
@@ -17,6 +17,8 @@ test "each kind of step has an instruction" {
   expect last_instruction("{two_points}; line(A, B)") == "Draw the line through A and B."
   expect last_instruction("{two_points}; circle(B, A, B)")
     == "Open the compass to the width AB, put the needle on B and draw the circle."
+  expect last_instruction(two_circles)
+    == "Keep the width BA, put the needle on B and draw circle d."
   expect last_instruction("{two_circles}; C = intersect(c, d) left of A B")
     == "Mark C where circle c meets circle d, at the point left of AB."
 }
@@ -46,7 +48,7 @@ test "a teacher's captions use the labels that the picture shows" {
     }
     {two_points}; C = step_out(A, B)
     """)
-  expect listing(plan, plan.steps.size).lines() == [
+  expect listing(plan, drawing.draw(plan, construct(plan))).lines() == [
     "1. Start with point A.",
     "2. Start with point B.",
     "Step out (A, B)",

@@ -21,6 +21,11 @@ pub type Ink = dot(Point) | ruled(from: Point, to: Point) | swung(Circle, List<A
 // What one step leaves on the page.
 pub data Mark { ink: Ink, is_helper: Bool, last_use: Id }
 
+pub fn Mark.dot(self) -> Point {
+  :dot(point) = @ink else panic("a plan never takes a shape for a point")
+  point
+}
+
 // Maps the figure's plane to the page.
 type View { middle: Point, scale: F64 }
 
@@ -96,6 +101,22 @@ pub fn draw(plan: Plan, figure: Figure) -> List<Mark> {
   }
 
   marks
+}
+
+// Says which steps draw a circle as wide as the circle before, so that the compass is set already.
+pub fn keeps_width(marks: [Mark]) -> List<Bool> {
+  var width: F64? = none, answers = List<Bool>()
+  for mark in marks {
+    :swung(circle, _) = mark.ink else {
+      answers.push(false)
+      continue
+    }
+
+    answers.push(width is some(before) and before.is_near(circle.radius, 1e-6))
+    width = circle.radius
+  }
+
+  answers
 }
 
 // All other ink stays close to the points or between them, so only they and whole circles count.

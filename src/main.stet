@@ -6,6 +6,7 @@ import cli
 import io
 import system
 import ./captions
+import ./drawing
 import ./expand
 import ./figure
 import ./syntax { Mistake }
@@ -39,7 +40,7 @@ fn run(options: Options) {
   plan = expand.expand(script)
   figure = figure.construct(plan)
 
-  output = captions.listing(plan, figure.objects.size)
+  output = captions.listing(plan, drawing.draw(plan, figure))
   io.save_or_print(options.out?.path(), add => add(output)) catch e {
     fail Failure.output_lost("the output was lost: {e}")
   }
