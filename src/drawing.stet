@@ -112,7 +112,7 @@ pub fn keeps_width(marks: [Mark]) -> List<Bool> {
       continue
     }
 
-    answers.push(width is some(before) and before.is_near(circle.radius, 1e-6))
+    answers.push(width is some(before) and before.is_near(circle.radius, 1e-8 * before))
     width = circle.radius
   }
 
