@@ -9,12 +9,18 @@ import ./captions
 import ./drawing
 import ./expand
 import ./figure
+import ./svg
 import ./syntax { Mistake }
 
-// Lists the steps of a construction with compass and straightedge.
+type Speed = F64 where 0.01 <= it <= 100.0, "has to be from 0.01 to 100"
+
+// Animates a construction with compass and straightedge, as an SVG.
 data Options {
   file: cli.FileOrDash,  // the construction, or - for standard input
   out: cli.File?,        // save to this file, and print nothing
+  steps: Bool,           // list the numbered steps as text, in place of the animation
+  speed: Speed = 1.0,    // play this many times as fast
+  once: Bool,            // stop at the finished picture, and don't repeat
 }
 
 Options is cli.Cli { file as "FILE", out as "-o --out FILE" }
@@ -38,9 +44,23 @@ fn run(options: Options) {
   refuse_to_overwrite(options.file.file(), options.out)
   script = syntax.parse(options.file.text(), read_text(options.file))
   plan = expand.expand(script)
-  figure = figure.construct(plan)
+  if plan.steps.is_empty() {
+    fail Failure.stopped("{options.file.text()} has no steps to draw")
+  }
 
-  output = captions.listing(plan, drawing.draw(plan, figure))
+  figure = figure.construct(plan)
+  marks = drawing.draw(plan, figure)
+
+  output = if options.steps {
+    captions.listing(plan, marks)
+  } else {
+    svg.animation(plan, figure, marks, svg.Options {
+      title: script.title,
+      speed: options.speed,
+      repeats: not options.once,
+    })
+  }
+
   io.save_or_print(options.out?.path(), add => add(output)) catch e {
     fail Failure.output_lost("the output was lost: {e}")
   }

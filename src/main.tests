@@ -36,18 +36,45 @@ test "the steps are listed with their numbers" with scenarios {
 
     """
   with_tool(() => {
-    expect run_command("in") == CommandResult { stdout: listing }
-    expect run_command("- -o out", input: triangle) == CommandResult {}
+    expect run_command("in --steps") == CommandResult { stdout: listing }
+    expect run_command("- --steps -o out", input: triangle) == CommandResult {}
     expect read_file("out") == listing
   })
 }
 
 test "shapes that miss stop the construction at that numbered step" with scenarios {
   with_tool(() => {
-    result = run_command("far")
+    result = run_command("far --steps")
     expect result.exit_code == 1
     expect result.stderr == "compass: far:7: stopped at step 6: circle c and circle d don't meet\n"
     expect result.stdout.lines().size == 5
+  })
+}
+
+test "the animation of a construction that stops ends at that step" with scenarios {
+  with_tool(() => {
+    expect run_command("far -o out").exit_code == 1
+    svg = read_file("out") else panic("the animation is saved")
+    expect svg.contains("The construction stops here: circle c and circle d don")
+    expect svg.contains("step-5") and not svg.contains("point-6") and not svg.contains("step-7")
+  })
+}
+
+test "the animation repeats unless it's told not to, at the speed that's asked" with scenarios {
+  with_tool(() => {
+    seconds = run_command("in").stdout.split_text(`dur="`).get(1)?.cut('s').0.to_float()
+      else panic("no dur")
+    expect run_command("in").stdout.contains("repeatCount")
+    fast = run_command("in --once --speed 2").stdout
+    expect fast.contains("dur=\"{seconds / 2.0}s\"") and not fast.contains("repeatCount")
+    expect run_command("in --speed {each("0", "-1", "nan")}").exit_code == 2
+  })
+}
+
+test "a file with no steps is refused" with scenarios {
+  with_tool(() => {
+    expect run_command("-", input: "# Later")
+      == CommandResult { exit_code: 1, stderr: "compass: - has no steps to draw\n" }
   })
 }
 

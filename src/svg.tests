@@ -1,0 +1,35 @@
+import vectors { vec2 }
+import ./figure { construct }
+import ./geometry { Circle }
+import ./helpers { midpoint, plan_of, two_points }
+
+fn svg_of(text: Str, title: Text? = none) -> Text {
+  plan = plan_of(text)
+  figure = construct(plan)
+  animation(plan, figure, drawing.draw(plan, figure), Options { title, speed: 1.0, repeats: true })
+}
+
+test "an arc is written in pieces, in the direction that it's drawn" {
+  circle = Circle { center: vec2(0.0, 0.0), radius: 10.0 }
+  expect path_of(:arc(circle, 0.0, pi)) == "M10 0A10 10 0 0 1 0 10A10 10 0 0 1 -10 0"
+  expect path_of(:arc(circle, 0.0, -pi / 2.0)) == "M10 0A10 10 0 0 0 0 -10"
+}
+
+test "a still viewer sees the kept marks and the last caption" {
+  svg = svg_of("{two_points}; M = midpoint(A, B); {midpoint}")
+  expect svg.count(`class="kept" opacity="1"`) == 3
+    and not svg.contains(`class="helper" opacity="1"`)
+  expect svg.count(`class="card" opacity="0"`) == 9 and svg.count(`class="card" opacity="1"`) == 1
+  expect svg.contains(">Midpoint (A, B) › Bisector (A, B)<")
+}
+
+test "a teacher's words can't become markup" {
+  svg = svg_of("A = point(0, 0) \"<script> & \u{1}\"", "</title>")
+  expect svg.contains("&lt;script&gt; &amp; \u{fffd}") and svg.count("</title>") == 1
+}
+
+test "long text is wrapped" {
+  expect wrap("one two  three", 7) == ["one two", "three"]
+  expect wrap("a 平行線を引く", 6) == ["a", "平行線", "を引く"]
+  expect wrap("", 5) == []
+}
