@@ -21,6 +21,10 @@ pub fn Track.new<T>(take value: T) -> Track<T> { Track { keys: [Keyframe { time:
 
 pub fn Track.current<T: Copy>(self) -> T { @keys[@keys.size - 1].value }
 
+pub fn Track.map<T, U>(self, convert: fn(T) -> U) -> Track<U> {
+  Track { keys: @keys.map(key => Keyframe { time: key.time, value: convert(key.value) }) }
+}
+
 // Holds the current value until the span starts, and reaches the new one as it ends.
 pub fn Track.change<T: Copy>(edit self, span: Span, take value: T) {
   require @keys[@keys.size - 1].time <= span.start <= span.end

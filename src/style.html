@@ -17,4 +17,14 @@ text { font-family: Georgia, 'Liberation Serif', serif; fill: #22303f }
 .dot { fill: currentColor; stroke: #fdfaf2; stroke-width: 1.5 }
 .glow { stroke: #ffd34d; stroke-width: 10 }
 .fault text { fill: #b3261e }
+#compass, #ruler { stroke: #3c4650; stroke-width: .8; stroke-linejoin: round }
+.leg { fill: #b9c3cc; fill-opacity: .88 }
+.steel { fill: #dde3e8 }
+.brass { fill: #d2a94e }
+.dark { fill: #343d46 }
+.wood { fill: #f0d5a8 }
+.paint { fill: #2f9e7d }
+.eraser { fill: #eb9c9c }
+.ruler { fill: #8fc7e0; fill-opacity: .33; stroke: #5b93ad }
+.bevel { fill: none; stroke: #5b93ad; stroke-opacity: .6 }
 </style>

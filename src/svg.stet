@@ -6,6 +6,7 @@ import ./captions
 import ./drawing { Mark, on_circle, page_height, page_width }
 import ./figure { Figure }
 import ./geometry { Point }
+import ./instruments
 import ./labels
 import ./motion { Span, Time, Trace, Track }
 import ./performance { Cue }
@@ -45,13 +46,15 @@ pub fn animation(plan: Plan, figure: Figure, marks: [Mark], options: Options) ->
   })
 
   picture = picture_of(playback, plan, marks, show.cues, show.finale)
+  ruler = instruments.ruler_of(playback, show.ruler)
+  compass = instruments.compass_of(playback, show.compass)
   captions = cards.map(card => card_of(playback, card, plan.steps.size))
   document: Html = """
     <svg xmlns="http://www.w3.org/2000/svg" viewBox="0 0 {width} {height}" width="{width}" height="{height}">
     <title>{options.title else "A construction with compass and straightedge"}</title>
     {style}<rect class="paper" width="{width}" height="{height}"/>
     <g transform="translate(0 {top})">
-    {picture}</g>
+    {picture}{ruler}{compass}</g>
     <rect class="band" width="{width}" height="{top}"/>{title}
     <g transform="translate(0 {number(F64(top) + page_height)})">
     <rect class="band" width="{width}" height="{band}"/>

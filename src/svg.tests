@@ -23,6 +23,11 @@ test "a still viewer sees the kept marks and the last caption" {
   expect svg.contains(">Midpoint (A, B) › Bisector (A, B)<")
 }
 
+test "only the instruments that are used are drawn" {
+  svg = svg_of("{two_points}; line(A, B)")
+  expect svg.contains(`id="ruler"`) and not svg.contains(`id="compass"`)
+}
+
 test "a teacher's words can't become markup" {
   svg = svg_of("A = point(0, 0) \"<script> & \u{1}\"", "</title>")
   expect svg.contains("&lt;script&gt; &amp; \u{fffd}") and svg.count("</title>") == 1
