@@ -64,3 +64,50 @@ test "the size of the coordinates doesn't matter" {
   figure = construct(plan_of("{text}; C = intersect(c, d) upper"))
   expect figure.stop is none and coincide(figure.point(4), vec2(0.5, 0.75.sqrt()))
 }
+
+const standard_methods: Str = embed "../examples/methods.geo"
+const pentagon: Str = embed "../examples/pentagon.geo"
+
+type Coordinate = Int where -6 <= it <= 6
+
+test "the standard methods do what they say, for any triangle" (
+  corners: [(Coordinate, Coordinate); 2],
+) {
+  [(bx, by), (cx, cy)] = corners
+  if bx * cy == by * cx { return }
+  plan = plan_of("""
+    A = point(0, 0); B = point({bx}, {by}); C = point({cx}, {cy}); M = midpoint(A, B)
+    half = bisect_angle(B, A, C); down = drop_perpendicular(C, A, B); up = raise_perpendicular(A, B)
+    beside = parallel(C, A, B); {standard_methods}
+    """)
+  figure = construct(plan)
+  expect figure.stop is none
+
+  (a, b, c) = (figure.point(0), figure.point(1), figure.point(2))
+  (along, toward_c) = ((b - a).normalize_or_zero(), (c - a).normalize_or_zero())
+  expect coincide(figure.point(id_of(plan, "M")), (a + b) / 2.0)
+  expect runs(figure.shape(id_of(plan, "half")), a, along + toward_c)
+  expect runs(figure.shape(id_of(plan, "down")), c, along.perpendicular())
+  expect runs(figure.shape(id_of(plan, "up")), a, along.perpendicular())
+  expect runs(figure.shape(id_of(plan, "beside")), c, along)
+}
+
+test "the example's pentagon is regular" {
+  plan = plan_of(pentagon + standard_methods)
+  figure = construct(plan)
+  corners = ["A", "B", "C", "D", "E", "A"].map(label => figure.point(id_of(plan, label)))
+  side = 2.0 * distance(figure.point(0), corners[0]) * (36.0).to_radians().sin()
+  for at in 0..5 {
+    expect distance(corners[at], corners[at + 1]).is_near(side, 1e-9)
+  }
+}
+
+fn id_of(plan: Plan, label: Str) -> Id {
+  plan.steps.find_where(step => step.label == label) else panic("no such label")
+}
+
+fn runs(shape: Shape, through: Point, direction: Point) -> Bool {
+  shape is :straight(line)
+    and coincide(line.start, through)
+    and line.direction().cross(direction).abs() < 1e-9
+}

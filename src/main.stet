@@ -10,26 +10,41 @@ import ./drawing
 import ./expand
 import ./figure
 import ./svg
-import ./syntax { Mistake }
+import ./syntax { Method, Mistake, Script }
 
 type Speed = F64 where 0.01 <= it <= 100.0, "has to be from 0.01 to 100"
 
 // Animates a construction with compass and straightedge, as an SVG.
 data Options {
-  file: cli.FileOrDash,  // the construction, or - for standard input
-  out: cli.File?,        // save to this file, and print nothing
-  steps: Bool,           // list the numbered steps as text, in place of the animation
-  speed: Speed = 1.0,    // play this many times as fast
-  once: Bool,            // stop at the finished picture, and don't repeat
+  file: cli.FileOrDash,     // the construction, or - for standard input
+  out: cli.File?,           // save to this file, and print nothing
+  methods: List<cli.File>,  // read more methods from this file
+  steps: Bool,              // list the numbered steps as text, in place of the animation
+  speed: Speed = 1.0,       // play this many times as fast
+  once: Bool,               // stop at the finished picture, and don't repeat
 }
 
-Options is cli.Cli { file as "FILE", out as "-o --out FILE" }
+Options is cli.Cli {
+  file as "FILE", out as "-o --out FILE", methods as "-m --methods FILE"
+}
 
 type Failure = stopped(Text) | bad_input(Text) | output_lost(Text)
 
-fn read_text(file: cli.FileOrDash) -> Text {
-  bytes = io.reader_or_stdin(file.path()).read_all() catch e { fail Failure.bad_input("{e}") }
-  bytes.into_text() else fail Failure.bad_input("{file.text()} isn't UTF-8 text")
+// Reads standard input if there's no file.
+fn read_script(file: cli.File?) -> Script {
+  name: Text = file?.text() else "-"
+  bytes = io.reader_or_stdin(file?.path()).read_all() catch e { fail Failure.bad_input("{e}") }
+  text = bytes.into_text() else fail Failure.bad_input("{name} isn't UTF-8 text")
+  syntax.parse(name, text)
+}
+
+fn read_methods(file: cli.File) -> List<Method> {
+  script = read_script(file)
+  if script.statements.first() is some(statement) {
+    fail statement.location.mistake("a file of methods can't have steps of its own")
+  }
+
+  script.methods
 }
 
 fn refuse_to_overwrite(input: cli.File?, out: cli.File?) {
@@ -42,7 +57,12 @@ fn refuse_to_overwrite(input: cli.File?, out: cli.File?) {
 
 fn run(options: Options) {
   refuse_to_overwrite(options.file.file(), options.out)
-  script = syntax.parse(options.file.text(), read_text(options.file))
+  var script = read_script(options.file.file())
+  for file in options.methods {
+    refuse_to_overwrite(file, options.out)
+    script.methods.append(read_methods(file))
+  }
+
   plan = expand.expand(script)
   if plan.steps.is_empty() {
     fail Failure.stopped("{options.file.text()} has no steps to draw")

@@ -1,5 +1,5 @@
 // These tests run the real main on a simulated machine.
-import server/scenarios { CommandResult, read_file, run_command }
+import server/scenarios { CommandResult, read_file, run_command, write_file }
 
 const triangle = """
   A = point(0, 0)
@@ -75,6 +75,18 @@ test "a file with no steps is refused" with scenarios {
   with_tool(() => {
     expect run_command("-", input: "# Later")
       == CommandResult { exit_code: 1, stderr: "compass: - has no steps to draw\n" }
+  })
+}
+
+test "methods can come from other files, which a stop inside them names" with scenarios {
+  with_tool(() => {
+    write_file("lib", "method join(A, B) \{\nsegment(A, B)\n}")
+    result = run_command("- -m lib --steps", input: "A = point(0, 0)\njoin(A, A)")
+    expect result.stderr
+      == "compass: lib:2: stopped at step 2: A and A are at the same place (in join, used at -:2)\n"
+    expect run_command("in -m far").stderr
+      == "compass: far:1: a file of methods can't have steps of its own\n"
+    expect run_command("in -m lib -o lib").exit_code == 2
   })
 }
 
