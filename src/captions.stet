@@ -23,6 +23,16 @@ fn noun_phrase(plan: Plan, id: Id) -> Text {
 
 fn pair(plan: Plan, first: Id, second: Id) -> Text { name_of(plan, first) + name_of(plan, second) }
 
+fn pair_of_shapes(plan: Plan, first: Id, second: Id) -> Text {
+  (a, b) = (plan.steps[first], plan.steps[second])
+  match (a.action, a.label, b.action, b.label) {
+    (:circle(one, _, _), none, :circle(other, _, _), none) => {
+      "the circles about {name_of(plan, one)} and {name_of(plan, other)}"
+    }
+    else => "{noun_phrase(plan, first)} and {noun_phrase(plan, second)}"
+  }
+}
+
 // The heading for a method that has no caption, as in "Bisect angle (A, B, C)".
 pub fn plain_heading(plan: Plan, method: Str, arguments: [Id]) -> Text {
   var heading = ""
@@ -92,14 +102,13 @@ fn instruction(plan: Plan, id: Id, mark: Mark, keeps_width: Bool) -> Text {
       }
     }
     :intersect(first, second, pick) => {
-      shapes = "{noun_phrase(plan, first)} meets {noun_phrase(plan, second)}"
       which = match pick {
         :new | :first => ""
         :chosen(choice) if choice.points.is_empty() => ", at the {choice.rule.words} point"
-        :chosen(choice) => ", at the point {choice_phrase(plan, choice)}"
+        :chosen(choice) => ", {choice_phrase(plan, choice)}"
       }
 
-      "Mark {name_of(plan, id)} where {shapes}{which}."
+      "Mark {name_of(plan, id)} where {pair_of_shapes(plan, first, second)} meet{which}."
     }
   }
 }
@@ -113,7 +122,7 @@ fn choice_phrase(plan: Plan, choice: Choice<Id>) -> Text {
 pub fn explanation(plan: Plan, figure: Figure, stop: Stop) -> Text {
   step = plan.steps[figure.objects.size]
   shapes = step.action.shapes_used()
-  both = shapes.map(id => noun_phrase(plan, id)).join(" and ")
+  both = if shapes is [first, second] { pair_of_shapes(plan, first, second) } else { "" }
   match stop {
     :same_point(a, b) => "{name_of(plan, a)} and {name_of(plan, b)} are at the same place"
     :miss => {

@@ -20,7 +20,11 @@ test "each kind of step has an instruction" {
   expect last_instruction(two_circles)
     == "Keep the width BA, put the needle on B and draw circle d."
   expect last_instruction("{two_circles}; C = intersect(c, d) left of A B")
-    == "Mark C where circle c meets circle d, at the point left of AB."
+    == "Mark C where circle c and circle d meet, left of AB."
+
+  method = "method f(A, B) \{; c = circle(A, B); d = circle(B, A); P, Q = intersect(c, d); }"
+  expect last_instruction("{two_points}; f(A, B); {method}")
+    == "Mark Q₁ where the circles about A and B meet, other than P₁."
 }
 
 test "a stop is explained in the teacher's labels" {

@@ -89,11 +89,12 @@ fn shares_of(length: F64) -> List<F64> {
 }
 
 fn Grid.add_label(edit self, label: Str, anchors: [Point], life: Life) -> Point {
-  half = vec2(6.5 * F64(unicode.display_width(label)) + 1.0, 10.0)
+  // This includes a little air around the letters.
+  half = vec2(6.0 * F64(unicode.display_width(label)) + 4.0, 12.0)
   var candidates = List<(F64, Point)>()
   for rank, anchor in anchors {
     outward = (anchor - page_middle()).normalize() else vec2(0.0, -1.0)
-    for gap in [7.0, 18.0] {
+    for gap in [5.0, 17.0] {
       for turn in 0..directions {
         radians = tau * F64(turn) / F64(directions)
         direction = vec2(radians.cos(), radians.sin())

@@ -31,7 +31,7 @@ test "the steps are listed with their numbers" with scenarios {
     2. Start with point B.
     3. Put the needle on A, open the compass to B and draw an arc of circle c.
     4. Keep the width BA, put the needle on B and draw an arc of circle d.
-    5. Mark C where circle c meets circle d, at the upper point.
+    5. Mark C where circle c and circle d meet, at the upper point.
     6. Draw the segment from A to C.
 
     """
