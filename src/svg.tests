@@ -1,7 +1,8 @@
 import vectors { vec2 }
 import ./figure { construct }
 import ./geometry { Circle }
-import ./helpers { midpoint, plan_of, two_points }
+import ./helpers { Move, generated, midpoint, plan_of, two_points }
+import ./syntax { Mistake, Role }
 
 fn svg_of(text: Str, title: Text? = none) -> Text {
   plan = plan_of(text)
@@ -37,4 +38,33 @@ test "long text is wrapped" {
   expect wrap("one two  three", 7) == ["one two", "three"]
   expect wrap("a 平行線を引く", 6) == ["a", "平行線", "を引く"]
   expect wrap("", 5) == []
+}
+
+test "any construction can be animated, with only real numbers" (moves: List<(Role, Move)>) {
+  plan = generated(moves)
+  figure = construct(plan)
+  svg = animation(plan, figure, drawing.draw(plan, figure), Options {
+    title: none,
+    speed: 1.0,
+    repeats: false,
+  })
+
+  expect not svg.lower_ascii().contains("nan") and not svg.contains("inf")
+  expect svg.count(`class="card`) == figure.objects.size + 1
+}
+
+const sample: Str = embed "../examples/bisect-angle.geo"
+
+test "a damaged script is refused or animated, and never panics" (
+  position: u16,
+  removed: u8,
+  added: Char?,
+) {
+  at = Int(position) % sample.size
+  inserted = if added is some(c) { "{c}" } else { "" }
+  text = sample[..at] + inserted + sample[min(at + Int(removed) % 4, sample.size)..]
+  _ = svg_of(text) catch Mistake(mistake) {
+    expect 1 <= mistake.location.line <= text.lines().size
+    return
+  }
 }

@@ -1,13 +1,31 @@
 #!/bin/sh
-# Tests the output and exit codes of the built program, $PROGRAM. It runs in an empty folder.
+# Runs the built program, $PROGRAM, on the examples and on a very long construction. It starts in an
+# empty folder.
 set -eu
+examples=$(dirname "$0")/../examples
 
-printf 'A = point(0, 0)\nB = point(1, 0)\nsegment(A, B)\n' > good.geo
-"$PROGRAM" good.geo -o out
-grep -q 'Draw the segment from A to B' out
+"$PROGRAM" "$examples/bisect-angle.geo" -o out.svg
+grep -q 'The construction is complete, in 11 steps' out.svg
 
-printf 'c = circle(A, B)\nd = circle(A, B)\nP = intersect(c, d)\n' | cat good.geo - > bad.geo
+: > empty.geo
+"$PROGRAM" "$examples/circumcircle.geo" -m empty.geo -m "$examples/methods.geo" > out.svg
+grep -q 'The construction is complete, in 18 steps' out.svg
+
 code=0
-"$PROGRAM" bad.geo > out 2> err || code=$?
+"$PROGRAM" "$examples/no-triangle.geo" -o out.svg 2> err || code=$?
 test "$code" = 1
-grep -q 'bad.geo:6: stopped at step 6' err
+grep -q "no-triangle.geo:11: stopped at step 8: circle c and circle d don't meet" err
+grep -q 'The construction stops here' out.svg
+
+# This goes around a hexagon 2,000 times, so it also shows that rounding errors don't pile up: the
+# last point has to be the first.
+awk 'BEGIN {
+  print "O = point(0, 0)\nP0 = point(1, 0)\nk = circle(O, P0)"
+  print "method next(k, O, P) -> Q {\nc = circle(P, O)\nQ = intersect(c, k) left of O P\n}"
+  for (i = 1; i <= 12000; i++) print "P" i " = next(k, O, P" i - 1 ")"
+  print "segment(P0, P12000)"
+}' > long.geo
+code=0
+"$PROGRAM" long.geo -o out.svg 2> err || code=$?
+test "$code" = 1
+grep -q 'stopped at step 24004: P0 and P12000 are at the same place' err
