@@ -88,7 +88,10 @@ fn run(options: Options) {
   if figure.stop is some(stop) {
     id = figure.objects.size
     reason = captions.explanation(plan, figure, stop) + plan.trail(plan.steps[id].call)
-    fail Failure.stopped("{plan.steps[id].location.text()}: stopped at step {id + 1}: {reason}")
+    hint = if stop == :both_fit { ". {syntax.how_to_choose()}" } else { "" }
+    fail Failure.stopped(
+      "{plan.steps[id].location.text()}: stopped at step {id + 1}: {reason}{hint}"
+    )
   }
 }
 

@@ -90,6 +90,17 @@ test "methods can come from other files, which a stop inside them names" with sc
   })
 }
 
+test "a step that could mean either point is told how to choose" with scenarios {
+  with_tool(() => {
+    result = run_command("- --steps", input: triangle.replace(" upper", ""))
+    expect result.exit_code == 1
+      and result.stderr.contains("stopped at step 5: circle c and circle d meet twice")
+    expect result.stderr.ends_with(
+      "nearest P, farthest from P, other than P, left of P Q, right of P Q\n"
+    )
+  })
+}
+
 test "a mistake in the text writes nothing" with scenarios {
   with_tool(() => {
     expect run_command("- -o out", input: "line(A, B)")

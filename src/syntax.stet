@@ -73,6 +73,11 @@ pub fn Location.text(self) -> Text { "{@file}:{@line}" }
 
 pub fn Location.mistake(self, message: Str) -> Mistake { Mistake { location: self, message } }
 
+pub fn how_to_choose() -> Text {
+  choices = Rule.all.map(rule => rule.words + " P Q"[..2 * rule.point_count])
+  "Follow it with one of: {choices.join(", ")}"
+}
+
 pub fn parse(file: Str, text: Str) -> Script {
   var script = Script {}, open_method: Method? = none
   for index, line in text.trim_prefix("\u{feff}").lines() {
