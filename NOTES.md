@@ -18,3 +18,25 @@
 5. The command never guesses between two intersections that fit the step equally well.
 6. A helper mark stays until its last use, and then fades.
 7. Ink appears only at the tip of an instrument, and the compass keeps its width while it draws.
+
+## Other rules that a user would notice
+- Lengths count as equal within about a billionth of the given points' spread, so shapes that come that
+  close touch at one point.
+- An intersection that's more than about a million times that spread away stops the construction, since
+  rounding there could turn a touch into a miss.
+- So do shapes that overlap, and a line or a radius whose two points are at the same place.
+- `P, Q = intersect(…)` is two steps. With no rule, P comes first along a straight shape, or is on the
+  left looking from the first circle's center to the second's. If the shapes meet once, Q's step stops.
+- A point is "already on" a shape if it was taken from it, or is one of the two that gave its direction
+  or its radius. That includes points that have faded.
+- Two labels may name points that lie at the same place.
+- A method sees only its parameters and its own labels. It may be defined after it's used, can't use
+  itself, and has its labels checked only when it's used.
+- A method's unnamed and `keep` marks stay, unless the call itself is a helper. The caller decides
+  whether a result stays.
+- A shape that's named inside a method shows no label, and captions call it by its points.
+- A method's point skips a number that sounds like one of the teacher's labels, such as P₁ beside P1.
+- Being named in a step's caption counts as a use, but being named in a method's heading doesn't.
+- A helper circle that gives no point is drawn whole, and so are shapes that stop the construction.
+- A mistake in the text writes nothing, and the output is never saved over a named input file.
+- `--speed` runs from 0.01 to 100.
