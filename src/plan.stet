@@ -39,7 +39,14 @@ pub type Plan {
 
 pub fn Action.makes_point(self) -> Bool { self is :point(_) | :intersect(_, _, _) }
 
+// The plan's claims go by these two lists, so each has to leave nothing out.
 pub fn Action.points_used(self) -> List<Id> {
+  claim if self is :straight(_, a, b) { result.has(a) and result.has(b) }
+  claim if self is :circle(a, b, c) { result.has(a) and result.has(b) and result.has(c) }
+  claim if self is :intersect(_, _, :chosen(choice)) {
+    every id in choice.points { result.has(id) }
+  }
+
   match self {
     :point(_) | :intersect(_, _, :new | :first) => []
     :straight(_, start, end) => [start, end]
@@ -49,6 +56,8 @@ pub fn Action.points_used(self) -> List<Id> {
 }
 
 pub fn Action.shapes_used(self) -> List<Id> {
+  claim if self is :intersect(a, b, _) { result.has(a) and result.has(b) }
+
   if self is :intersect(first, second, _) { [first, second] } else { [] }
 }
 
