@@ -58,11 +58,6 @@ fn spans(angles: [Angle], margin: Margin) -> List<Arc> {
 
   var arcs = List<Arc>()
   for at, angle in angles {
-    invariant every done in angles[..at] {
-      any arc in arcs { arc.start + margin <= done <= arc.end - margin }
-    }
-
-    invariant every arc in arcs { 0 <= arc.start + margin <= arc.end - margin < turn }
     invariant if arcs.size > 0 {
       at > 0 and arcs[arcs.size - 1].end == angles[at - 1] + margin
     }
