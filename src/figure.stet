@@ -1,7 +1,11 @@
 // Carries out a plan, to find where each object lies and which intersection each step means.
+part figure_rules
+
 import vectors { vec2 }
-import ./geometry { Circle, Extent, Point, Shape, Straight, coincide, distance, meet, tolerance }
-import ./plan { Action, Id, Pick, Plan }
+import ./geometry {
+  Circle, Extent, Meeting, Point, Shape, Straight, coincide, distance, meet, tolerance,
+}
+import ./plan { Action, Id, Pick, Plan, Step }
 import ./syntax { Choice }
 
 pub type Object = point(Point) | shape(Shape)
@@ -26,6 +30,8 @@ const reach = 1e6
 type Frame { origin: Point, unit: F64 }
 
 pub fn Figure.point(self, id: Id) -> Point {
+  claim identical(result, position(@objects, id))
+
   :point(point) = @objects[id] else panic("a plan never takes a shape for a point")
   point
 }
@@ -68,6 +74,13 @@ pub fn construct(plan: Plan) -> Figure {
     (stop is :miss) == misses(plan.steps[result.objects.size].action, result.objects)
   }
 
+  // Each step makes just what it asks for, and only a step that can't be done is a stop.
+  claim every id, object in result.objects {
+    is_asked_for(object, plan.steps, result.objects[..id], frame_for(plan))
+  }
+
+  claim if result.stop is some(stop) { is_stopped_by(stop, plan.steps, result.objects) }
+
   frame = frame_for(plan)
   var figure = Figure {}
 
@@ -76,13 +89,21 @@ pub fn construct(plan: Plan) -> Figure {
   for id, step in plan.steps {
     invariant figure.objects.size == id and figure.stop is none
     invariant every done in 0..id { is_on_both(plan.steps[done].action, figure.objects, done) }
+    invariant every done in 0..id {
+      is_asked_for(figure.objects[done], plan.steps, figure.objects[..done], frame)
+    }
 
-    object = carry_out(figure, step.action, frame, points_on) catch stop {
+    invariant lists_points_on(points_on, plan.steps, id)
+
+    object = carry_out(figure, plan.steps, frame, points_on) catch stop {
       return Figure { objects: figure.objects, stop }
     }
 
     figure.objects.push(object)
-    for shape in step.action.shapes_used() { points_on[shape].push(id) }
+    if step.action is :intersect(first, second, _) {
+      points_on[first].push(id)
+      points_on[second].push(id)
+    }
   }
 
   figure
@@ -110,9 +131,19 @@ fn frame_for(plan: Plan) -> Frame {
 // Halving first means that the difference of two huge coordinates can't overflow.
 fn half_offset(from: Point, to: Point) -> Point { to / 2.0 - from / 2.0 }
 
-fn carry_out(figure: Figure, action: Action, frame: Frame, points_on: [List<Id>]) -> Object {
-  match action {
-    :point(given) => :point(half_offset(frame.origin, given) / frame.unit)
+fn Frame.place(self, given: Point) -> Point { half_offset(@origin, given) / @unit }
+
+// Carries out the step after the figure's last object.
+fn carry_out(figure: Figure, steps: [Step], frame: Frame, points_on: [List<Id>]) -> Object {
+  proved require figure.objects.size < steps.size
+  proved require plan.can_follow(steps[figure.objects.size].action, steps, figure.objects.size)
+  proved require every at in 0..figure.objects.size { plan.can_follow(steps[at].action, steps, at) }
+  proved require lists_points_on(points_on, steps, figure.objects.size)
+  claim if succeeds { is_asked_for(result, steps, figure.objects, frame) }
+  claim if fails stop { is_stopped_by(stop, steps, figure.objects) }
+
+  match steps[figure.objects.size].action {
+    :point(given) => :point(frame.place(given))
     :straight(extent, start, end) => :shape(:straight(figure.straight(extent, start, end)))
     :circle(center, from, to) => {
       radius = figure.straight(:segment, from, to).length()
@@ -121,7 +152,17 @@ fn carry_out(figure: Figure, action: Action, frame: Frame, points_on: [List<Id>]
     :intersect(first, second, pick) => {
       :at(points) = meet(figure.shape(first), figure.shape(second)) else fail Stop.overlap
       if points.is_empty() { fail Stop.miss }
-      point = figure.pick(points, pick, points_on[first], points_on[second])
+      candidates = figure.candidates(points, pick, points_on[first], points_on[second])
+      prove identical(candidates, meant(points, steps, figure.objects, first, second, pick)) by {
+        lists_known_points(points_on, first, steps, figure.objects)
+        lists_known_points(points_on, second, steps, figure.objects)
+        cases pick
+      }
+
+      if candidates.is_empty() and pick is :chosen(choice) { fail Stop.none_fits(choice) }
+
+      // If two points are both known already, neither is any likelier than the other.
+      [point] = candidates else fail Stop.both_fit
       if not point.length() <= reach { fail Stop.out_of_reach }
       :point(point)
     }
@@ -129,48 +170,75 @@ fn carry_out(figure: Figure, action: Action, frame: Frame, points_on: [List<Id>]
 }
 
 fn Figure.straight(self, extent: Extent, start: Id, end: Id) -> Straight {
+  claim fails == share_a_place(@objects, start, end)
+  claim if succeeds {
+    identical(result, Straight {
+      extent,
+      start: position(@objects, start),
+      end: position(@objects, end),
+    })
+  }
+
   if coincide(@point(start), @point(end)) { fail Stop.same_point(start, end) }
   Straight { extent, start: @point(start), end: @point(end) }
 }
 
-fn Figure.pick(self, points: [Point], pick: Pick, on_first: [Id], on_second: [Id]) -> Point {
-  fitting = match pick {
-    :first => return points[0]
-    :new if points.size == 1 => return points[0]
+// Returns the points that a step could mean, of those where its shapes meet.
+fn Figure.candidates(
+  self,
+  points: [Point],
+  pick: Pick,
+  on_first: [Id],
+  on_second: [Id],
+) -> List<Point> {
+  match pick {
+    :first => [points[0]]
+    :new if points.size == 1 => [points[0]]
     :new =>
       points.filter(point => not @is_among(point, on_first) and not @is_among(point, on_second))
     :chosen(choice) => @fitting(points, choice)
   }
-
-  if fitting.is_empty() and pick is :chosen(choice) { fail Stop.none_fits(choice) }
-
-  // If two points are both known already, neither is any likelier than the other.
-  [point] = fitting else fail Stop.both_fit
-  point
 }
 
 fn Figure.is_among(self, point: Point, ids: [Id]) -> Bool {
+  claim result == is_at_any(point, ids, @objects)
+
   ids.any(id => coincide(@point(id), point))
 }
 
 fn Figure.fitting(self, points: [Point], choice: Choice<Id>) -> List<Point> {
+  claim fails == lacks_a_side(:chosen(choice), @objects)
+  claim if fails stop { choice.points is [a, b, ..] and stop == :same_point(a, b) }
+  claim if succeeds {
+    identical(result, points.filter(point => fits(point, points, choice, @objects)))
+  } by {
+    cases choice.rule
+  }
+
   match choice.rule {
-    :upper => best(points, point => point.y)
-    :lower => best(points, point => -point.y)
-    :leftmost => best(points, point => -point.x)
-    :rightmost => best(points, point => point.x)
-    :nearest => best(points, point => -distance(point, @point(choice.points[0])))
-    :farthest => best(points, point => distance(point, @point(choice.points[0])))
+    :upper => highest(points, point => point.y)
+    :lower => lowest(points, point => point.y)
+    :leftmost => lowest(points, point => point.x)
+    :rightmost => highest(points, point => point.x)
+    :nearest => lowest(points, point => distance(point, @point(choice.points[0])))
+    :farthest => highest(points, point => distance(point, @point(choice.points[0])))
     :other => points.filter(point => not @is_among(point, choice.points))
-    :left | :right => {
+    :left => {
       line = @straight(:line, choice.points[0], choice.points[1])
-      side = if choice.rule == :left { 1.0 } else { -1.0 }
-      points.filter(point => side * line.across(point) > tolerance)
+      points.filter(point => line.across(point) > tolerance)
+    }
+    :right => {
+      line = @straight(:line, choice.points[0], choice.points[1])
+      points.filter(point => line.across(point) < -tolerance)
     }
   }
 }
 
-// Returns all the points that tie for the highest score, so that rounding never decides.
-fn best(points: [Point], score: fn(Point) -> F64) -> List<Point> {
+// These return all the points that tie for the best score, so that rounding never decides.
+fn highest(points: [Point], score: fn(Point) -> F64) -> List<Point> {
   points.filter(point => points.all(rival => score(point) >= score(rival) - tolerance))
+}
+
+fn lowest(points: [Point], score: fn(Point) -> F64) -> List<Point> {
+  points.filter(point => points.all(rival => score(point) <= score(rival) + tolerance))
 }

@@ -1,0 +1,180 @@
+// What each step has to make, and when it has to stop, as README.md and NOTES.md put it. Only
+// claims use these rules. In each, `earlier` holds the objects of all the steps before the one in
+// question.
+part of figure
+
+// Whether an object is the one that the next step asks for.
+spec fn is_asked_for(object: Object, steps: [Step], earlier: [Object], frame: Frame) -> Bool {
+  step = steps.get(earlier.size) else return false
+  match step.action {
+    :point(given) => object is :point(point) and identical(point, frame.place(given))
+    :straight(extent, start, end) => object is :shape(:straight(straight))
+      and straight.extent == extent
+      and identical(straight.start, position(earlier, start))
+      and identical(straight.end, position(earlier, end))
+      and not share_a_place(earlier, start, end)
+    :circle(center, from, to) => object is :shape(:circle(circle))
+      and identical(circle.center, position(earlier, center))
+      and identical(circle.radius, distance(position(earlier, from), position(earlier, to)))
+      and not share_a_place(earlier, from, to)
+    :intersect(first, second, pick) => meeting(earlier, first, second) is :at(points)
+      and not lacks_a_side(pick, earlier)
+      and meant(points, steps, earlier, first, second, pick) is [only]
+      and object is :point(point)
+      and identical(point, only)
+      and point.length() <= reach
+  }
+}
+
+// Whether the next step can't be done, for the reason that's given.
+spec fn is_stopped_by(stop: Stop, steps: [Step], earlier: [Object]) -> Bool {
+  step = steps.get(earlier.size) else return false
+  match step.action {
+    :point(_) => false
+    :straight(_, a, b) | :circle(_, a, b) => {
+      stop == :same_point(a, b) and share_a_place(earlier, a, b)
+    }
+    :intersect(first, second, pick) => {
+      :at(points) = meeting(earlier, first, second) else return stop is :overlap
+      if points.size == 0 { return stop is :miss }
+      if lacks_a_side(pick, earlier) {
+        return pick is :chosen(Choice { points: [a, b, ..], .. }) and stop == :same_point(a, b)
+      }
+
+      match (meant(points, steps, earlier, first, second, pick), pick) {
+        ([only], _) => stop is :out_of_reach and not only.length() <= reach
+        ([], :chosen(choice)) => stop == :none_fits(choice)
+
+        // With no rule, two points that are both known already fit equally badly.
+        else => stop is :both_fit
+      }
+    }
+  }
+}
+
+// Of the points where two shapes meet, those that a step could mean.
+spec fn meant(
+  points: [Point],
+  steps: [Step],
+  earlier: [Object],
+  first: Id,
+  second: Id,
+  pick: Pick,
+) -> [Point] {
+  match pick {
+    :first => points.first_items(1)
+    :new if points.size == 1 => points
+    :new => points.filter(point => {
+      not is_known(point, first, steps, earlier) and not is_known(point, second, steps, earlier)
+    })
+    :chosen(choice) => points.filter(point => fits(point, points, choice, earlier))
+  }
+}
+
+// A point that ties with its rival, within the tolerance, fits as well as the rival does.
+spec fn fits(point: Point, rivals: [Point], choice: Choice<Id>, earlier: [Object]) -> Bool {
+  a = position(earlier, choice.points.get(0) else 0)
+  b = position(earlier, choice.points.get(1) else 0)
+  match choice.rule {
+    :upper => every rival in rivals { point.y >= rival.y - tolerance }
+    :lower => every rival in rivals { point.y <= rival.y + tolerance }
+    :leftmost => every rival in rivals { point.x <= rival.x + tolerance }
+    :rightmost => every rival in rivals { point.x >= rival.x - tolerance }
+    :nearest => every rival in rivals { distance(point, a) <= distance(rival, a) + tolerance }
+    :farthest => every rival in rivals { distance(point, a) >= distance(rival, a) - tolerance }
+    :other => every id in choice.points { not coincide(position(earlier, id), point) }
+    :left => Straight { extent: :line, start: a, end: b }.across(point) > tolerance
+    :right => Straight { extent: :line, start: a, end: b }.across(point) < -tolerance
+  }
+}
+
+// "Left of A B" means nothing if A and B are at the same place.
+spec fn lacks_a_side(pick: Pick, earlier: [Object]) -> Bool {
+  pick is :chosen(Choice { rule: :left | :right, points: [a, b, ..] })
+    and share_a_place(earlier, a, b)
+}
+
+// Whether a point that's already on a shape lies at this place.
+spec fn is_known(place: Point, shape: Id, steps: [Step], earlier: [Object]) -> Bool {
+  any id in 0..earlier.size {
+    is_already_on(id, shape, steps) and coincide(position(earlier, id), place)
+  }
+}
+
+// Whether a point gave a shape its direction or its radius, or was taken from it.
+spec fn is_already_on(point: Id, shape: Id, steps: [Step]) -> Bool {
+  gave_rise_to(point, shape, steps) or was_taken_from(point, shape, steps)
+}
+
+spec fn gave_rise_to(point: Id, shape: Id, steps: [Step]) -> Bool {
+  shape < steps.size
+    and steps[shape].action is :straight(_, a, b) | :circle(_, a, b)
+    and (point == a or point == b)
+}
+
+spec fn was_taken_from(point: Id, shape: Id, steps: [Step]) -> Bool {
+  point < steps.size and steps[point].action is :intersect(a, b, _) and (shape == a or shape == b)
+}
+
+spec fn share_a_place(earlier: [Object], a: Id, b: Id) -> Bool {
+  coincide(position(earlier, a), position(earlier, b))
+}
+
+// A plan never takes a shape for a point or a point for a shape, so these defaults are never used.
+spec fn position(earlier: [Object], id: Id) -> Point {
+  if earlier.get(id) is some(:point(point)) { point } else { vec2(0.0, 0.0) }
+}
+
+spec fn meeting(earlier: [Object], first: Id, second: Id) -> Meeting {
+  (some(:shape(a)), some(:shape(b))) =
+    (earlier.get(first), earlier.get(second)) else return :overlap
+  meet(a, b)
+}
+
+// The harm that the rules above have to prevent: a step that asks for the higher or the nearer of
+// two points that are level, or equally far, is never carried out.
+pub proof fn a_tie_is_never_broken(plan: Plan, id: Id, p: Point, q: Point) {
+  require construct(plan) returns _
+
+  spec objects = construct(plan).objects
+  claim if id < objects.size
+      and plan.steps[id].action is :intersect(first, second, :chosen(choice))
+      and meeting(objects[..id], first, second) is :at(points)
+      and identical(points, [p, q]) {
+    mark = position(objects[..id], choice.points.get(0) else 0)
+    match choice.rule {
+      :upper | :lower => not identical(p.y, q.y)
+      :leftmost | :rightmost => not identical(p.x, q.x)
+      :nearest | :farthest => not identical(distance(p, mark), distance(q, mark))
+      :other | :left | :right => not identical(p, q)
+    }
+  }
+}
+
+// Whether the lists hold just the points that are already on each shape after `count` steps.
+spec fn lists_points_on(points_on: [List<Id>], steps: [Step], count: Int) -> Bool {
+  points_on.size == steps.size and every shape, ids in points_on {
+    every id: Id {
+      ids.has(id)
+        == (gave_rise_to(id, shape, steps) or (id < count and was_taken_from(id, shape, steps)))
+    }
+  }
+}
+
+spec fn is_at_any(place: Point, ids: [Id], earlier: [Object]) -> Bool {
+  any id in ids { coincide(position(earlier, id), place) }
+}
+
+proof fn lists_known_points(points_on: [List<Id>], shape: Id, steps: [Step], earlier: [Object]) {
+  require shape < earlier.size <= steps.size
+  require plan.can_follow(steps[shape].action, steps, shape)
+  require lists_points_on(points_on, steps, earlier.size)
+  claim every place: Point {
+    is_at_any(place, points_on[shape], earlier) == is_known(place, shape, steps, earlier)
+  }
+
+  prove every id in points_on[shape] { id < earlier.size and is_already_on(id, shape, steps) }
+  prove every id in 0..earlier.size {
+    if is_already_on(id, shape, steps) { points_on[shape].has(id) }
+  }
+}
