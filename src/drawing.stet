@@ -68,6 +68,11 @@ pub fn draw(plan: Plan, figure: Figure) -> List<Mark> {
     }
   }
 
+  claim every id, mark in result {
+    mark.is_helper == lookahead.only_helps(plan, id)
+      and lookahead.is_last_use(plan, id, mark.last_use)
+  }
+
   count = figure.objects.size
   taken = lookahead.points_taken(plan, count)
   last_uses = lookahead.last_uses(plan)
@@ -82,6 +87,9 @@ pub fn draw(plan: Plan, figure: Figure) -> List<Mark> {
   for id, object in figure.objects {
     invariant marks.size == id
     invariant every done in 0..id { shows_all(marks[done].ink, figure, done, taken[done]) }
+    invariant every done in 0..id {
+      marks[done].is_helper == is_helper[done] and marks[done].last_use == last_uses[done]
+    }
 
     ink: Ink = match object {
       :point(point) => :dot(view.place(point))

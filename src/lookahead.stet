@@ -9,6 +9,12 @@ pub fn points_taken(plan: Plan, count: Size) -> List<List<Id>> {
     every shape in plan.steps[point].action.shapes_used() { result[shape].has(point) }
   }
 
+  claim every shape, points in result {
+    every point in points {
+      point < count and plan.steps[point].action.shapes_used().has(shape)
+    }
+  }
+
   var taken = List.filled(plan.steps.size, List<Id>())
   for point in 0..count {
     if plan.steps[point].action is :intersect(first, second, _) {
@@ -20,10 +26,21 @@ pub fn points_taken(plan: Plan, count: Size) -> List<List<Id>> {
   taken
 }
 
-// Says which objects are only there to help. Unless the teacher says otherwise, that includes any
-// circle that a point is taken from.
+// Unless the teacher says otherwise, the helpers include any circle that a point is taken from.
+pub spec fn only_helps(plan: Plan, id: Id) -> Bool {
+  step = plan.steps.get(id) else return false
+  gives_a_point = any later in plan.steps {
+    later.action is :intersect(a, b, _) and (a == id or b == id)
+  }
+
+  step.role == :helper
+    or (step.role == :unstated and step.action is :circle(_, _, _) and gives_a_point)
+}
+
+// Says which objects are only there to help.
 pub fn helpers(plan: Plan) -> List<Bool> {
   claim result.size == plan.steps.size
+  claim every id, is_helper in result { is_helper == only_helps(plan, id) }
 
   taken = points_taken(plan, plan.steps.size)
   List.filled_by(plan.steps.size, id => match plan.steps[id].role {
@@ -33,21 +50,63 @@ pub fn helpers(plan: Plan) -> List<Bool> {
   })
 }
 
+// Whether a step works from an object, or a caption names it. A shape that has no label is named by
+// its points, so they're used wherever it is.
+pub spec fn is_used_by(plan: Plan, id: Id, user: Id) -> Bool {
+  opaque
+  step = plan.steps.get(user) else return false
+  step.action.points_used().has(id)
+    or (any shape in step.action.shapes_used() { id == shape or goes_by(plan, shape, id) })
+    or (plan.notes.get(user) is some(note)
+      and any named in note.mentions { id == named or goes_by(plan, named, id) })
+}
+
+spec fn goes_by(plan: Plan, shape: Id, point: Id) -> Bool {
+  step = plan.steps.get(shape) else return false
+  step.label is none and match step.action {
+    :straight(_, start, end) => point == start or point == end
+    :circle(center, _, _) => point == center
+    :point(_) | :intersect(_, _, _) => false
+  }
+}
+
+// Whether `last` is the last step that uses an object, or is the object's own if no later one does.
+pub spec fn is_last_use(plan: Plan, id: Id, last: Id) -> Bool {
+  id <= last < plan.steps.size
+    and (last == id or is_used_by(plan, id, last))
+    and every user in last + 1..plan.steps.size { not is_used_by(plan, id, user) }
+}
+
 // Returns all that a student has to see to follow a step: what it works from, and whatever else its
 // caption names.
 pub fn objects_needed(plan: Plan, id: Id) -> List<Id> {
   require id < plan.steps.size
   claim every used in plan.steps[id].action.points_used() { result.has(used) }
   claim every used in plan.steps[id].action.shapes_used() { result.has(used) }
+  claim every used: Id { result.has(used) == is_used_by(plan, used, id) }
 
   action = plan.steps[id].action
   var named = action.shapes_used()
   if plan.notes.get(id) is some(note) { named.extend(note.mentions) }
-  action.points_used() + named + named.flat_map(object => points_in_name(plan, object))
+  in_names = named.flat_map(object => points_in_name(plan, object))
+  prove every object in named {
+    every point: Id {
+      if goes_by(plan, object, point) { in_names.has(point) }
+    }
+  }
+
+  prove every object in action.shapes_used() { named.has(object) }
+  prove if plan.notes.get(id) is some(note) {
+    every object in note.mentions { named.has(object) }
+  }
+
+  action.points_used() + named + in_names
 }
 
 // A shape that has no label goes by its points, as in "line AB".
 fn points_in_name(plan: Plan, id: Id) -> List<Id> {
+  claim every point: Id { result.has(point) == goes_by(plan, id, point) }
+
   if plan.steps[id].label is not none { return [] }
   match plan.steps[id].action {
     :straight(_, start, end) => [start, end]
@@ -66,9 +125,31 @@ pub fn last_uses(plan: Plan) -> List<Id> {
       and (every id in step.action.shapes_used() { result[id] >= user })
   }
 
+  // Nor is anything kept any longer than it's used.
+  claim every id, last in result { is_last_use(plan, id, last) }
+
   var last: List<Id> = List.filled_by(plan.steps.size, id => id)
   for user in 0..plan.steps.size {
-    for id in objects_needed(plan, user) { last[id] = max(last[id], user) }
+    invariant every id, known in last {
+      id <= known < plan.steps.size and (known == id or is_used_by(plan, id, known))
+    }
+
+    invariant every id, known in last {
+      every done in 0..user {
+        if is_used_by(plan, id, done) { known >= done }
+      }
+    }
+
+    needed = objects_needed(plan, user)
+    spec before = last
+    for at, id in needed {
+      invariant last.size == before.size
+      invariant every other, known in last {
+        known == if needed[..at].has(other) { max(before[other], user) } else { before[other] }
+      }
+
+      last[id] = max(last[id], user)
+    }
   }
 
   last
