@@ -30,6 +30,8 @@ pub fn Compass.lean(self, width: F64) -> F64 { (width / (2.0 * @leg)).acos() }
 
 // Puts the needle on one point, and opens or closes the compass until the pencil is on the other.
 pub fn Compass.measure(edit self, edit clock: Time, from: Point, to: Point) {
+  claim clock >= old clock
+
   width = distance(from, to)
   angle = nearest_angle(heading(from, to), @track.current().angle, tau)
   @carry(edit clock, from, angle, @better_side(from, width, [angle]))
@@ -40,6 +42,8 @@ pub fn Compass.measure(edit self, edit clock: Time, from: Point, to: Point) {
 
 // Draws the arcs of a circle, to whose radius the compass has been opened.
 pub fn Compass.swing(edit self, edit clock: Time, circle: Circle, drawn: [Arc]) -> List<Stroke> {
+  claim clock >= old clock
+
   sweeps = shortest_route(drawn, @track.current().angle)
   angles = sweeps.flat_map(it => List.filled_by(9, i => it.from + (it.to - it.from) * F64(i) / 8.0))
   side = @better_side(circle.center, circle.radius, angles)
@@ -61,6 +65,8 @@ pub fn Compass.put_away(edit self, at: Time) {
 
 // Moves the compass with its pencil lifted. It fades in on the way, if it was put away.
 fn Compass.carry(edit self, edit clock: Time, needle: Point, angle: F64, side: F64) {
+  claim clock >= old clock
+
   pose = @track.current()
   travel = distance(pose.needle, needle)
     + (angle - pose.angle).abs() * max(pose.width, @leg)

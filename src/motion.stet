@@ -38,6 +38,8 @@ pub fn Track.change<T: Copy>(edit self, span: Span, take value: T) {
 
 // Moves the clock on, and returns the time that passed.
 pub fn spend(edit clock: Time, duration: Time) -> Span {
+  require duration >= 0
+
   clock += duration
   Span { start: clock - duration, end: clock }
 }

@@ -1,9 +1,11 @@
 // Sets the steps in time: when each is shown, which instrument moves, and when helpers fade.
 import ./compass { Compass }
 import ./drawing { Mark }
+import ./figure { Figure }
+import ./lookahead
 import ./geometry { distance }
 import ./motion { Span, Stroke, Time, spend }
-import ./plan { Plan }
+import ./plan { Id, Plan }
 import ./ruler { Ruler }
 
 // A step's caption is shown for its span, and its mark is complete at `drawn_at`.
@@ -15,12 +17,42 @@ pub data Performance { cues: List<Cue>, compass: Compass, ruler: Ruler, finale: 
 const helper_fade_time = 900
 const finale_time = 5000
 
+// Whether each step is complete before it ends, and ends before any later one starts.
+spec fn take_turns(cues: [Cue], end: Time) -> Bool {
+  (every cue in cues { 0 <= cue.span.start <= cue.drawn_at < cue.span.end <= end })
+    and every id, cue in cues {
+      every earlier in 0..id { cues[earlier].span.end <= cue.span.start }
+    }
+}
+
+// Whether a mark starts to fade just as its last use ends, if it's a helper, and otherwise stays.
+spec fn fades_on_time(mark: Mark, fade: Span?, cues: [Cue]) -> Bool {
+  if mark.is_helper and mark.last_use < cues.size {
+    fade is some(span)
+      and span.start == cues[mark.last_use].span.end
+      and span.start < span.end <= span.start + 1000
+  } else {
+    fade is none
+  }
+}
+
 // `captions` has the words for each mark, which need time to be read.
 pub fn perform(plan: Plan, marks: [Mark], captions: [Text]) -> Performance {
+  claim result.cues.size == marks.size and take_turns(result.cues, result.finale.start)
+  claim every id, mark in marks { fades_on_time(mark, result.cues[id].fade, result.cues) }
+
+  // The finished picture is seen without its helpers.
+  claim every cue in result.cues {
+    if cue.fade is some(fade) { fade.end < result.finale.end }
+  }
+
   var compass = Compass.new(widest_circle(marks)), ruler = Ruler.new(widest_pair(plan, marks))
   var cues = List<Cue>(), clock = 0
   keeps_width = drawing.keeps_width(marks)
   for id, mark in marks {
+    invariant cues.size == id and clock >= 0 and take_turns(cues, clock)
+    invariant every cue in cues { cue.fade is none }
+
     start = clock
     if mark.ink is not :swung(_, _) { compass.put_away(start) }
     if mark.ink is not :ruled(_, _) { ruler.put_away(start) }
@@ -56,7 +88,17 @@ pub fn perform(plan: Plan, marks: [Mark], captions: [Text]) -> Performance {
   ruler.put_away(clock)
 
   // A helper whose last use comes after a stop is never finished with, so it stays.
+  spec timed = cues
   for id, mark in marks {
+    invariant cues.size == timed.size
+    invariant every at, cue in cues {
+      cue.span == timed[at].span and cue.drawn_at == timed[at].drawn_at
+    }
+
+    invariant every at, cue in cues {
+      if at < id { fades_on_time(marks[at], cue.fade, timed) } else { cue.fade is none }
+    }
+
     if mark.is_helper and mark.last_use < cues.size {
       start = cues[mark.last_use].span.end
       cues[id].fade = Span { start, end: start + helper_fade_time }
@@ -64,6 +106,30 @@ pub fn perform(plan: Plan, marks: [Mark], captions: [Text]) -> Performance {
   }
 
   Performance { cues, compass, ruler, finale: spend(edit clock, finale_time) }
+}
+
+// From the plan to the times: whatever a step works from is complete before the step starts, and
+// doesn't begin to fade until it has ended. Nor does anything that its caption names.
+pub proof fn nothing_is_missing_when_used(
+  plan: Plan,
+  figure: Figure,
+  captions: [Text],
+  id: Id,
+  user: Id,
+) {
+  require figure.objects.size <= plan.steps.size,
+    id < figure.objects.size,
+    user < figure.objects.size
+  claim if drawing.draw(plan, figure) returns marks
+      and perform(plan, marks, captions) returns show {
+    (if plan.steps[user].action.points_used().has(id)
+        or plan.steps[user].action.shapes_used().has(id) {
+      show.cues[id].drawn_at < show.cues[user].span.start
+    })
+      and (if lookahead.is_used_by(plan, id, user) and show.cues[id].fade is some(fade) {
+        fade.start >= show.cues[user].span.end
+      })
+  }
 }
 
 fn reading_time(caption: Str) -> Time { 300 + 38 * caption.char_count() }

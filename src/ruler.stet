@@ -32,6 +32,8 @@ pub fn Ruler.draw(
   end: Point,
   second_point: Point,
 ) -> List<Stroke> {
+  claim clock >= old clock
+
   // Either end of the ruler can lead, so it never has to be upside down.
   angle = nearest_angle(heading(start, end), 0.0, pi)
   direction = (end - start).normalize_or_zero()
