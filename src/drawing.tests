@@ -1,7 +1,7 @@
 import ./figure { construct }
 import ./geometry { distance }
-import ./helpers { Move, generated, plan_of, two_circles, two_points }
-import ./syntax { Role }
+import ./helpers { plan_of, two_circles, two_points }
+import ./sketch { Recipe, generated }
 
 fn marks_of(text: Str) -> List<Mark> {
   plan = plan_of(text)
@@ -62,9 +62,9 @@ fn traced(ink: Ink) -> List<Point> {
 }
 
 test "all ink is on the page, and each intersection's dot is on the ink of both shapes" (
-  moves: List<(Role, Move)>,
+  recipe: Recipe,
 ) {
-  plan = generated(moves)
+  plan = generated(recipe)
   marks = draw(plan, construct(plan))
   for id, mark in marks {
     expect traced(mark.ink)

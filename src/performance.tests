@@ -2,9 +2,9 @@ import vectors { vec2 }
 import ./drawing { on_circle }
 import ./figure { construct }
 import ./geometry { Point }
-import ./helpers { Move, generated, midpoint, plan_of, two_circles, two_points }
+import ./helpers { midpoint, plan_of, two_circles, two_points }
+import ./sketch { Recipe, generated }
 import ./motion { Track }
-import ./syntax { Role }
 import ./arcs
 
 fn staged(plan: Plan) -> (List<Mark>, Performance) {
@@ -23,9 +23,9 @@ fn poses<T: Copy>(track: Track<T>, span: Span) -> (T, T) {
 fn is_near(a: Point, b: Point) -> Bool { distance(a, b) < 1e-4 }
 
 test "ink appears only at an instrument's tip, and the compass keeps its width as it draws" (
-  moves: List<(Role, Move)>,
+  recipe: Recipe,
 ) {
-  (_, show) = staged(generated(moves))
+  (_, show) = staged(generated(recipe))
   for stroke in show.cues.flat_map(cue => cue.strokes) {
     match stroke.trace {
       :arc(circle, from, to) => {
@@ -50,9 +50,9 @@ test "ink appears only at an instrument's tip, and the compass keeps its width a
 }
 
 test "the strokes draw all of each mark, and a line's first stroke joins its two points" (
-  moves: List<(Role, Move)>,
+  recipe: Recipe,
 ) {
-  plan = generated(moves)
+  plan = generated(recipe)
   (marks, show) = staged(plan)
   for id, cue in show.cues {
     var drawn = 0.0
@@ -86,10 +86,8 @@ test "the strokes draw all of each mark, and a line's first stroke joins its two
   }
 }
 
-test "all that a step uses is on the page throughout it, and only helpers fade" (
-  moves: List<(Role, Move)>,
-) {
-  plan = generated(moves)
+test "all that a step uses is on the page throughout it, and only helpers fade" (recipe: Recipe) {
+  plan = generated(recipe)
   (marks, show) = staged(plan)
   for id, cue in show.cues {
     action = plan.steps[id].action

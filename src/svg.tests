@@ -1,8 +1,9 @@
 import vectors { vec2 }
 import ./figure { construct }
 import ./geometry { Circle }
-import ./helpers { Move, generated, midpoint, plan_of, two_points }
-import ./syntax { Mistake, Role }
+import ./helpers { midpoint, plan_of, two_points }
+import ./sketch { Recipe, generated }
+import ./syntax { Mistake }
 
 fn svg_of(text: Str, title: Text? = none) -> Text {
   plan = plan_of(text)
@@ -40,8 +41,8 @@ test "long text is wrapped" {
   expect wrap("", 5) == []
 }
 
-test "any construction can be animated, with only real numbers" (moves: List<(Role, Move)>) {
-  plan = generated(moves)
+test "any construction can be animated, with only real numbers" (recipe: Recipe) {
+  plan = generated(recipe)
   figure = construct(plan)
   svg = animation(plan, figure, drawing.draw(plan, figure), Options {
     title: none,

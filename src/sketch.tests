@@ -1,0 +1,232 @@
+// Generates constructions. A sketch refers to objects by position and never by name, so it says
+// what a script should mean without sharing the way that the script's names are looked up.
+import random { Rng }
+import ./figure { construct }
+import ./geometry { Extent }
+import ./helpers { plan_of }
+import ./plan { Plan }
+import ./syntax { Choice, Role, Rule }
+
+// A seed stands in for the lines, which generated lists seldom arrange into methods that get used.
+pub data Recipe { seed: u32, length: Length }
+type Length = Int where 0 <= it <= 25
+
+// The position of a name among its block's slots.
+pub type SlotId = Int
+pub data Slot { name: Text, is_point: Bool }
+
+pub type Move =
+  | point(F64, F64)
+  | straight(Extent, SlotId, SlotId)
+  | circle(SlotId, SlotId, SlotId)
+  | cross(SlotId, SlotId, Choice<SlotId>?)
+  | call(method: Int, arguments: List<SlotId>)
+
+// A line names the slots in `gives`, and has a caption if it mentions any.
+pub data Line {
+  role: Role = :unstated,
+  gives: List<SlotId>,
+  move: Move,
+  mentions: List<SlotId> = [],
+}
+
+// A method, or the top level. A method's first slots are its parameters.
+pub data Block {
+  slots: List<Slot>,
+  parameter_count: Int = 0,
+  lines: List<Line> = [],
+  results: List<SlotId> = [],
+}
+
+pub data Sketch { methods: List<Block> = [], main: Block }
+
+// Every block draws on the same few names, so most mean different things in different blocks.
+const names: List<Text> = ["A", "B", "C", "P", "Q", "P1", "A'", "c", "d", "l"]
+
+// Methods that use methods multiply their steps.
+const max_steps = 70
+
+// A line that would stop the construction is left out, unless it's the last, so that constructions
+// get long and some of them stop.
+pub fn generated(recipe: Recipe) -> Plan { sketched(recipe).plan() }
+
+// With `can_stop`, no line is left out for what the code under test makes of it.
+pub fn sketched(recipe: Recipe, can_stop: Bool = false) -> Sketch {
+  var rng = random.new(u64(recipe.seed)), sketch = Sketch { main: opening() }
+  for _ in 0..min(rng.below(4), recipe.length) { sketch.add_method(edit rng, can_stop) }
+  for at in 0..recipe.length {
+    var longer = copy sketch
+    longer.main.add_line(edit rng, sketch.methods)
+    if longer.is_usable(can_stop or at == recipe.length - 1) { sketch = longer }
+  }
+
+  sketch
+}
+
+// Three points and two circles, in slots 0 to 4.
+fn opening() -> Block {
+  Block {
+    slots: ["A", "B", "c", "d", "C"].map(name => Slot { name, is_point: name is not "c" | "d" }),
+    lines: [
+      Line { gives: [0], move: :point(0.0, 0.0) },
+      Line { gives: [1], move: :point(4.0, 0.0) },
+      Line { gives: [2], move: :circle(0, 0, 1) },
+      Line { gives: [3], move: :circle(1, 1, 0) },
+      Line { gives: [4], move: :cross(2, 3, Choice { rule: :upper, points: [] }) },
+    ],
+  }
+}
+
+fn Sketch.is_usable(self, can_stop: Bool) -> Bool {
+  plan = @plan()
+  plan.steps.size <= max_steps and (can_stop or construct(plan).stop is none)
+}
+
+// Each line of the method is tried on the opening's objects, though other calls may still stop.
+fn Sketch.add_method(edit self, edit rng: Rng, can_stop: Bool) {
+  var arguments: List<SlotId> = [0, 1] + rng.sample([2, 4], rng.below(3))
+  rng.shuffle(edit arguments)
+  var method = Block { slots: [], parameter_count: arguments.size }, main = opening()
+  for argument in arguments { _ = method.add_slot(edit rng, main.slots[argument].is_point) }
+  main.lines.push(Line { gives: [], move: :call(@methods.size, arguments) })
+
+  for _ in 0..rng.between(2, 9) {
+    var longer = copy method
+    longer.add_line(edit rng, @methods)
+    if Sketch { methods: @methods + [longer], main }.is_usable(can_stop) { method = longer }
+  }
+
+  locals = method.lines.flat_map(line => line.gives)
+  method.results = rng.sample(locals, min(locals.size, rng.below(3)))
+  @methods.push(method)
+}
+
+fn Block.add_line(edit self, edit rng: Rng, methods: [Block]) {
+  move = @any_move(edit rng, methods)
+  is_named = rng.chance(0.8)
+  kinds: List<Bool> = match move {
+    :point(_, _) => [true]
+    :cross(_, _, _) => List.filled(rng.between(1, 2), true)
+    :straight(_, _, _) | :circle(_, _, _) | :call(_, _) if not is_named => []
+    :straight(_, _, _) | :circle(_, _, _) => [false]
+    :call(method, _) => methods[method].results.map(slot => methods[method].slots[slot].is_point)
+  }
+
+  gives = kinds.map(is_point => @add_slot(edit rng, is_point))
+  mentions = List.filled_by(max(0, rng.between(-4, 2)), _ => rng.below(@slots.size))
+  role: Role = if rng.chance(0.6) { :unstated } else if rng.chance(0.5) { :kept } else { :helper }
+  @lines.push(Line { role, gives, move, mentions })
+}
+
+fn Block.any_move(self, edit rng: Rng, methods: [Block]) -> Move {
+  has_shape = @slots.any(slot => not slot.is_point)
+  (a, b) = @any_pair(edit rng, true)
+  match rng.below(12) {
+    0 => :point(F64(rng.below(9)), F64(rng.below(7)))
+    1..=4 if has_shape => {
+      (first, second) = @any_pair(edit rng, false)
+      rule = Rule.all.get(rng.below(Rule.all.size + 4)) else return :cross(first, second, none)
+      :cross(first, second, Choice { rule, points: copy [a, b][..rule.point_count] })
+    }
+    5..=7 if not methods.is_empty() => {
+      method = rng.below(methods.size)
+      parameters = methods[method].slots[..methods[method].parameter_count]
+      if not has_shape and parameters.any(slot => not slot.is_point) { return :circle(a, a, b) }
+      :call(method, parameters.map(slot => @any_slot(edit rng, slot.is_point)))
+    }
+    1 | 5 | 8 | 9 => :straight(Extent.all[rng.below(Extent.all.size)], a, b)
+    else => :circle(if rng.chance(0.6) { a } else { @any_slot(edit rng, true) }, a, b)
+  }
+}
+
+fn Block.any_slot(self, edit rng: Rng, is_point: Bool) -> SlotId {
+  loop {
+    slot = rng.below(@slots.size)
+    if @slots[slot].is_point == is_point { return slot }
+  }
+}
+
+// The two are seldom the same.
+fn Block.any_pair(self, edit rng: Rng, is_point: Bool) -> (SlotId, SlotId) {
+  first = @any_slot(edit rng, is_point)
+  tries = List.filled_by(3, _ => @any_slot(edit rng, is_point))
+  (first, tries.first_where(slot => slot != first) else first)
+}
+
+fn Block.add_slot(edit self, edit rng: Rng, is_point: Bool) -> SlotId {
+  free = names.filter(name => @slots.all(slot => slot.name != name))
+  @slots.push(Slot { name: rng.choice(free) else "x{@slots.size}", is_point })
+  @slots.size - 1
+}
+
+pub fn Sketch.plan(self) -> Plan { plan_of(@script()) }
+
+pub fn Sketch.script(self) -> Text {
+  var text = @main.body()
+  for at, method in @methods {
+    parameters = method.names_of(List.filled_by(method.parameter_count, slot => slot))
+    results = if method.results.is_empty() { "" } else { " -> {method.names_of(method.results)}" }
+    text.add("method m{at}({parameters}){results} \{\n{method.body()}}\n")
+  }
+
+  text
+}
+
+fn Block.names_of(self, slots: [SlotId], separator: Str = ", ") -> Text {
+  slots.map(slot => @slots[slot].name).join(separator)
+}
+
+fn Block.body(self) -> Text {
+  var text = ""
+  for line in @lines {
+    if line.role == :kept { text.add("keep ") }
+    if line.role == :helper { text.add("helper ") }
+    if not line.gives.is_empty() { text.add("{@names_of(line.gives)} = ") }
+    text.add(match line.move {
+      :point(x, y) => "point({x}, {y})"
+      :straight(extent, a, b) => "{extent.name}({@names_of([a, b])})"
+      :circle(center, from, to) if center == from => "circle({@names_of([center, to])})"
+      :circle(center, from, to) => "circle({@names_of([center, from, to])})"
+      :cross(a, b, none) => "intersect({@names_of([a, b])})"
+      :cross(a, b, some(choice)) => {
+        "intersect({@names_of([a, b])}) {choice.rule.words} {@names_of(choice.points, " ")}"
+      }
+      :call(method, arguments) => "m{method}({@names_of(arguments)})"
+    })
+
+    if not line.mentions.is_empty() { text.add(" \"See \{{@names_of(line.mentions, "}, \{")}}\"") }
+    text.add("\n")
+  }
+
+  text
+}
+
+test "generated constructions carry out every kind of step, and stop in every common way" {
+  var seen = Set<Text>()
+  for seed in 0..60 {
+    plan = generated(Recipe { seed: u32(seed), length: Length(6 + seed % 14) })
+    figure = construct(plan)
+    seen.add(if figure.stop is some(stop) { "{stop}".cut('(').0 } else { "finished" })
+    for id, step in plan.steps[..figure.objects.size] {
+      if step.action is :intersect(_, _, pick) {
+        seen.add(if pick is :chosen(choice) { choice.rule.name } else { "{pick}" })
+      }
+
+      if plan.notes.has(id) { seen.add("caption") }
+      call = plan.calls[step.call else continue]
+      if call.parent is some(parent)
+          and plan.calls[..parent].any(it => it.method == plan.calls[parent].method) {
+        seen.add("a method inside a repeated one")
+      }
+    }
+  }
+
+  for kind in ["new", "first", "caption", "a method inside a repeated one"] {
+    expect seen.has(kind)
+  }
+
+  for rule in Rule.all { expect seen.has(rule.name) }
+  for end in ["finished", "miss", "overlap", "same_point", "none_fits", "both_fit"] {
+    expect seen.has(end)
+  }
+}
