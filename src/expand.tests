@@ -1,4 +1,6 @@
+import vectors { vec2 }
 import ./helpers { midpoint, plan_of, two_circles, two_points }
+import ./sketch { Block, Line, Recipe, Sketch, sketched }
 
 fn complaint(text: Str) -> Text {
   _ = plan_of(text) catch e { return "{e.location.line}: {e.message}" }
@@ -81,4 +83,117 @@ test "a caption can name only what exists by the end of its line" {
   expect complaint("A = point(0, 0) \"\{A} and \{B}\"; B = point(1, 0)")
     == "1: B hasn't been constructed yet"
   expect complaint("A = point(0, 0) \"\{A\"") == "1: a `\{` in the caption isn't closed"
+}
+
+// What README.md and NOTES.md say that a step should come to. `name` is the one that was written
+// furthest out, and `is_teachers` says whether that was at the top level.
+data Expected { action: Action, mentions: List<Id> = [], wish: Wish }
+data Wish { name: Text?, is_teachers: Bool, role: Role }
+
+// Expands a block by its slots, with no names to look up. Returns the object in each slot.
+fn model(
+  sketch: Sketch,
+  block: Block,
+  arguments: [Id],
+  call_role: Role?,  // none at the top level
+  for_results: [Wish],
+  edit steps: List<Expected>,
+) -> List<Id> {
+  var ids = copy arguments
+  for line in block.lines {
+    role = if call_role == :helper or line.role == :unstated {
+      call_role else Role.unstated
+    } else {
+      line.role
+    }
+
+    unnamed = Wish { name: none, is_teachers: false, role }
+    wishes = line.gives.map(slot => {
+      if block.results.find(slot) is some(at) { return for_results[at] }
+      is_working_mark = call_role is not none and line.role == :unstated
+      Wish {
+        name: block.slots[slot].name,
+        is_teachers: call_role is none,
+        role: if is_working_mark { :helper } else { role },
+      }
+    })
+
+    start = steps.size
+    if line.move is :call(index, given) {
+      method = sketch.methods[index]
+      passed = if wishes.is_empty() {
+        method.results.map(slot => Wish { ..unnamed, name: method.slots[slot].name })
+      } else {
+        wishes
+      }
+
+      inner_role = if wishes.is_empty() {
+        role
+      } else {
+        wishes.map(wish => wish.role).first_where(it => it != :helper) else Role.helper
+      }
+
+      inner = model(sketch, method, given.map(slot => ids[slot]), inner_role, passed, edit steps)
+      for at in 0..line.gives.size { ids.push(inner[method.results[at]]) }
+    } else {
+      for at, action in actions_of(line, ids, start) {
+        if at < line.gives.size { ids.push(steps.size) }
+        steps.push(Expected { action, wish: wishes.get(at) else unnamed })
+      }
+
+      for edit step in steps[start..] { step.mentions = line.mentions.map(slot => ids[slot]) }
+    }
+  }
+
+  ids
+}
+
+fn actions_of(line: Line, ids: [Id], next: Id) -> List<Action> {
+  match line.move {
+    :point(x, y) => [:point(vec2(x, y))]
+    :straight(extent, a, b) => [:straight(extent, ids[a], ids[b])]
+    :circle(center, from, to) => [:circle(ids[center], ids[from], ids[to])]
+    :cross(a, b, choice) => {
+      pick: Pick = match choice {
+        some(it) => :chosen(Choice { rule: it.rule, points: it.points.map(slot => ids[slot]) })
+        none => if line.gives.size == 1 { :new } else { :first }
+      }
+
+      other = Pick.chosen(Choice { rule: :other, points: [next] })
+      [pick, other][..line.gives.size].map(it => Action.intersect(ids[a], ids[b], it))
+    }
+    :call(_, _) => panic("a call isn't a step")
+  }
+}
+
+test "a name leads to the right object, through nested and repeated methods" (
+  recipe: Recipe,
+  can_stop: Bool,
+) {
+  sketch = sketched(recipe, can_stop)
+  plan = sketch.plan()
+  var expected = List<Expected>()
+  _ = model(sketch, sketch.main, [], none, [], edit expected)
+
+  expect plan.steps.map(step => step.action) == expected.map(it => it.action)
+  expect plan.steps.map(step => step.role) == expected.map(it => it.wish.role)
+  for id, Expected { action, mentions, wish } in expected {
+    label = plan.steps[id].label
+    if wish.is_teachers {
+      expect label == wish.name
+    } else if action.makes_point() {
+      expect label is some(text) and wish.name is some(name) and is_numbered(text, name)
+    } else {
+      expect label is none
+    }
+
+    words = "See {mentions.map(it => captions.name_of(plan, it)).join(", ")}"
+    expect plan.notes.get(id)?.mentions == if mentions.is_empty() { none } else { some(mentions) }
+    if plan.notes.get(id) is some(note) { expect note.text == words }
+  }
+}
+
+fn is_numbered(label: Str, name: Str) -> Bool {
+  number = label.strip_prefix(name) else return false
+  not number.is_empty() and number.char_list().all(c => c is '₀'..='₉')
 }

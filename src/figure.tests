@@ -1,4 +1,5 @@
 import ./helpers { plan_of, two_points }
+import ./sketch { Block, Recipe, Sketch, sketched }
 
 // The circles cross at (4, 3) and (4, -3).
 const crossing =
@@ -110,4 +111,32 @@ fn runs(shape: Shape, through: Point, direction: Point) -> Bool {
   shape is :straight(line)
     and coincide(line.start, through)
     and line.direction().cross(direction).abs() < 1e-9
+}
+
+// Returns the same construction, written so that it's worked out another way: the given points are
+// moved and scaled, which changes the rounding, and each intersection names its shapes in the other
+// order. That's left alone for `P, Q =` with no rule, where the order says which point is which.
+fn rewritten(take sketch: Sketch) -> Sketch {
+  for edit method in sketch.methods { rewrite(edit method) }
+  rewrite(edit sketch.main)
+  sketch
+}
+
+fn rewrite(edit block: Block) {
+  for edit line in block.lines {
+    line.move = match line.move {
+      :point(x, y) => :point(0.7 * x + 0.3, 0.7 * y - 11.1)
+      :cross(a, b, choice) if choice is not none or line.gives.size == 1 => :cross(b, a, choice)
+      else => line.move
+    }
+  }
+}
+
+test "neither rounding nor the order of the shapes decides which point is taken" (recipe: Recipe) {
+  sketch = sketched(recipe)
+  (figure, other) = (construct(sketch.plan()), construct(rewritten(sketch).plan()))
+  expect figure.stop == other.stop and figure.objects.size == other.objects.size
+  for id, object in figure.objects {
+    if object is :point(point) { expect distance(point, other.point(id)) < 1e-7 }
+  }
 }
