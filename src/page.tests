@@ -1,0 +1,206 @@
+// Checks the rules of NOTES.md on the SVG that's written, as a viewer plays it.
+import vectors { vec2 }
+import ./drawing
+import ./figure { construct }
+import ./geometry { Point, distance }
+import ./lookahead
+import ./plan { Id, Plan }
+import ./sketch { Recipe, generated }
+import ./svg
+import ./viewer { Animation, Document }
+
+// When something starts to appear, is fully there, starts to fade and is gone. The last two are
+// infinite if it stays.
+data Showing { appears: F64, whole: F64, fades: F64, gone: F64 }
+
+data Card { showing: Showing, number: Text?, words: List<Text> }
+data Stroke { points: List<Point>, start: F64, end: F64, element: Size }
+data Label { text: Text, middle: Point, showing: Showing }
+
+// All that one step leaves on the page. A dot has no strokes.
+data Drawn { dot: Point?, strokes: List<Stroke>, showing: Showing, label: Label? }
+
+// There's a card for each step that was drawn, and then one for the end.
+data Page { document: Document, cards: List<Card>, drawn: List<Drawn> }
+
+fn page_of(plan: Plan) -> Page {
+  figure = construct(plan)
+  options = svg.Options { title: "A title", speed: 1.0, repeats: false }
+  document = viewer.load(svg.animation(plan, figure, drawing.draw(plan, figure), options))
+  labels = document.find_all(it => it.has_class("label")).map(at => label_at(document, at))
+  drawn = List.filled_by(
+    figure.objects.size,
+    id => drawn_by(document, id, labels.filter(it => plan.steps[id].label == it.text)),
+  )
+
+  // The page has no dot, ink or label but those of the steps that were carried out.
+  expect document.find_all(it => it.has_class("dot")).size == drawn.count(it => it.dot is not none)
+  expect document.find_all(it => it.has_class("ink")).size == drawn.sum(it => it.strokes.size)
+  expect labels.size == drawn.count(it => it.label is not none)
+
+  cards = document.find_all(it => it.has_class("card")).map(at => card_at(document, at))
+  Page { document, cards, drawn }
+}
+
+fn drawn_by(document: Document, id: Id, labels: [Label]) -> Drawn {
+  dot = document.find_all(it => it.attributes.get("id") == "point-{id + 1}").first()
+  paths = document.find_all(it => it.has_class("step-{id + 1}"))
+  showing = showing_of(document, dot else paths[0])
+  expect paths.all(at => showing_of(document, at) == showing) and labels.size <= 1
+  Drawn {
+    dot: dot.map(
+      at => vec2(document.elements[at].number("cx"), document.elements[at].number("cy"))
+    ),
+    strokes: paths.map(at => stroke_at(document, at)),
+    showing,
+    label: labels.first(),
+  }
+}
+
+// Nothing flickers, and a viewer that can't animate shows each thing as it ends.
+fn showing_of(document: Document, element: Size) -> Showing {
+  Animation { times, values, .. } = document.opacity(element)
+  first = values.find([1.0]) else panic("it's never shown")
+  last = values.find_last_where(it => it == [1.0]) else panic("it's never shown")
+  for at, value in values {
+    expect value == [if first <= at <= last { 1.0 } else { 0.0 }]
+  }
+
+  group = if document.elements[element].tag == "g" {
+    element
+  } else {
+    document.elements[element].parent else panic("it has no group")
+  }
+
+  expect [document.elements[group].number("opacity")] == values[values.size - 1]
+
+  gone = times.get(last + 1) else F64.infinity()
+  fades = if gone == F64.infinity() { gone } else { times[last] }
+  Showing { appears: times[first - 1], whole: times[first], fades, gone }
+}
+
+// A stroke is one dash as long as its path, which is out of sight while its offset is 1 or more.
+fn stroke_at(document: Document, element: Size) -> Stroke {
+  path = document.elements[element]
+  expect path.attributes["pathLength"] == "1" and path.attributes["stroke-dasharray"] == "1 2"
+  [Animation { property, times, values, .. }] = path.animations else panic("expected one animation")
+  done = values.find([0.0]) else panic("the stroke is never finished")
+  expect property == "stroke-dashoffset"
+  expect values[..done].all(it => 1.0 <= it[0] < 2.0) and values[done..].all(it => it == [0.0])
+  Stroke {
+    points: viewer.traced(path.attributes["d"]),
+    start: times[done - 1],
+    end: times[done],
+    element,
+  }
+}
+
+// The middle of a letter is about 6 pixels above its baseline.
+fn label_at(document: Document, at: Size) -> Label {
+  element = document.elements[at]
+  middle = vec2(element.number("x"), element.number("y") - 6.0)
+  Label { text: element.text, middle, showing: showing_of(document, at) }
+}
+
+fn card_at(document: Document, at: Size) -> Card {
+  texts = document.find_all(it => it.parent == at).map(it => document.elements[it])
+  caption = texts.filter(it => it.has_class("caption")).map(it => it.text).join(" ")
+  Card {
+    showing: showing_of(document, at),
+    number: texts.first_where(it => it.has_class("number"))?.text,
+    words: caption.words().map(word => "{word.trim_chars(punctuation)}"),
+  }
+}
+
+const punctuation = ascii_set(".,:")
+
+fn Drawn.finished_at(self) -> F64 {
+  var time = max(@showing.whole, @label?.showing.whole else 0.0)
+  for stroke in @strokes { time = max(time, stroke.end) }
+  time
+}
+
+test "each step is drawn under its own number, from objects that are finished" (recipe: Recipe) {
+  plan = generated(recipe)
+  page = page_of(plan)
+  for id, drawn in page.drawn {
+    card = page.cards[id]
+    expect card.number == "{id + 1}"
+    expect card.showing.gone == page.cards[id + 1].showing.appears
+    expect card.showing.appears <= drawn.showing.appears and drawn.finished_at() < card.showing.gone
+
+    // If the compass is in place already, a stroke can start while its mark is still fading in.
+    expect drawn.strokes.all(
+      it => drawn.showing.appears <= it.start and drawn.showing.whole < it.end
+    )
+
+    action = plan.steps[id].action
+    for used in action.points_used() + action.shapes_used() {
+      expect page.drawn[used].finished_at() < card.showing.appears
+      expect page.drawn[used].showing.fades >= card.showing.gone
+    }
+  }
+}
+
+test "a construction that stops ends on that step's number, with all that it uses" (
+  recipe: Recipe,
+) {
+  plan = generated(recipe)
+  page = page_of(plan)
+  count = page.drawn.size
+  expect page.cards.size == count + 1 and page.cards[count].showing.fades == F64.infinity()
+  expect page.cards[count].words.has("stops") == (count < plan.steps.size)
+  if plan.steps.get(count) is some(step) {
+    expect page.cards[count].number == "{count + 1}"
+    for used in step.action.points_used() + step.action.shapes_used() {
+      expect page.drawn[used].showing.fades == F64.infinity()
+    }
+  }
+}
+
+test "each label is written once, and comes and goes with its own mark" (recipe: Recipe) {
+  plan = generated(recipe)
+  page = page_of(plan)
+  for id, drawn in page.drawn {
+    expect drawn.label?.text == plan.steps[id].label
+    label = drawn.label else continue
+    expect drawn.strokes.all(stroke => stroke.end <= label.showing.appears)
+    if drawn.dot is not none { expect label.showing == drawn.showing }
+    expect (label.showing.fades, label.showing.gone) == (drawn.showing.fades, drawn.showing.gone)
+  }
+}
+
+test "a helper fades as the caption of its last use goes, and any other mark stays" (
+  recipe: Recipe,
+) {
+  plan = generated(recipe)
+  page = page_of(plan)
+  (helpers, last_uses) = (lookahead.helpers(plan), lookahead.last_uses(plan))
+  for id, drawn in page.drawn {
+    if helpers[id] and last_uses[id] < page.drawn.size {
+      expect drawn.showing.fades == page.cards[last_uses[id]].showing.gone
+      expect drawn.showing.gone - drawn.showing.fades <= 1.0
+    } else {
+      expect drawn.showing.fades == F64.infinity()
+    }
+  }
+}
+
+// This goes by the words on the page, and not by the plan's idea of what a step uses.
+test "no caption names a mark that has faded" (recipe: Recipe) {
+  page = page_of(generated(recipe))
+  labels = page.drawn.filter_map(drawn => drawn.label)
+  texts = Set.of(labels.map(label => label.text))
+  for card in page.cards {
+    for label in labels.filter(it => card.words.any(word => names(word, it.text, texts))) {
+      expect label.showing.fades >= card.showing.gone
+    }
+  }
+}
+
+// A word may be one label, or two that are run together, as in "line AB".
+fn names(word: Str, label: Str, labels: Set<Text>) -> Bool {
+  word == label
+    or (word.strip_prefix(label) is some(rest) and labels.has(rest))
+    or (word.strip_suffix(label) is some(rest) and labels.has(rest))
+}
