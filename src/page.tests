@@ -1,8 +1,10 @@
 // Checks the rules of NOTES.md on the SVG that's written, as a viewer plays it.
+import math { tau }
 import vectors { vec2 }
 import ./drawing
 import ./figure { construct }
 import ./geometry { Point, distance }
+import ./helpers { plan_of, two_circles }
 import ./lookahead
 import ./plan { Id, Plan }
 import ./sketch { Recipe, generated }
@@ -203,4 +205,143 @@ fn names(word: Str, label: Str, labels: Set<Text>) -> Bool {
   word == label
     or (word.strip_prefix(label) is some(rest) and labels.has(rest))
     or (word.strip_suffix(label) is some(rest) and labels.has(rest))
+}
+
+fn Drawn.at(self) -> Point { @dot else panic("expected a dot") }
+
+fn Drawn.ink(self) -> List<Point> { @strokes.flat_map(stroke => stroke.points) }
+
+// The points of a stroke are up to a pixel apart.
+fn Drawn.passes_through(self, point: Point) -> Bool { @ink().any(it => distance(it, point) < 0.52) }
+
+// The given points fix the page's scale and position, so they're compared with the furthest two.
+fn check_given_points(plan: Plan, page: Page) {
+  var pairs = List<(Point, Point)>()
+  for id, drawn in page.drawn {
+    if plan.steps[id].action is :point(given) { pairs.push((given * vec2(1.0, -1.0), drawn.at())) }
+  }
+
+  first = pairs[0]
+  furthest = pairs.max_by(pair => distance(pair.0, first.0)) else first
+  scale = distance(furthest.1, first.1) / distance(furthest.0, first.0)
+  for (given, dot) in pairs {
+    expect distance(dot, first.1 + (given - first.0) * scale) < 0.01
+  }
+}
+
+fn check_shapes(plan: Plan, page: Page) {
+  for id, drawn in page.drawn {
+    match plan.steps[id].action {
+      :point(_) => {}
+      :straight(extent, start, end) => {
+        (a, b) = (page.drawn[start].at(), page.drawn[end].at())
+        expect drawn.passes_through(a) and drawn.passes_through(b)
+
+        // The ink is straight, and only runs past the ends that its kind of shape does.
+        for point in drawn.ink() {
+          (to_a, to_b, between) = (distance(point, a), distance(point, b), distance(a, b))
+          expect (to_a + to_b).is_near(between, 0.01)
+            or (extent != :segment and (to_a - to_b).is_near(between, 0.01))
+            or (extent == :line and (to_b - to_a).is_near(between, 0.01))
+        }
+      }
+      :circle(center, from, to) => {
+        radius = distance(page.drawn[from].at(), page.drawn[to].at())
+        expect drawn.ink().all(it => distance(it, page.drawn[center].at()).is_near(radius, 0.01))
+      }
+      :intersect(first, second, _) => {
+        expect page.drawn[first].passes_through(drawn.at())
+        expect page.drawn[second].passes_through(drawn.at())
+      }
+    }
+  }
+}
+
+// An arc runs 30 pixels past a crossing, or less on a small circle, and small gaps are closed.
+fn check_arcs(plan: Plan, page: Page) {
+  helpers = lookahead.helpers(plan)
+  at_fault: List<Id> = plan.steps.get(page.drawn.size)?.action.shapes_used() else []
+  for id, drawn in page.drawn {
+    :circle(center_id, _, _) = plan.steps[id].action else continue
+    (center, ink) = (page.drawn[center_id].at(), drawn.ink())
+    crossings = List
+      .filled_by(page.drawn.size, at => at)
+      .filter(at => plan.steps[at].action.shapes_used().has(id))
+      .map(at => page.drawn[at].at())
+
+    if helpers[id] and not crossings.is_empty() and not at_fault.has(id) {
+      expect ink.all(point => crossings.any(crossing => distance(point, crossing) < 45.1))
+
+      // The arc is seen to cross on both sides, and doesn't just end at the point.
+      overhang = min(0.5, 29.0 / distance(center, ink[0]))
+      for crossing in crossings {
+        for angle in [-overhang, overhang] {
+          expect drawn.passes_through(turned(crossing, center, angle))
+        }
+      }
+    } else {
+      for twelfth in 0..12 {
+        expect drawn.passes_through(turned(ink[0], center, tau * F64(twelfth) / 12.0))
+      }
+    }
+  }
+}
+
+fn turned(point: Point, center: Point, radians: F64) -> Point {
+  center + (point - center).rotate(vec2(radians.cos(), radians.sin()))
+}
+
+// Follows each stroke, and the joints of the instrument that draws it.
+fn check_tips(plan: Plan, page: Page) {
+  document = page.document
+  for id, drawn in page.drawn {
+    name = if plan.steps[id].action is :circle(_, _, _) { "compass-tip" } else { "pencil-tip" }
+    for stroke in drawn.strokes {
+      tip = document.find_all(it => it.attributes.get("id") == name)[0]
+      for share in [0.01, 0.3, 0.8, 0.99] {
+        time = stroke.start + (stroke.end - stroke.start) * share
+        done = max(0.0, 1.0 - document.elements[stroke.element].animations[0].at(time)[0])
+        end = document.on_screen(stroke.element, stroke.point_at(done), time)
+        expect distance(document.on_screen(tip, vec2(0.0, 0.0), time), end) < 2.0
+        expect document.opacity(tip).at(time) == [1.0]
+      }
+    }
+  }
+}
+
+// The pieces of a stroke are all of one length, so its points are evenly spaced.
+fn Stroke.point_at(self, share: F64) -> Point {
+  last = @points.size - 1
+  @points[(share * F64(last)).round().to_int(0, last) else panic("a share is from 0 to 1")]
+}
+
+fn check_picture(plan: Plan) {
+  page = page_of(plan)
+  check_given_points(plan, page)
+  check_shapes(plan, page)
+  check_arcs(plan, page)
+  check_tips(plan, page)
+}
+
+test "the dots, lines and arcs are where their steps say, and are drawn by a tip" (recipe: Recipe) {
+  check_picture(generated(recipe))
+}
+
+const standard_methods: Str = embed "../examples/methods.geo"
+const examples = embed "../examples/"
+
+test "so are those of the examples" {
+  for (name, bytes) in examples {
+    if name != "methods.geo" {
+      check_picture(plan_of(bytes.utf8_lossy() + standard_methods))
+    }
+  }
+}
+
+test "so are circles that are tiny on the page, and arcs that pass through angle zero" {
+  far = "D = point({each("8", "400", "40000", "4000000")}, 1)"
+  check_picture(plan_of("""
+    {two_circles}; P, Q = intersect(c, d); {far}; l = line(A, D); R, S = intersect(l, c)
+    e = circle(A, D); m = line(A, B); T = intersect(m, e) rightmost
+    """))
 }
