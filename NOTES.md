@@ -12,7 +12,8 @@
 
 ## Rules that must always hold
 1. No step uses a point, a line or a circle before it has been constructed.
-2. Every label names exactly one object, however often a method is used.
+2. Every label names exactly one object, however often a method is used. On the page, it's nearer to
+   that object than to any other dot that's showing, or else it has a pointer to it.
 3. A trimmed arc still includes every intersection that's later taken from it.
 4. Shapes that fail to meet stop the construction at that numbered step, and nothing after it is drawn.
 5. The command never guesses between two intersections that fit the step equally well.
@@ -29,7 +30,10 @@
   left looking from the first circle's center to the second's. If the shapes meet once, Q's step stops.
 - A point is "already on" a shape if it was taken from it, or is one of the two that gave its direction
   or its radius. That includes points that have faded.
-- Two labels may name points that lie at the same place.
+- Two labels may name points that lie at the same place. Dots within 2 pixels can count as one spot,
+  and then either's label may be nearer to the other.
+- A label that has no room beside its mark stands further off, with a dotted gray pointer. The pointer
+  is part of the label, so no instrument draws it.
 - A method sees only its parameters and its own labels. It may be defined after it's used, can't use
   itself, and has its labels checked only when it's used.
 - A method's unnamed and `keep` marks stay, unless the call itself is a helper. The caller decides

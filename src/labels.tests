@@ -8,7 +8,7 @@ fn offsets(text: Str) -> List<Point> {
   var found = List<Point>()
   for id, spot in place(plan, marks) {
     expect (spot is none) == (plan.steps[id].label is none)
-    if marks[id].ink is :dot(dot) and spot is some(middle) { found.push(middle - dot) }
+    if marks[id].ink is :dot(dot) and spot?.middle is some(middle) { found.push(middle - dot) }
   }
 
   found

@@ -17,7 +17,7 @@ data Showing { appears: F64, whole: F64, fades: F64, gone: F64 }
 
 data Card { showing: Showing, number: Text?, words: List<Text> }
 data Stroke { points: List<Point>, start: F64, end: F64, element: Size }
-data Label { text: Text, middle: Point, showing: Showing }
+data Label { text: Text, middle: Point, pointer: List<Point>, showing: Showing }
 
 // All that one step leaves on the page. A dot has no strokes.
 data Drawn { dot: Point?, strokes: List<Stroke>, showing: Showing, label: Label? }
@@ -101,7 +101,10 @@ fn stroke_at(document: Document, element: Size) -> Stroke {
 fn label_at(document: Document, at: Size) -> Label {
   element = document.elements[at]
   middle = vec2(element.number("x"), element.number("y") - 6.0)
-  Label { text: element.text, middle, showing: showing_of(document, at) }
+  pointer = document
+    .find_all(it => it.parent == element.parent and it.has_class("pointer"))
+    .flat_map(path => viewer.traced(document.elements[path].attributes["d"]))
+  Label { text: element.text, middle, pointer, showing: showing_of(document, at) }
 }
 
 fn card_at(document: Document, at: Size) -> Card {
@@ -344,4 +347,70 @@ test "so are circles that are tiny on the page, and arcs that pass through angle
     {two_circles}; P, Q = intersect(c, d); {far}; l = line(A, D); R, S = intersect(l, c)
     e = circle(A, D); m = line(A, B); T = intersect(m, e) rightmost
     """))
+}
+
+// A label is beside its own mark and nearer to it than to any other dot, or else it points to it.
+// Returns the labels that point.
+fn check_labels(plan: Plan) -> List<Text> {
+  page = page_of(plan)
+  var pointing = List<Text>()
+  for drawn in page.drawn {
+    label = drawn.label else continue
+    half_width = 6.0 * F64(label.text.char_count())
+    own: List<Point> = if drawn.dot is some(dot) { [dot] } else { drawn.ink() }
+    expect 0.0 < label.middle.x < drawing.page_width and 0.0 < label.middle.y < drawing.page_height
+    if label.pointer is [start, .., end] {
+      expect distance(start, label.middle) < half_width + 10.0 and distance(start, end) > 12.0
+      expect own.any(point => distance(point, end) < 0.52)
+      pointing.push(label.text)
+      continue
+    }
+
+    reach = own.map(point => distance(point, label.middle)).min() else panic("a mark has ink")
+    expect reach < half_width + 30.0
+    for other in page.drawn {
+      dot = other.dot else continue
+      is_shown =
+        other.showing.appears < label.showing.gone and label.showing.appears < other.showing.gone
+      if not is_shown { continue }
+      match drawn.dot {
+        some(named) if distance(dot, named) < 2.0 => {}
+        some(named) =>
+          expect distance(dot, label.middle) > reach + min(3.0, distance(dot, named) / 4.0)
+        none => expect distance(dot, label.middle) > reach + 10.0
+      }
+    }
+  }
+
+  pointing
+}
+
+test "no label seems to name another point" (recipe: Recipe) { _ = check_labels(generated(recipe)) }
+
+// The labels E, H, Y and Z were once nearer to other dots than to their own.
+const nine_point_circle = """
+  A = point(0, 0); B = point(7, 0); C = point(1, 4)
+  a = segment(B, C); b = segment(C, A); c = segment(A, B)
+  D = midpoint(B, C); E = midpoint(C, A); F = midpoint(A, B)
+  ha = drop_perpendicular(A, B, C); hb = drop_perpendicular(B, C, A); hc = drop_perpendicular(C, A, B)
+  H = intersect(ha, hb); X = intersect(ha, a); Y = intersect(hb, b); Z = intersect(hc, c)
+  helper l = perpendicular_bisector(D, E); helper m = perpendicular_bisector(E, F)
+  N = intersect(l, m); circle(N, D)
+  """
+
+test "the nine-point circle and the examples have room for each label beside its own mark" {
+  expect check_labels(plan_of("{nine_point_circle}; {standard_methods}")) == []
+  for (name, bytes) in examples {
+    if name != "methods.geo" {
+      expect check_labels(plan_of(bytes.utf8_lossy() + standard_methods)) == []
+    }
+  }
+}
+
+test "a point that's hemmed in gets a pointer, unless its neighbors have faded by then" {
+  ring = ["N = point(50, 1)", "S = point(50, -1)", "W = point(49, 0)", "E = point(51, 0)"]
+  ends = "A = point(0, 0); B = point(100, 0)"
+  expect check_labels(plan_of("{ends}; {ring.join("; ")}; O = point(50, 0)")) == ["O"]
+  faded = ring.map(line => "helper {line}").join("; ")
+  expect check_labels(plan_of("{ends}; {faded}; segment(A, B); O = point(50, 0)")) == []
 }

@@ -10,6 +10,7 @@ text { font-family: Georgia, 'Liberation Serif', serif; fill: #22303f }
 .number, .count, .label { text-anchor: middle }
 .label { font-size: 19px; font-style: italic; fill: currentColor }
 .label { stroke: #fdfaf2; stroke-width: 4; stroke-linejoin: round; paint-order: stroke }
+.pointer { stroke: #6b6252; stroke-width: 1; stroke-dasharray: 2 2 }
 .kept { color: #1d4e89; stroke-width: 2.4 }
 .helper { color: #b3552d; stroke-width: 1.5 }
 .ink, .glow { fill: none; stroke-linecap: round }

@@ -74,7 +74,14 @@ fn picture_of(playback: Playback, plan: Plan, marks: [Mark], cues: [Cue], finale
     cue = cues[id]
     if glows[id].keys.size > 1 { below.push(glow_of(playback, mark, cue, glows[id])) }
 
+    // A pointer goes under the dot that it ends at.
     var tags = List<Html>()
+    if places[id]?.pointer is some(pointer) {
+      tags.push("""
+        <path class="pointer" d="{path_of(:line(pointer.from, pointer.to))}"/>
+        """)
+    }
+
     if mark.ink is :dot(at) {
       tags.push("""
         <circle class="dot" id="point-{id + 1}" cx="{number(at.x)}" cy="{number(at.y)}" r="{if mark.is_helper { 4 } else { 5 }}"/>
@@ -83,7 +90,7 @@ fn picture_of(playback: Playback, plan: Plan, marks: [Mark], cues: [Cue], finale
       middle.push(shown(playback, mark, cue, cue.span.start, strokes_of(playback, id, cue)))
     }
 
-    if places[id] is some(at) and plan.steps[id].label is some(label) {
+    if places[id]?.middle is some(at) and plan.steps[id].label is some(label) {
       tags.push("""
         <text class="label" x="{number(at.x)}" y="{number(at.y + 6.0)}">{label}</text>
         """)
