@@ -89,10 +89,6 @@ pub fn construct(plan: Plan) -> Figure {
   for id, step in plan.steps {
     invariant figure.objects.size == id and figure.stop is none
     invariant every done in 0..id { is_on_both(plan.steps[done].action, figure.objects, done) }
-    invariant every done in 0..id {
-      is_asked_for(figure.objects[done], plan.steps, figure.objects[..done], frame)
-    }
-
     invariant lists_points_on(points_on, plan.steps, id)
 
     object = carry_out(figure, plan.steps, frame, points_on) catch stop {
@@ -156,7 +152,6 @@ fn carry_out(figure: Figure, steps: [Step], frame: Frame, points_on: [List<Id>])
       prove identical(candidates, meant(points, steps, figure.objects, first, second, pick)) by {
         lists_known_points(points_on, first, steps, figure.objects)
         lists_known_points(points_on, second, steps, figure.objects)
-        cases pick
       }
 
       if candidates.is_empty() and pick is :chosen(choice) { fail Stop.none_fits(choice) }
@@ -211,8 +206,6 @@ fn Figure.fitting(self, points: [Point], choice: Choice<Id>) -> List<Point> {
   claim if fails stop { choice.points is [a, b, ..] and stop == :same_point(a, b) }
   claim if succeeds {
     identical(result, points.filter(point => fits(point, points, choice, @objects)))
-  } by {
-    cases choice.rule
   }
 
   match choice.rule {

@@ -172,9 +172,4 @@ proof fn lists_known_points(points_on: [List<Id>], shape: Id, steps: [Step], ear
   claim every place: Point {
     is_at_any(place, points_on[shape], earlier) == is_known(place, shape, steps, earlier)
   }
-
-  prove every id in points_on[shape] { id < earlier.size and is_already_on(id, shape, steps) }
-  prove every id in 0..earlier.size {
-    if is_already_on(id, shape, steps) { points_on[shape].has(id) }
-  }
 }

@@ -95,7 +95,6 @@ pub fn objects_needed(plan: Plan, id: Id) -> List<Id> {
     }
   }
 
-  prove every object in action.shapes_used() { named.has(object) }
   prove if plan.notes.get(id) is some(note) {
     every object in note.mentions { named.has(object) }
   }
@@ -143,7 +142,6 @@ pub fn last_uses(plan: Plan) -> List<Id> {
     needed = objects_needed(plan, user)
     spec before = last
     for at, id in needed {
-      invariant last.size == before.size
       invariant every other, known in last {
         known == if needed[..at].has(other) { max(before[other], user) } else { before[other] }
       }

@@ -90,11 +90,6 @@ pub fn perform(plan: Plan, marks: [Mark], captions: [Text]) -> Performance {
   // A helper whose last use comes after a stop is never finished with, so it stays.
   spec timed = cues
   for id, mark in marks {
-    invariant cues.size == timed.size
-    invariant every at, cue in cues {
-      cue.span == timed[at].span and cue.drawn_at == timed[at].drawn_at
-    }
-
     invariant every at, cue in cues {
       if at < id { fades_on_time(marks[at], cue.fade, timed) } else { cue.fade is none }
     }
