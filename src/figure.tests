@@ -59,6 +59,24 @@ test "lines that are all but parallel meet out of reach" {
     == "step 7: out_of_reach"
 }
 
+// The claims take the tolerance and the reach from the code, so these tests hold them to NOTES.md.
+test "a hundred-millionth of the spread settles a tie or a touch, and a ten-billionth doesn't" {
+  tilted = "{crossing}; P = intersect(c, d) nearest T"
+  expect outcome(tilted.replace("; c =", "; T = point(4, 0.00000004); c =")) == "(4, 3)"
+  expect outcome(tilted.replace("; c =", "; T = point(4, 0.0000000004); c =")) == "step 7: both_fit"
+
+  rest = "c = circle(A, B); d = circle(C, A, B); P = intersect(c, d)"
+  expect outcome("{two_points}; C = point(8.00000008, 0); {rest}") == "step 6: miss"
+  expect outcome("{two_points}; C = point(8.0000000008, 0); {rest}") == "(4, 0)"
+}
+
+test "an intersection is in reach at half a million times the spread, and not at two million" {
+  start = "A = point(0, 0); B = point(1, 0); C = point(0, 1)"
+  rest = "l = line(A, B); m = line(C, D); P = intersect(l, m)"
+  expect construct(plan_of("{start}; D = point(1, 1.000002); {rest}")).stop is none
+  expect outcome("{start}; D = point(1, 1.0000005); {rest}") == "step 7: out_of_reach"
+}
+
 test "the size of the coordinates doesn't matter" {
   size = each("1", "0.{"0".repeat(300)}1", "1{"7".repeat(308)}")
   text = "A = point(-{size}, 0); B = point({size}, 0); c = circle(A, B); d = circle(B, A)"
