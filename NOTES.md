@@ -7,6 +7,8 @@
   of the same name.
 - **Which marks are helpers?** The spec doesn't say. They're a method's working marks and any circle
   that a point is taken from, and the teacher can overrule that with `keep` and `helper`.
+- **What if a label has no room beside its own point?** The spec says only that it names exactly one
+  object. It's moved out and given a dotted pointer, so that it can't be read as a neighbor's name.
 - **Are steps numbered before or after methods are expanded?** After, so a number in a message is
   the number in the animation's caption.
 
@@ -32,15 +34,16 @@
   or its radius. That includes points that have faded.
 - Two labels may name points that lie at the same place. Dots within 2 pixels can count as one spot,
   and then either's label may be nearer to the other.
-- A label that has no room beside its mark stands further off, with a dotted gray pointer. The pointer
-  is part of the label, so no instrument draws it.
+- A label's pointer is part of the label and isn't ink, so no instrument draws it.
 - A method sees only its parameters and its own labels. It may be defined after it's used, can't use
   itself, and has its labels checked only when it's used.
 - A method's unnamed and `keep` marks stay, unless the call itself is a helper. The caller decides
   whether a result stays.
 - A shape that's named inside a method shows no label, and captions call it by its points.
 - A method's point skips a number that sounds like one of the teacher's labels, such as P₁ beside P1.
-- Being named in a step's caption counts as a use, but being named in a method's heading doesn't.
+- Being named in a step's caption counts as a use, but being named in a method's heading doesn't. A
+  shape with no label goes by its points, so they stay for as long as it's used or named.
+- The caption of `P, Q = intersect(…)` is shown for both steps, so it can name Q a step before Q appears.
 - A helper circle that gives no point is drawn whole, and so are shapes that stop the construction.
 - A mistake in the text writes nothing, and the output is never saved over a named input file.
 - `--speed` runs from 0.01 to 100.

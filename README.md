@@ -65,18 +65,36 @@ it in double quotes, with labels in braces.
 
 ## What's proved, and what's tested
 
-Proved, for every construction:
-- Once methods are expanded, each step works only from points and shapes that earlier steps made.
-- No two objects have the same label. That a name in the text leads to the right object is only tested.
-- The arcs that are planned for a circle include the angle of every intersection taken from it. Working
-  out that angle, and turning the arcs into strokes, are only tested.
-- The construction never gets past a step whose shapes were found not to meet, and a miss is blamed on
-  that step. Finding where shapes meet is done in floating point, and is only tested, as is the wording
-  of the message.
-- The step that's recorded as an object's last use is never before one that works from it. That a
-  helper fades just then is only tested.
+Proved, for every construction that the command gets through without crashing:
+- **Order.** Once methods are expanded, each step works only from points and shapes that earlier steps
+  made. In the planned times, those are finished before the step starts. That no move of an instrument
+  takes a negative time is checked on every call.
+- **Labels.** No two objects have the same label.
+- **What a step makes.** A line or a circle comes from the points that its step names. An intersection
+  is the only one of the shapes' meeting points that fits the step's rule, or with no rule, the only
+  one there is or that isn't on either shape already. A tie is never broken. `P, Q =` with no rule
+  gives P the first meeting point.
+- **Stops.** The construction stops at the first step that can't be done, at no other, and for that
+  step's real reason, such as shapes that don't meet.
+- **Arcs.** The arcs that are planned for a circle include the angle of every intersection taken from
+  it.
+- **Fading.** In the planned times, a helper starts to fade just as the last step that uses it or names
+  it in the teacher's caption ends, and is gone within a second at normal speed. It stays if the
+  construction stops first, and no other mark fades.
 
-Only tested: reading the text, choosing between two intersections, drawing no more of an arc than is
-needed, the captions, the places of labels, and the instruments' moves. Generated constructions check
-that ink stays on the page and at an instrument's tip, and Chromium plays two animations to check the
-tips on the screen.
+The proofs start from the expanded steps, end at the planned marks and times, and take the
+floating-point geometry as it comes. So these are only tested:
+- Reading the text, that a name leads to the right object, and which marks a method or `keep` and
+  `helper` make helpers. Generated constructions have nested and repeated methods, captions and every
+  way to choose, and their steps are compared with a model's. The model doesn't cover headings.
+- Scaling the given points, where shapes meet and in what order, distances, sides and angles, and the
+  size of the tolerance.
+- The SVG. Tests read it back and play it, for generated constructions. They check that dots, lines and
+  arcs are where their steps say, that a trimmed arc crosses each of its points and stays near them,
+  that marks come and go with the right steps, that no caption names a mark that has faded, and that
+  ink is at an instrument's tip. Chromium also plays two animations, to check the tips on the screen.
+- That the middle of a label is nearer to its own mark than to any other dot, or that it has a pointer.
+- The wording of captions and messages, and the instruments' moves between strokes.
+
+Labels avoid ink and each other where they can, but in a crowd they may overlap. Nothing checks that a
+shape's label is nearer to that shape than to another.
