@@ -414,3 +414,19 @@ test "a point that's hemmed in gets a pointer, unless its neighbors have faded b
   faded = ring.map(line => "helper {line}").join("; ")
   expect check_labels(plan_of("{ends}; {faded}; segment(A, B); O = point(50, 0)")) == []
 }
+
+const medians = """
+  A = point(0, 0); B = point(5, 0); C = point(7, 2)
+  a = segment(B, C); b = segment(C, A); c = segment(A, B)
+  D = midpoint(B, C); E = midpoint(C, A); F = midpoint(A, B)
+  p = segment(A, D); q = segment(B, E); r = segment(C, F); G = intersect(p, q)
+  """
+
+test "the label of a median doesn't seem to name a side" {
+  shapes = page_of(plan_of("{medians}; {standard_methods}")).drawn
+    .filter(it => it.dot is none and it.label is not none)
+  for label in shapes.filter_map(it => it.label).filter(it => it.pointer.is_empty()) {
+    nearest = shapes.min_by(it => it.ink().map(at => distance(at, label.middle)).min() else 0.0)
+    expect nearest?.label?.text == label.text
+  }
+}
