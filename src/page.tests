@@ -350,29 +350,37 @@ test "so are circles that are tiny on the page, and arcs that pass through angle
 }
 
 // A label is beside its own mark and nearer to it than to any other dot, or else it points to it.
-// Returns the labels that point.
+// A shape's label is also nearer to it than to any other shape. Returns the labels that point.
 fn check_labels(plan: Plan) -> List<Text> {
   page = page_of(plan)
   var pointing = List<Text>()
-  for drawn in page.drawn {
+  for id, drawn in page.drawn {
     label = drawn.label else continue
     half_width = 6.0 * F64(label.text.char_count())
-    own: List<Point> = if drawn.dot is some(dot) { [dot] } else { drawn.ink() }
+    own = drawn.points()
     expect 0.0 < label.middle.x < drawing.page_width and 0.0 < label.middle.y < drawing.page_height
     if label.pointer is [start, .., end] {
       expect distance(start, label.middle) < half_width + 10.0 and distance(start, end) > 12.0
       expect own.any(point => distance(point, end) < 0.52)
+      if drawn.dot is none and has_clear_stretch(page, id) {
+        dots = page.drawn.filter(other => label.is_shown_with(other)).filter_map(other => other.dot)
+        expect dots.all(dot => distance(dot, end) > 6.0)
+        expect rival_ink(page, label, own, end, 6.0) == []
+      }
+
       pointing.push(label.text)
       continue
     }
 
     reach = own.map(point => distance(point, label.middle)).min() else panic("a mark has ink")
     expect reach < half_width + 30.0
+    if drawn.dot is none {
+      expect rival_ink(page, label, own, label.middle, reach + 2.0) == []
+    }
+
     for other in page.drawn {
       dot = other.dot else continue
-      is_shown =
-        other.showing.appears < label.showing.gone and label.showing.appears < other.showing.gone
-      if not is_shown { continue }
+      if not label.is_shown_with(other) { continue }
       match drawn.dot {
         some(named) if distance(dot, named) < 2.0 => {}
         some(named) =>
@@ -385,7 +393,32 @@ fn check_labels(plan: Plan) -> List<Text> {
   pointing
 }
 
-test "no label seems to name another point" (recipe: Recipe) { _ = check_labels(generated(recipe)) }
+fn Drawn.points(self) -> List<Point> {
+  if @dot is some(dot) { [dot] } else { @ink() }
+}
+
+fn Label.is_shown_with(self, other: Drawn) -> Bool {
+  appears = other.strokes.first()?.start else other.showing.appears
+  appears < @showing.gone and @showing.appears < other.showing.gone
+}
+
+// Returns the ink that's near a place while a label is showing, apart from any that runs along the
+// label's own.
+fn rival_ink(page: Page, label: Label, own: [Point], place: Point, radius: F64) -> List<Point> {
+  page.drawn
+    .filter(other => label.is_shown_with(other))
+    .flat_map(other => other.ink().filter(point => distance(point, place) < radius))
+    .filter(point => own.all(it => distance(it, point) > 4.5))
+}
+
+// Whether some part of a shape is well away from every other mark, so that a pointer could end
+// there.
+fn has_clear_stretch(page: Page, id: Id) -> Bool {
+  others = (page.drawn[..id] + page.drawn[id + 1..]).flat_map(other => other.points())
+  page.drawn[id].ink().any(point => others.all(other => distance(other, point) > 20.0))
+}
+
+test "no label seems to name another mark" (recipe: Recipe) { _ = check_labels(generated(recipe)) }
 
 // The labels E, H, Y and Z were once nearer to other dots than to their own.
 const nine_point_circle = """
@@ -416,17 +449,32 @@ test "a point that's hemmed in gets a pointer, unless its neighbors have faded b
 }
 
 const medians = """
-  A = point(0, 0); B = point(5, 0); C = point(7, 2)
   a = segment(B, C); b = segment(C, A); c = segment(A, B)
   D = midpoint(B, C); E = midpoint(C, A); F = midpoint(A, B)
   p = segment(A, D); q = segment(B, E); r = segment(C, F); G = intersect(p, q)
   """
 
+const incircle = """
+  a = line(B, C); b = line(C, A); c = line(A, B)
+  u = bisect_angle(B, A, C); v = bisect_angle(A, B, C); I = intersect(u, v)
+  helper h = drop_perpendicular(I, A, B); T = intersect(h, c); keep k = circle(I, T)
+  """
+
 test "the label of a median doesn't seem to name a side" {
-  shapes = page_of(plan_of("{medians}; {standard_methods}")).drawn
-    .filter(it => it.dot is none and it.label is not none)
-  for label in shapes.filter_map(it => it.label).filter(it => it.pointer.is_empty()) {
-    nearest = shapes.min_by(it => it.ink().map(at => distance(at, label.middle)).min() else 0.0)
-    expect nearest?.label?.text == label.text
-  }
+  corners = "A = point(0, 0); B = point(5, 0); C = point(7, 2)"
+  _ = check_labels(plan_of("{corners}; {medians}; {standard_methods}"))
+}
+
+data Triangle { base: Length, x: Offset, height: Length }
+type Length = Int where 1 <= it <= 9
+type Offset = Int where -3 <= it <= 12
+
+test "no label seems to name another mark, in a triangle's medians or its incircle" (
+  triangle: Triangle,
+  has_medians: Bool,
+) {
+  Triangle { base, x, height } = triangle
+  corners = "A = point(0, 0); B = point({base}, 0); C = point({x}, {height})"
+  lesson = if has_medians { medians } else { incircle }
+  _ = check_labels(plan_of("{corners}; {lesson}; {standard_methods}"))
 }
