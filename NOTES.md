@@ -7,7 +7,7 @@
   of the same name.
 - **Which marks are helpers?** The spec doesn't say. They're a method's working marks and any circle
   that a point is taken from, and the teacher can overrule that with `keep` and `helper`.
-- **What if a label has no room beside its own point?** The spec says only that it names exactly one
+- **What if a label has no room beside its own mark?** The spec says only that it names exactly one
   object. It's moved out and given a dotted pointer, so that it can't be read as a neighbor's name.
 - **Are steps numbered before or after methods are expanded?** After, so a number in a message is
   the number in the animation's caption.
@@ -15,7 +15,8 @@
 ## Rules that must always hold
 1. No step uses a point, a line or a circle before it has been constructed.
 2. Every label names exactly one object, however often a method is used. On the page, it's nearer to
-   that object than to any other dot that's showing, or else it has a pointer to it.
+   that object than to any other dot that's showing, and a shape's label is nearer to it than to any
+   other shape. Otherwise it has a pointer to it.
 3. A trimmed arc still includes every intersection that's later taken from it.
 4. Shapes that fail to meet stop the construction at that numbered step, and nothing after it is drawn.
 5. The command never guesses between two intersections that fit the step equally well.
@@ -34,7 +35,9 @@
   or its radius. That includes points that have faded.
 - Two labels may name points that lie at the same place. Dots within 2 pixels can count as one spot,
   and then either's label may be nearer to the other.
-- A label's pointer is part of the label and isn't ink, so no instrument draws it.
+- Where two shapes run along each other, within about 4 pixels, either's label may stand there.
+- A label's pointer is part of the label and isn't ink, so no instrument draws it. It ends clear of
+  other marks, unless its shape is crowded from end to end.
 - A method sees only its parameters and its own labels. It may be defined after it's used, can't use
   itself, and has its labels checked only when it's used.
 - A method's unnamed and `keep` marks stay, unless the call itself is a helper. The caller decides

@@ -93,8 +93,8 @@ floating-point geometry as it comes. So these are only tested:
   arcs are where their steps say, that a trimmed arc crosses each of its points and stays near them,
   that marks come and go with the right steps, that no caption names a mark that has faded, and that
   ink is at an instrument's tip. Chromium also plays two animations, to check the tips on the screen.
-- That the middle of a label is nearer to its own mark than to any other dot, or that it has a pointer.
+- That the middle of a label is nearer to its own mark than to any other dot, and that of a shape's
+  label than to any other shape, or else that it has a pointer.
 - The wording of captions and messages, and the instruments' moves between strokes.
 
-Labels avoid ink and each other where they can, but in a crowd they may overlap. Nothing checks that a
-shape's label is nearer to that shape than to another.
+Labels avoid ink and each other where they can, but in a crowd they may overlap.

@@ -3,7 +3,7 @@
 import vectors { vec2 }
 import ./arcs { Angle, Arc, Margin, covers }
 import ./figure { Figure }
-import ./geometry { Circle, Point, Straight }
+import ./geometry { Circle, Point, Straight, distance }
 import ./lookahead
 import ./plan { Id, Plan }
 
@@ -24,6 +24,28 @@ pub data Mark { ink: Ink, is_helper: Bool, last_use: Id }
 pub fn Mark.dot(self) -> Point {
   :dot(point) = @ink else panic("a plan never takes a shape for a point")
   point
+}
+
+// Returns how far a point of the page is from the nearest part of some ink.
+pub fn Ink.distance_to(self, point: Point) -> F64 {
+  match self {
+    :dot(at) => distance(at, point)
+    :ruled(from, to) => {
+      direction = (to - from).normalize_or_zero()
+      along = (point - from).dot(direction).clamp(0.0, distance(from, to))
+      distance(from + direction * along, point)
+    }
+    :swung(circle, drawn) => {
+      angle = arcs.from_radians((point.y - circle.center.y).atan2(point.x - circle.center.x))
+      if drawn.any(arc => (angle - arc.start).floor_mod(arcs.turn) <= arc.end - arc.start) {
+        return (distance(circle.center, point) - circle.radius).abs()
+      }
+
+      ends = drawn.flat_map(arc => [arc.start, arc.end])
+      ends.map(end => distance(on_circle(circle, arcs.to_radians(end)), point)).min()
+        else panic("a circle has at least one arc")
+    }
+  }
 }
 
 // Maps the figure's plane to the page.

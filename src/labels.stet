@@ -1,5 +1,5 @@
 // Finds a place for each label that's clear of the ink and of other labels, and where it can't be
-// taken for another point's. Marks only get in each other's way while they're both on the page.
+// taken for another mark's. Marks only get in each other's way while they're both on the page.
 import math { tau }
 import unicode
 import vectors { vec2 }
@@ -26,13 +26,23 @@ const gaps = [5.0, 17.0, 33.0, 49.0]
 const point_clearance = 4.0
 const shape_clearance = 12.0
 
-// Dots that are closer than this look like one, which may have several labels.
+// A shape's label is this much nearer to its own ink than to any other shape's.
+const ink_clearance = 6.0
+
+// Dots that are closer than this look like one, which may have several labels. So do two shapes,
+// where one runs along the other.
 const same_spot = 1.5
 
-// Dots are filed by squares of this size, so that only those nearby have to be looked at.
-const square_size = 20
-const square_columns = 48
-const square_rows = 31
+// A shape's label stands by a spot that's clear of other marks. Apart from its usual spots, a few
+// are tried from those that are spaced along it.
+const anchor_clearance = 10.0
+const anchor_spacing = 12.0
+const max_other_anchors = 8
+
+// Specks are filed by squares of this size, so that only those nearby have to be looked at.
+const square_size = 10
+const square_columns = 96
+const square_rows = 62
 
 // In a crowd, a label has a thin line that points from it to its mark.
 pub data Place { middle: Point, pointer: Pointer? }
@@ -44,12 +54,24 @@ data Life { first: Int, last: Int }
 // What's been put on one small square of the page, and when.
 data Cell { kept_ink: Life? = none, helper_ink: Life? = none, label: Life? = none }
 
-data Dot { at: Point, life: Life }
+// A dot, or a point of a shape's ink.
+data Speck { at: Point, life: Life }
+
+// Specks that are closer than `grain` share an entry, or a construction that keeps coming back to
+// one spot would make every search near it slow.
+type Specks {
+  grain: F64,
+  squares: List<List<Speck>> = List.filled(square_columns * square_rows, List<Speck>()),
+}
 
 type Grid {
   cells: List<Cell> = List.filled(columns * rows, Cell {}),
-  dots: List<List<Dot>> = List.filled(square_columns * square_rows, List<Dot>()),
+  dots: Specks = Specks { grain: 0.25 },
+  shapes: Specks = Specks { grain: 1.0 },
 }
+
+// A spot on a mark that its label could stand beside. Those of a lower rank look better.
+data Anchor { at: Point, rank: Int }
 
 // Returns the place of each mark's label, if it has one.
 pub fn place(plan: Plan, marks: [Mark]) -> List<Place?> {
@@ -75,8 +97,8 @@ fn life_of(mark: Mark, id: Id) -> Life {
   Life { first: id, last: if mark.is_helper { mark.last_use + 1 } else { Int.max_value() } }
 }
 
-// Returns the spots on a mark that its label could stand beside, best first.
-fn anchors(ink: Ink, action: Action) -> List<Point> {
+// Returns the spots where a mark's label would usually stand, best first.
+fn usual_spots(ink: Ink, action: Action) -> List<Point> {
   match ink {
     :dot(point) => [point]
     :ruled(from, to) => {
@@ -97,9 +119,32 @@ fn anchors(ink: Ink, action: Action) -> List<Point> {
   }
 }
 
+// A shape that has no spot clear of other marks makes do with its usual ones.
+fn Grid.anchors(self, ink: Ink, action: Action, life: Life) -> List<Anchor> {
+  spots = usual_spots(ink, action)
+  usual = List.filled_by(spots.size, rank => Anchor { at: spots[rank], rank })
+  if ink is :dot(_) { return usual }
+
+  var clear = usual.filter(anchor => @is_clear(anchor.at, ink, life))
+  others = samples(ink, anchor_spacing).filter(at => @is_clear(at, ink, life))
+  count = min(others.size, max_other_anchors)
+  for at in 0..count {
+    clear.push(Anchor { at: others[at * others.size / count], rank: usual.size })
+  }
+
+  if clear.is_empty() { usual } else { clear }
+}
+
+// A pointer that ended at a crossing or a dot could mean either mark.
+fn Grid.is_clear(self, spot: Point, own: Ink, life: Life) -> Bool {
+  not @has_dot(spot, anchor_clearance, life)
+    and not @has_other_ink(own, spot, anchor_clearance, life)
+}
+
 fn Grid.add_ink(edit self, mark: Mark, life: Life) {
-  if mark.ink is :dot(at) { @add_dot(at, life) }
-  for point in samples(mark.ink) {
+  if mark.ink is :dot(at) { @dots.add(at, life) }
+  for point in samples(mark.ink, F64(cell_size)) {
+    if mark.ink is not :dot(_) { @shapes.add(point, life) }
     index = cell_index(cell_number(point.x), cell_number(point.y)) else continue
     edit cell = @cells[index]
     edit ink = if mark.is_helper { cell.helper_ink } else { cell.kept_ink }
@@ -107,20 +152,24 @@ fn Grid.add_ink(edit self, mark: Mark, life: Life) {
   }
 }
 
-// Dots that are all but identical share an entry, or a construction that keeps coming back to one
-// spot would make every search near it slow.
-fn Grid.add_dot(edit self, at: Point, life: Life) {
+// Whether any ink near a place isn't part of `own`, and doesn't run along it.
+fn Grid.has_other_ink(self, own: Ink, middle: Point, radius: F64, life: Life) -> Bool {
+  @shapes.has_within(middle, radius, life, at => own.distance_to(at) >= same_spot)
+}
+
+fn Specks.add(edit self, at: Point, life: Life) {
   (column, row) = square_at(at)
-  edit dots = @dots[row * square_columns + column]
-  if edit dots.first_where(dot => distance(dot.at, at) < 0.25) is some(dot) {
-    dot.life = joined(dot.life, life)
+  grain = @grain
+  edit specks = @squares[row * square_columns + column]
+  if edit specks.first_where(speck => distance(speck.at, at) < grain) is some(speck) {
+    speck.life = joined(speck.life, life)
   } else {
-    dots.push(Dot { at, life })
+    specks.push(Speck { at, life })
   }
 }
 
-// Whether any dot that's on the page during `life` passes a test, which none beyond `radius` can.
-fn Grid.has_dot(
+// Whether any speck that's near a place, and on the page during `life`, passes a test.
+fn Specks.has_within(
   self,
   middle: Point,
   radius: F64,
@@ -131,12 +180,18 @@ fn Grid.has_dot(
   (right, bottom) = square_at(middle + vec2(radius, radius))
   for row in top..=bottom {
     for column in left..=right {
-      dots = @dots[row * square_columns + column]
-      if dots.any(dot => overlaps(dot.life, life) and is_wanted(dot.at)) { return true }
+      for speck in @squares[row * square_columns + column] {
+        is_near = overlaps(speck.life, life) and distance(speck.at, middle) < radius
+        if is_near and is_wanted(speck.at) { return true }
+      }
     }
   }
 
   false
+}
+
+fn Grid.has_dot(self, middle: Point, radius: F64, life: Life) -> Bool {
+  @dots.has_within(middle, radius, life, _ => true)
 }
 
 // A place that's off the page goes by the nearest square.
@@ -146,30 +201,31 @@ fn square_at(point: Point) -> (Int, Int) {
   (column, row)
 }
 
-// Returns points of the ink that are no more than a cell apart.
-fn samples(ink: Ink) -> List<Point> {
+// Returns points of the ink that are no more than `spacing` apart.
+fn samples(ink: Ink, spacing: F64) -> List<Point> {
   match ink {
     :dot(point) => List.filled_by(9, i => point + vec2(F64(i % 3 - 1), F64(i / 3 - 1)) * 4.0)
-    :ruled(from, to) => shares_of(distance(from, to)).map(share => from.mix(to, share))
+    :ruled(from, to) => shares_of(distance(from, to), spacing).map(share => from.mix(to, share))
     :swung(circle, drawn) => drawn.flat_map(arc => {
       (start, sweep) = (arcs.to_radians(arc.start), arcs.to_radians(arc.end - arc.start))
-      shares_of(sweep * circle.radius).map(share => on_circle(circle, start + sweep * share))
+      shares_of(sweep * circle.radius, spacing)
+        .map(share => on_circle(circle, start + sweep * share))
     })
   }
 }
 
-fn shares_of(length: F64) -> List<F64> {
-  count = 1 + ((length / F64(cell_size)).to_int() else panic("ink is on the page"))
+fn shares_of(length: F64, spacing: F64) -> List<F64> {
+  count = 1 + ((length / spacing).to_int() else panic("ink is on the page"))
   List.filled_by(count + 1, i => F64(i) / F64(count))
 }
 
 fn Grid.add_label(edit self, label: Str, ink: Ink, action: Action, life: Life) -> Place {
   // This includes a little air around the letters.
   half = vec2(6.0 * F64(unicode.display_width(label)) + 4.0, 12.0)
-  spots = anchors(ink, action)
+  anchors = @anchors(ink, action, life)
   var best: Place? = none, lowest_cost = F64.infinity()
   for gap in gaps {
-    for rank, anchor in spots {
+    for Anchor { at: anchor, rank } in anchors {
       outward = (anchor - page_middle()).normalize() else vec2(0.0, -1.0)
       for direction in directions {
         // Other things being equal, a label is close to its mark, on the outside of the figure.
@@ -177,7 +233,7 @@ fn Grid.add_label(edit self, label: Str, ink: Ink, action: Action, life: Life) -
         if cost >= lowest_cost { continue }
 
         middle = anchor + direction * (half + vec2(gap, gap)) / direction.max_abs_component().sqrt()
-        needs_pointer = gap > gaps[1] or @is_misleading(middle, anchor, ink is :dot(_), life)
+        needs_pointer = gap > gaps[1] or @is_misleading(middle, anchor, ink, life)
         if needs_pointer and gap == gaps[0] { continue }
         if needs_pointer { cost += @pointer_cost(middle, half, life) }
         if cost >= lowest_cost { continue }
@@ -200,16 +256,16 @@ fn Grid.add_label(edit self, label: Str, ink: Ink, action: Action, life: Life) -
   chosen
 }
 
-// Whether a label here could be read as the name of a dot that isn't its own.
-fn Grid.is_misleading(self, middle: Point, anchor: Point, is_point: Bool, life: Life) -> Bool {
+// Whether a label here could be read as the name of a mark that isn't its own.
+fn Grid.is_misleading(self, middle: Point, anchor: Point, ink: Ink, life: Life) -> Bool {
   own = distance(middle, anchor)
-  if not is_point {
-    reach = own + shape_clearance
-    return @has_dot(middle, reach, life, dot => distance(middle, dot) < reach)
+  if ink is not :dot(_) {
+    return @has_dot(middle, own + shape_clearance, life)
+      or @has_other_ink(ink, middle, ink.distance_to(middle) + ink_clearance, life)
   }
 
   // No place is further from one dot than from another by more than they are apart.
-  @has_dot(middle, own + point_clearance, life, dot => {
+  @dots.has_within(middle, own + point_clearance, life, dot => {
     apart = distance(anchor, dot)
     apart >= same_spot and distance(middle, dot) < own + min(point_clearance, apart / 2.0)
   })
@@ -217,8 +273,7 @@ fn Grid.is_misleading(self, middle: Point, anchor: Point, is_point: Bool, life: 
 
 // A pointer is worse than a line or two through the label, and worse still right beside a dot.
 fn Grid.pointer_cost(self, middle: Point, half: Point, life: Life) -> F64 {
-  beside = half.x + 16.0
-  if @has_dot(middle, beside, life, dot => distance(middle, dot) < beside) { 70.0 } else { 40.0 }
+  if @has_dot(middle, half.x + 16.0, life) { 70.0 } else { 40.0 }
 }
 
 // A pointer starts just inside the air around the letters.
