@@ -41,6 +41,13 @@ test "long text is wrapped" {
   expect wrap("", 5) == []
 }
 
+test "a long heading is shown to its end" {
+  words = "Now find the middle of the base, just as we did last week, but this time take care that"
+    + " the two arcs have exactly equal radii"
+  svg = svg_of("{two_points}; M = midpoint(A, B) \"{words}\"; {midpoint}")
+  expect svg.count("radii") == 7
+}
+
 test "any construction can be animated, with only real numbers" (recipe: Recipe) {
   plan = generated(recipe)
   figure = construct(plan)

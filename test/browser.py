@@ -21,7 +21,7 @@ m = line(D, C)
 P = intersect(l, m)
 """
 
-CHECK = """
+CHECK_MOTION = """
 const svg = document.querySelector('svg'), problems = [];
 const all = selector => [...svg.querySelectorAll(selector)];
 const opacity = element => Number(getComputedStyle(element).opacity);
@@ -48,7 +48,19 @@ if (watched.size != all('.ink').length) problems.push('a stroke was never seen b
 svg.setCurrentTime(length - 0.5);
 if (all('.helper, #compass, #ruler').some(it => opacity(it) != 0)) problems.push('a helper or a tool stays');
 if (all('.kept').some(it => opacity(it) != 1)) problems.push('a kept mark is missing');
-document.body.innerText = 'verdict: ' + (problems.slice(0, 5).join(', ') || 'good');
+"""
+
+CAPITALS = """
+title "CONSTRUCTION NUMBER ONE: HOW TO DRAW A RHOMBUS FROM TWO GIVEN POINTS"
+A = point(0, 0) "WARNING: DO NOT CHANGE THE COMPASS WIDTH BETWEEN NOW AND WHEN YOU DRAW THE SECOND ARC."
+"""
+
+CHECK_TEXT = """
+const svg = document.querySelector('svg'), problems = [], page = svg.getBoundingClientRect();
+for (const text of svg.querySelectorAll('text')) {
+  const box = text.getBoundingClientRect();
+  if (box.left < page.left || box.right > page.right) problems.push(`${text.textContent} is cut off`);
+}
 """
 
 browser = shutil.which("chromium")
@@ -56,17 +68,29 @@ if not browser:
     Path(os.environ["SKIP_FILE"]).write_text("chromium isn't installed")
     sys.exit(0)
 
-for script in [(EXAMPLES / "pentagon.geo").read_text(), SLIDING]:
+
+def animation_of(script):
     command = [os.environ["PROGRAM"], "-", "--methods", EXAMPLES / "methods.geo"]
     svg = subprocess.run(command, input=script.encode(), stdout=subprocess.PIPE, check=True).stdout
     ElementTree.fromstring(svg)
+    return svg
 
+
+def look_at(svg, check):
+    """Runs a check in the browser, and exits if it lists any problems."""
     page = Path("page.html").resolve()
+    report = "document.body.innerText = 'verdict: ' + (problems.slice(0, 5).join(', ') || 'good');"
     # An SVG's clock only starts once the page has loaded.
-    check = f"<script>onload = () => setTimeout(() => {{ {CHECK} }})</script>"
-    page.write_bytes(b"<meta charset=utf-8><body>" + svg + check.encode())
+    code = f"<script>onload = () => setTimeout(() => {{ {check}{report} }})</script>"
+    page.write_bytes(b"<meta charset=utf-8><body>" + svg + code.encode())
     options = ["--headless", "--no-sandbox", "--user-data-dir=profile", "--virtual-time-budget=1000", "--dump-dom"]
     shown = subprocess.run([browser, *options, page.as_uri()], capture_output=True, timeout=120)
     verdict = re.search(rb"<body>verdict: ([^<]*)", shown.stdout)
     if not verdict or verdict[1] != b"good":
         sys.exit(verdict[1].decode() if verdict else shown.stderr.decode())
+
+
+for script in [(EXAMPLES / "pentagon.geo").read_text(), SLIDING]:
+    look_at(animation_of(script), CHECK_MOTION)
+
+look_at(animation_of(CAPITALS), CHECK_TEXT)
