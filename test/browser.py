@@ -1,6 +1,8 @@
 #!/usr/bin/env python3
-"""Plays animations in a real browser, and checks what's on the screen at many moments."""
+"""Plays animations in a real browser, and checks what's on the screen at many moments, and that the
+text can be read."""
 import os
+import random
 import re
 import shutil
 import subprocess
@@ -55,11 +57,32 @@ title "CONSTRUCTION NUMBER ONE: HOW TO DRAW A RHOMBUS FROM TWO GIVEN POINTS"
 A = point(0, 0) "WARNING: DO NOT CHANGE THE COMPASS WIDTH BETWEEN NOW AND WHEN YOU DRAW THE SECOND ARC."
 """
 
+ALPHABETS = [
+    "abcdefghijklmnopqrstuvwxyzéñßæœ",
+    "αβγδεζηθικλμνξοπρστυφχψωώ",
+    "абвгдежзийклмнопрстуфхцчшщъыьэюяљњ",
+]
+SIGNS = "0123456789!$%&'()*+,-./:;<=>?@[]^_|~°±×—…“”₁′→⇒√∠∥≅≈⊥△✅"
+
+# DejaVu Serif is the widest of the fonts that a viewer is likely to fall back on.
 CHECK_TEXT = """
-const svg = document.querySelector('svg'), problems = [], page = svg.getBoundingClientRect();
-for (const text of svg.querySelectorAll('text')) {
-  const box = text.getBoundingClientRect();
-  if (box.left < page.left || box.right > page.right) problems.push(`${text.textContent} is cut off`);
+const problems = [], boxOf = element => element.getBoundingClientRect();
+const overlap = (a, b) => a.left < b.right && b.left < a.right && a.top < b.bottom && b.top < a.bottom;
+for (const font of ['', 'DejaVu Serif']) {
+  for (const text of document.querySelectorAll('text')) text.style.fontFamily = font;
+  for (const text of document.querySelectorAll('text')) {
+    const box = boxOf(text), page = boxOf(text.ownerSVGElement);
+    if (box.left < page.left || box.right > page.right || box.top < page.top || box.bottom > page.bottom) {
+      problems.push(`${text.textContent} is cut off`);
+    }
+
+    const dot = text.parentNode.querySelector(':scope > .dot'), next = text.nextElementSibling;
+    const middle = dot && new DOMPoint(dot.cx.baseVal.value, dot.cy.baseVal.value).matrixTransform(dot.getScreenCTM());
+    if (dot && overlap(box, new DOMRect(middle.x, middle.y))) problems.push(`${text.textContent} hides its dot`);
+    if (text.matches('.heading, .caption') && next && overlap(box, boxOf(next))) {
+      problems.push(`${text.textContent} runs into the next line`);
+    }
+  }
 }
 """
 
@@ -90,7 +113,39 @@ def look_at(svg, check):
         sys.exit(verdict[1].decode() if verdict else shown.stderr.decode())
 
 
+def lettered(rng, letters):
+    """Returns an animation whose title, headings, caption and labels are drawn from some letters."""
+    def word(longest):
+        return "".join(rng.choices(letters, k=rng.randint(1, longest)))
+
+    texts = [" ".join(word(rng.choice([9, 9, 90])) for _ in range(8)) for _ in range(4)]
+    a, b = (word(8) + end if letters.isalpha() else end for end in "AB")
+    svg = animation_of(f"""
+        title "{texts[0]}"
+        method outer(A, B) "{texts[1]}" {{
+          inner(A, B) "{texts[2]}"
+        }}
+        method inner(A, B) {{
+          segment(A, B) "{texts[3]}"
+        }}
+        {a} = point(0, 0)
+        {b} = point(4, 0)
+        outer({a}, {b})
+    """)
+
+    shown = "".join(it.text for it in ElementTree.fromstring(svg).findall(".//{*}text")).replace(" ", "")
+    for text in texts:
+        if text.replace(" ", "") not in shown:
+            sys.exit(f"{text} isn't all there")
+
+    return svg
+
+
 for script in [(EXAMPLES / "pentagon.geo").read_text(), SLIDING]:
     look_at(animation_of(script), CHECK_MOTION)
 
-look_at(animation_of(CAPITALS), CHECK_TEXT)
+# Each character is also tried by itself, since narrow neighbors would make up for a wide one.
+rng = random.Random(1)
+sets = [*ALPHABETS, *map(str.upper, ALPHABETS), SIGNS]
+pages = [lettered(rng, letters) for letters in sets * 5 + list("".join(sets))]
+look_at(b"".join([animation_of(CAPITALS), *pages]), CHECK_TEXT)
