@@ -95,6 +95,8 @@ floating-point geometry as it comes. So these are only tested:
   ink is at an instrument's tip. Chromium also plays two animations, to check the tips on the screen.
 - That the middle of a label is nearer to its own mark than to any other dot, and that of a shape's
   label than to any other shape, or else that it has a pointer.
+- That all of a title, a heading or a caption is on the page. Chromium measures Latin, Greek and
+  Cyrillic text in Liberation Serif and DejaVu Serif, and a wider font could still be cut off.
 - The wording of captions and messages, and the instruments' moves between strokes.
 
 Labels avoid ink and each other where they can, but in a crowd they may overlap.

@@ -1,12 +1,15 @@
 // Finds a place for each label that's clear of the ink and of other labels, and where it can't be
 // taken for another mark's. Marks only get in each other's way while they're both on the page.
 import math { tau }
-import unicode
 import vectors { vec2 }
 import ./arcs
 import ./drawing { Ink, Mark, on_circle, page_height, page_middle, page_width }
 import ./geometry { Point, distance }
+import ./lettering
 import ./plan { Action, Id, Plan }
+
+// style.html has to match this.
+const font_size = 19.0
 
 const cell_size = 4
 const columns = 240
@@ -221,7 +224,7 @@ fn shares_of(length: F64, spacing: F64) -> List<F64> {
 
 fn Grid.add_label(edit self, label: Str, ink: Ink, action: Action, life: Life) -> Place {
   // This includes a little air around the letters.
-  half = vec2(6.0 * F64(unicode.display_width(label)) + 4.0, 12.0)
+  half = vec2(lettering.width_of(label, font_size) / 2.0 + 3.0, 12.0)
   anchors = @anchors(ink, action, life)
   var best: Place? = none, lowest_cost = F64.infinity()
   for gap in gaps {

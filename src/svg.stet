@@ -1,13 +1,13 @@
 // Writes the animation. A viewer that can't animate shows the picture as it ends.
 import markup
 import math { pi }
-import unicode
 import ./captions
 import ./drawing { Mark, on_circle, page_height, page_width }
 import ./figure { Figure }
 import ./geometry { Point }
 import ./instruments
 import ./labels
+import ./lettering { Column }
 import ./motion { Span, Time, Trace, Track }
 import ./performance { Cue }
 import ./plan { Id, Plan }
@@ -16,16 +16,16 @@ import ./smil { Playback, number }
 pub data Options { title: Text?, speed: F64, repeats: Bool }
 
 // What the band below the picture says for a while.
-data Card { span: Span, step: Int?, heading: Text, lines: List<Text>, is_fault: Bool = false }
+data Card { span: Span, step: Int?, heading: List<Text>, lines: List<Text>, is_fault: Bool = false }
 
 const style: Html = embed "style.html"
 
-// These widths are in characters.
-const title_width = 68
-const caption_width = 84
-const heading_width = 110
+const title_column = Column { width: 930.0, font_size: 25.0 }
+const caption_column = Column { width: 846.0, font_size: 20.0 }
+const heading_column = Column { width: 846.0, font_size: 15.0 }
 
 const line_height = 26
+const heading_line_height = 20
 const appear_time = 200
 
 pub fn animation(plan: Plan, figure: Figure, marks: [Mark], options: Options) -> Text {
@@ -34,9 +34,9 @@ pub fn animation(plan: Plan, figure: Figure, marks: [Mark], options: Options) ->
   playback = Playback { length: show.finale.end, speed: options.speed, repeats: options.repeats }
   cards = cards_for(plan, figure, sentences, show.cues, show.finale)
 
-  title_lines = wrap(options.title else "", title_width)
+  title_lines = title_column.wrap(options.title else "")
   top = if title_lines.is_empty() { 0 } else { 22 + 30 * title_lines.size }
-  band = 52 + line_height * max(1, cards.map(card => card.lines.size).max() else 1)
+  band = cards.map(card => card.height()).max() else panic("the ending has a card")
   (width, height) = (number(page_width), number(F64(top + band) + page_height))
 
   title = List<Html>.filled_by(title_lines.size, at => {
@@ -201,14 +201,13 @@ fn cards_for(
       span: cues[id].span,
       step: id + 1,
       heading: heading_of(plan, id),
-      lines: wrap(sentences[id], caption_width),
+      lines: caption_column.wrap(sentences[id]),
     }
   })
 
   if figure.stop is some(stop) {
-    lines = wrap(
-      "The construction stops here: {captions.explanation(plan, figure, stop)}.",
-      caption_width,
+    lines = caption_column.wrap(
+      "The construction stops here: {captions.explanation(plan, figure, stop)}."
     )
     cards.push(Card {
       span: finale,
@@ -219,17 +218,21 @@ fn cards_for(
     })
   } else {
     lines: List<Text> = ["The construction is complete, in {cues.size.with_noun("step", "steps")}."]
-    cards.push(Card { span: finale, step: none, heading: "", lines })
+    cards.push(Card { span: finale, step: none, heading: [], lines })
   }
 
   cards
 }
 
-// Names the methods that a step is inside, from the outermost, and as many of them as fit one line.
-fn heading_of(plan: Plan, id: Id) -> Text {
+// Names the methods that a step is inside, from the outermost.
+fn heading_of(plan: Plan, id: Id) -> List<Text> {
   calls = plan.enclosing_calls(plan.steps[id].call).reversed()
-  lines = wrap(calls.map(call => plan.calls[call].heading).join(" › "), heading_width)
-  if lines.size > 1 { "{lines[0]} …" } else { lines.join("") }
+  heading_column.wrap(calls.map(call => plan.calls[call].heading).join(" › "))
+}
+
+// Every card has room for one line of heading and one of caption.
+fn Card.height(self) -> Int {
+  32 + heading_line_height * max(1, @heading.size) + line_height * max(1, @lines.size)
 }
 
 fn card_of(playback: Playback, card: Card, step_count: Int) -> Html {
@@ -245,13 +248,13 @@ fn card_of(playback: Playback, card: Card, step_count: Int) -> Html {
       """)
   }
 
-  if not card.heading.is_empty() {
+  for at, line in card.heading {
     texts.push("""
-      <text class="heading" x="104" y="27">{card.heading}</text>
+      <text class="heading" x="104" y="{27 + heading_line_height * at}">{line}</text>
       """)
   }
 
-  baseline = if card.heading.is_empty() { 46 } else { 55 }
+  baseline = if card.heading.is_empty() { 46 } else { 35 + heading_line_height * card.heading.size }
   for at, line in card.lines {
     texts.push("""
       <text class="caption" x="104" y="{baseline + line_height * at}">{line}</text>
@@ -263,30 +266,4 @@ fn card_of(playback: Playback, card: Card, step_count: Int) -> Html {
     <g class="{class}" opacity="{number(opacity.current())}">{fading(playback, opacity)}{texts}</g>
 
     """
-}
-
-// Breaks text at spaces, and inside a word only if it's longer than a line.
-fn wrap(text: Str, width: Int) -> List<Text> {
-  var lines = List<Text>(), used = width
-  for word in text.words() {
-    if used + 1 + unicode.display_width(word) > width {
-      lines.push("")
-      used = 0
-    } else {
-      lines[lines.size - 1].add(" ")
-      used += 1
-    }
-
-    for c in word.chars {
-      if used + unicode.char_width(c) > width {
-        lines.push("")
-        used = 0
-      }
-
-      lines[lines.size - 1].push_char(c)
-      used += unicode.char_width(c)
-    }
-  }
-
-  lines
 }

@@ -35,12 +35,6 @@ test "a teacher's words can't become markup" {
   expect svg.contains("&lt;script&gt; &amp; \u{fffd}") and svg.count("</title>") == 1
 }
 
-test "long text is wrapped" {
-  expect wrap("one two  three", 7) == ["one two", "three"]
-  expect wrap("a 平行線を引く", 6) == ["a", "平行線", "を引く"]
-  expect wrap("", 5) == []
-}
-
 test "a long heading is shown to its end" {
   words = "Now find the middle of the base, just as we did last week, but this time take care that"
     + " the two arcs have exactly equal radii"
