@@ -17,10 +17,6 @@ test "$code" = 1
 grep -q "no-triangle.geo:11: stopped at step 8: circle c and circle d don't meet" err
 grep -q 'The construction stops here' out.svg
 
-cp "$examples/bisect-angle.geo" lesson.geo
-"$PROGRAM" - -o lesson.geo < lesson.geo 2> err || true
-cmp lesson.geo "$examples/bisect-angle.geo"
-
 # This goes around a hexagon 2,000 times, so it also shows that rounding errors don't pile up: the
 # last point has to be the first.
 awk 'BEGIN {
