@@ -48,5 +48,6 @@
   shape with no label goes by its points, so they stay for as long as it's used or named.
 - The caption of `P, Q = intersect(…)` is shown for both steps, so it can name Q a step before Q appears.
 - A helper circle that gives no point is drawn whole, and so are shapes that stop the construction.
-- A mistake in the text writes nothing, and the output is never saved over a named input file.
+- A mistake in the text writes nothing, and the output is never saved over an input file, even one
+  that comes by `< FILE`. The command can't tell what's behind a pipe.
 - `--speed` runs from 0.01 to 100.

@@ -31,15 +31,15 @@ Options is cli.Cli {
 type Failure = stopped(Text) | bad_input(Text) | output_lost(Text)
 
 // Reads standard input if there's no file.
-fn read_script(file: cli.File?) -> Script {
+fn read_script(file: cli.File?, out: cli.File?) -> Script {
   name: Text = file?.text() else "-"
-  bytes = io.reader_or_stdin(file?.path()).read_all() catch e { fail Failure.bad_input("{e}") }
+  bytes = read_input(file, out) catch io.Error(e) { fail Failure.bad_input("{e}") }
   text = bytes.into_text() else fail Failure.bad_input("{name} isn't UTF-8 text")
   syntax.parse(name, text)
 }
 
-fn read_methods(file: cli.File) -> List<Method> {
-  script = read_script(file)
+fn read_methods(file: cli.File, out: cli.File?) -> List<Method> {
+  script = read_script(file, out)
   if script.statements.first() is some(statement) {
     fail statement.location.mistake("a file of methods can't have steps of its own")
   }
@@ -47,21 +47,27 @@ fn read_methods(file: cli.File) -> List<Method> {
   script.methods
 }
 
-fn refuse_to_overwrite(input: cli.File?, out: cli.File?) {
+fn read_input(file: cli.File?, out: cli.File?) -> List<u8> {
+  if file is some(named) {
+    refuse_to_overwrite(io.stat(named.path()), named.text(), out)
+    return io.reader(named.path()).read_all()
+  }
+
+  redirected = io.open_stdin() else return io.read_stdin()
+  refuse_to_overwrite(redirected.stat(), "the file on standard input", out)
+  redirected.read_all()
+}
+
+fn refuse_to_overwrite(input: io.Stat?, name: Str, out: cli.File?) {
   (some(source), some(target)) = (input, out) else return
-  is_same = io.is_same_file(source.path(), target.path()) catch e { fail Failure.bad_input("{e}") }
-  if is_same {
-    fail Failure.bad_input("the output would overwrite {source.text()}")
+  if io.stat(target.path()) is some(existing) and existing.is_same_file(source) {
+    fail Failure.bad_input("the output would overwrite {name}")
   }
 }
 
 fn run(options: Options) {
-  refuse_to_overwrite(options.file.file(), options.out)
-  var script = read_script(options.file.file())
-  for file in options.methods {
-    refuse_to_overwrite(file, options.out)
-    script.methods.append(read_methods(file))
-  }
+  var script = read_script(options.file.file(), options.out)
+  for file in options.methods { script.methods.append(read_methods(file, options.out)) }
 
   plan = expand.expand(script)
   if plan.steps.is_empty() {
