@@ -9,8 +9,20 @@
   that a point is taken from, and the teacher can overrule that with `keep` and `helper`.
 - **What if a label has no room beside its own mark?** The spec says only that it names exactly one
   object. It's moved out and given a dotted pointer, so that it can't be read as a neighbor's name.
+  In a tight crowd, labels can still overlap. The alternative is longer pointers, or a refusal.
 - **Are steps numbered before or after methods are expanded?** After, so a number in a message is
   the number in the animation's caption.
+- **Should a method's heading keep the helpers that it names?** It doesn't, so "Bisect the angle AVB"
+  stays up after a helper B has faded. The same goes for a caption on the line that uses the method.
+  The alternative is to keep them until the method ends, which leaves more on the page.
+- **Should `keep` on a method's result count?** It doesn't, since the caller decides whether a result
+  stays. So a circle that a method keeps and returns is still trimmed and faded once a point is taken
+  from it, unless the caller writes `keep` too. The alternative is to follow the method when the
+  caller says nothing.
+- **Should labels that only look alike be refused?** They aren't, so a Latin A and a Cyrillic А can
+  name two points in one picture. The alternative is a list of such letters, to refuse the second.
+- **May a caption name a point a step early?** The caption of `P, Q = intersect(…)` is shown for both
+  steps, so it can name Q before Q appears. The alternative is to show it for Q's step alone.
 
 ## Rules that must always hold
 1. No step uses a point, a line or a circle before it has been constructed.
@@ -40,14 +52,13 @@
   other marks, unless its shape is crowded from end to end.
 - A method sees only its parameters and its own labels. It may be defined after it's used, can't use
   itself, and has its labels checked only when it's used.
-- A method's unnamed and `keep` marks stay, unless the call itself is a helper. The caller decides
-  whether a result stays.
+- A method's unnamed and `keep` marks stay, unless the call itself is a helper.
 - A shape that's named inside a method shows no label, and captions call it by its points.
 - A method's point skips a number that sounds like one of the teacher's labels, such as P₁ beside P1.
-- Being named in a step's caption counts as a use, but being named in a method's heading doesn't. A
-  shape with no label goes by its points, so they stay for as long as it's used or named.
-- The caption of `P, Q = intersect(…)` is shown for both steps, so it can name Q a step before Q appears.
+- Being named in a step's caption counts as a use. A shape with no label goes by its points, so they
+  stay for as long as it's used or named.
 - A helper circle that gives no point is drawn whole, and so are shapes that stop the construction.
 - A mistake in the text writes nothing, and the output is never saved over an input file, even one
   that comes by `< FILE`. The command can't tell what's behind a pipe.
+- A long title, heading or caption is wrapped, and the page grows taller to hold it.
 - `--speed` runs from 0.01 to 100.

@@ -58,7 +58,7 @@ A toward B. If both points fit, or neither does, the construction stops.
 
 **Helpers.** A method's named marks are helpers, apart from its results, and so is any circle that a
 point is taken from. Helpers fade, and their circles are trimmed to arcs. Begin a line with `keep` or
-`helper` to decide for yourself.
+`helper` to decide for yourself. For a method's result, put that word on the line that uses the method.
 
 **Captions.** Each step gets a caption, and each method a heading. To write your own, end the line with
 it in double quotes, with labels in braces.
@@ -69,18 +69,21 @@ Proved, for every construction that the command gets through without crashing:
 - **Order.** Once methods are expanded, each step works only from points and shapes that earlier steps
   made. In the planned times, those are finished before the step starts. That no move of an instrument
   takes a negative time is checked on every call.
-- **Labels.** No two objects have the same label.
+- **Labels.** No two objects have the same label. Letters from different alphabets count as different,
+  even if they look alike.
 - **What a step makes.** A line or a circle comes from the points that its step names. An intersection
   is the only one of the shapes' meeting points that fits the step's rule, or with no rule, the only
   one there is or that isn't on either shape already. A tie is never broken. `P, Q =` with no rule
-  gives P the first meeting point.
+  gives P the first meeting point. "On a shape" means that the point was taken from it or used to draw
+  it, and not that it happens to lie there.
 - **Stops.** The construction stops at the first step that can't be done, at no other, and for that
   step's real reason, such as shapes that don't meet.
 - **Arcs.** The arcs that are planned for a circle include the angle of every intersection taken from
   it.
 - **Fading.** In the planned times, a helper starts to fade just as the last step that uses it or names
   it in the teacher's caption ends, and is gone within a second at normal speed. It stays if the
-  construction stops first, and no other mark fades.
+  construction stops first, and no other mark fades. A method's heading isn't a use, even if the teacher
+  wrote it, so it can name a helper that has faded.
 
 The proofs start from the expanded steps, end at the planned marks and times, and take the
 floating-point geometry as it comes. So these are only tested:
@@ -91,7 +94,7 @@ floating-point geometry as it comes. So these are only tested:
   size of the tolerance.
 - The SVG. Tests read it back and play it, for generated constructions. They check that dots, lines and
   arcs are where their steps say, that a trimmed arc crosses each of its points and stays near them,
-  that marks come and go with the right steps, that no caption names a mark that has faded, and that
+  that marks come and go with the right steps, that no step's caption names a faded mark, and that
   ink is at an instrument's tip. Chromium also plays two animations, to check the tips on the screen.
 - That the middle of a label is nearer to its own mark than to any other dot, and that of a shape's
   label than to any other shape, or else that it has a pointer.
