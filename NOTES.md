@@ -1,17 +1,6 @@
 # Notes
 
 ## Open questions about the spec
-- **Is anything written when a construction stops?** The spec says only that it stops at that
-  numbered step. The command reports the step and exits with 1, and still writes the animation up to
-  there, since seeing the shapes miss is the quickest way to mend them. That replaces an older file
-  of the same name.
-- **Which marks are helpers?** The spec doesn't say. They're a method's working marks and any circle
-  that a point is taken from, and the teacher can overrule that with `keep` and `helper`.
-- **What if a label has no room beside its own mark?** The spec says only that it names exactly one
-  object. It's moved out and given a dotted pointer, so that it can't be read as a neighbor's name.
-  In a tight crowd, labels can still overlap. The alternative is longer pointers, or a refusal.
-- **Are steps numbered before or after methods are expanded?** After, so a number in a message is
-  the number in the animation's caption.
 - **Should a method's heading keep the helpers that it names?** It doesn't, so "Bisect the angle AVB"
   stays up after a helper B has faded. The same goes for a caption on the line that uses the method.
   The alternative is to keep them until the method ends, which leaves more on the page.
@@ -19,10 +8,6 @@
   stays. So a circle that a method keeps and returns is still trimmed and faded once a point is taken
   from it, unless the caller writes `keep` too. The alternative is to follow the method when the
   caller says nothing.
-- **Should labels that only look alike be refused?** They aren't, so a Latin A and a Cyrillic А can
-  name two points in one picture. The alternative is a list of such letters, to refuse the second.
-- **May a caption name a point a step early?** The caption of `P, Q = intersect(…)` is shown for both
-  steps, so it can name Q before Q appears. The alternative is to show it for Q's step alone.
 
 ## Rules that must always hold
 1. No step uses a point, a line or a circle before it has been constructed.
@@ -41,17 +26,26 @@
 - An intersection that's more than about a million times that spread away stops the construction, since
   rounding there could turn a touch into a miss.
 - So do shapes that overlap, and a line or a radius whose two points are at the same place.
+- A construction that stops still writes its animation up to that step, which replaces an older file
+  of the same name.
+- Steps are numbered after methods are expanded, so a number in a message is the one in the caption.
 - `P, Q = intersect(…)` is two steps. With no rule, P comes first along a straight shape, or is on the
   left looking from the first circle's center to the second's. If the shapes meet once, Q's step stops.
+- Its caption is shown for both steps, so it can name Q before Q appears.
 - A point is "already on" a shape if it was taken from it, or is one of the two that gave its direction
   or its radius. That includes points that have faded.
+- Letters that only look alike, such as a Latin A and a Cyrillic А, are different labels.
 - Two labels may name points that lie at the same place. Dots within 2 pixels can count as one spot,
   and then either's label may be nearer to the other.
 - Where two shapes run along each other, within about 4 pixels, either's label may stand there.
+- A label that has no room beside its own mark is moved out and given a dotted pointer. In a tight
+  crowd, labels can still overlap.
 - A label's pointer is part of the label and isn't ink, so no instrument draws it. It ends clear of
   other marks, unless its shape is crowded from end to end.
 - A method sees only its parameters and its own labels. It may be defined after it's used, can't use
   itself, and has its labels checked only when it's used.
+- The helpers are a method's working marks and any circle that a point is taken from, unless the
+  teacher overrules that with `keep` or `helper`.
 - A method's unnamed and `keep` marks stay, unless the call itself is a helper.
 - A shape that's named inside a method shows no label, and captions call it by its points.
 - A method's point skips a number that sounds like one of the teacher's labels, such as P₁ beside P1.

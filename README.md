@@ -48,8 +48,9 @@ M = intersect(l, s) "{M} is halfway from {A} to {B}."
 | `P, Q = intersect(a, b)` | Both such points |
 | `X, Y = name(A, b)` | The results of a method, which can take points and shapes, and use other methods |
 
-A label is a letter followed by letters, digits, `_` or `'`. Shapes and a method's results may go
-without one. Points that are named inside a method are shown as P₁, P₂ and so on.
+A label is a letter followed by letters, digits, `_` or `'`. It can't hold combining marks, which
+rules out most Hindi and Thai words, and an accent that's typed apart from its letter. Shapes and a
+method's results may go without one. Points that are named inside a method are shown as P₁, P₂ and so on.
 
 **Which intersection.** If the shapes meet twice, and one of the two is already a point on either
 shape, the other is meant. Otherwise follow the step with `upper`, `lower`, `leftmost`, `rightmost`,
