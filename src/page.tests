@@ -349,6 +349,41 @@ test "so are circles that are tiny on the page, and arcs that pass through angle
     """))
 }
 
+// The compass's hinge, and the corners of the picture, which lies between the two bands.
+data Watch { hinge: Size, low: Point, high: Point }
+
+fn watch_compass(document: Document) -> Watch {
+  [title, caption] = document.find_all(it => it.has_class("band")) else panic("expected two bands")
+  band = document.elements[title]
+  Watch {
+    hinge: document.find_all(it => it.tag == "circle" and it.has_class("brass"))[0],
+    low: document.on_screen(title, vec2(0.0, band.number("height")), 0.0),
+    high: document.on_screen(caption, vec2(band.number("width"), 0.0), 0.0),
+  }
+}
+
+fn Watch.sees(self, point: Point, margin: F64 = 0.0) -> Bool {
+  @low.x + margin <= point.x <= @high.x - margin and @low.y + margin <= point.y <= @high.y - margin
+}
+
+fn Document.origin_of(self, element: Size, time: F64) -> Point {
+  @on_screen(element, vec2(0.0, 0.0), time)
+}
+
+fn moments(start: F64, end: F64) -> List<F64> {
+  List.filled_by(61, at => start + (end - start) * F64(at) / 60.0)
+}
+
+test "the hinge is in view as the arcs of a parallel are drawn" {
+  given = "A = point(0, 0); B = point(6, 0); P = point(2, 3); line(A, B)"
+  page = page_of(plan_of("{given}; l = parallel(P, A, B); {standard_methods}"))
+  watch = watch_compass(page.document)
+  [stroke] = page.drawn[each(4, 5)].strokes else panic("expected one arc")
+  for time in moments(stroke.start, stroke.end) {
+    expect watch.sees(page.document.origin_of(watch.hinge, time))
+  }
+}
+
 // A label is beside its own mark and nearer to it than to any other dot, or else it points to it.
 // A shape's label is also nearer to it than to any other shape. Returns the labels that point.
 fn check_labels(plan: Plan) -> List<Text> {
