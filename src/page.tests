@@ -349,14 +349,16 @@ test "so are circles that are tiny on the page, and arcs that pass through angle
     """))
 }
 
-// The compass's hinge, and the corners of the picture, which lies between the two bands.
-data Watch { hinge: Size, low: Point, high: Point }
+// The compass's parts, and the corners of the picture, which lies between the two bands.
+data Watch { needle: Size, hinge: Size, pencil: Size, low: Point, high: Point }
 
 fn watch_compass(document: Document) -> Watch {
   [title, caption] = document.find_all(it => it.has_class("band")) else panic("expected two bands")
   band = document.elements[title]
   Watch {
+    needle: document.find_all(it => it.tag == "path" and it.has_class("steel"))[0],
     hinge: document.find_all(it => it.tag == "circle" and it.has_class("brass"))[0],
+    pencil: document.find_all(it => it.attributes.get("id") == "compass-tip")[0],
     low: document.on_screen(title, vec2(0.0, band.number("height")), 0.0),
     high: document.on_screen(caption, vec2(band.number("width"), 0.0), 0.0),
   }
@@ -382,6 +384,65 @@ test "the hinge is in view as the arcs of a parallel are drawn" {
   for time in moments(stroke.start, stroke.end) {
     expect watch.sees(page.document.origin_of(watch.hinge, time))
   }
+}
+
+// Where the hinge is, and where it would be if the compass were turned over on the same two points.
+data Hold { hinge: Point, turned_over: Point, is_clockwise: Bool }
+
+fn Watch.hold_at(self, document: Document, time: F64) -> Hold {
+  [needle, hinge, pencil] = [@needle, @hinge, @pencil].map(it => document.origin_of(it, time))
+    else panic("expected three parts")
+  Hold {
+    hinge,
+    turned_over: needle + pencil - hinge,
+    is_clockwise: (hinge - needle).cross(pencil - hinge) > 0.0,
+  }
+}
+
+// The margin is for how far the hinge could stray between two moments.
+fn Watch.check_move(self, document: Document, times: [F64]) {
+  holds = times.map(time => @hold_at(document, time))
+  expect holds.all(it => it.is_clockwise == holds[0].is_clockwise)
+  if holds.all(it => @sees(it.turned_over, 2.0)) { expect holds.all(it => @sees(it.hinge)) }
+}
+
+fn check_hinge(plan: Plan) {
+  Page { document, drawn, .. } = page_of(plan)
+  watch = watch_compass(document)
+  for id, it in drawn {
+    if plan.steps[id].action is not :circle(_, _, _) { continue }
+    for stroke in it.strokes {
+      watch.check_move(document, moments(stroke.start, stroke.end))
+    }
+  }
+
+  // The hinge's own joint turns just while the compass is being set to a width.
+  joint = document.elements[watch.hinge].parent else panic("the hinge has no joint")
+  Animation { times, values, .. } = document.elements[joint].animations[0]
+  for at in 1..times.size {
+    if values[at] == values[at - 1] { continue }
+    watch.check_move(document, moments(times[at - 1], times[at]))
+
+    // Even if neither way suits all of the move, one may suit the width that it ends on.
+    watch.check_move(document, [times[at]])
+  }
+}
+
+test "the hinge is in view while the compass works, if either way up allows it" (recipe: Recipe) {
+  check_hinge(generated(recipe))
+}
+
+test "so is the hinge in each standard method, on any triangle" (triangle: Triangle, which: u8) {
+  Triangle { base, x, height } = triangle
+  corners = "A = point(0, 0); B = point({base}, 0); C = point({x}, {height})"
+  uses = [
+    "parallel(C, A, B)",
+    "bisect_angle(B, A, C)",
+    "midpoint(A, C)",
+    "drop_perpendicular(C, A, B)",
+    "raise_perpendicular(A, C)",
+  ]
+  check_hinge(plan_of("{corners}; {uses[Int(which) % uses.size]}; {standard_methods}"))
 }
 
 // A label is beside its own mark and nearer to it than to any other dot, or else it points to it.
