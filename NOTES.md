@@ -19,6 +19,8 @@
 5. The command never guesses between two intersections that fit the step equally well.
 6. A helper mark stays until its last use, and then fades.
 7. Ink appears only at the tip of an instrument, and the compass keeps its width while it draws.
+8. While the compass is set to a width or draws an arc, the middle of its hinge is in the picture,
+   whenever either way up allows that. It never turns over during a stroke.
 
 ## Other rules that a user would notice
 - Lengths count as equal within about a billionth of the given points' spread, so shapes that come that
@@ -51,6 +53,8 @@
 - A method's point skips a number that sounds like one of the teacher's labels, such as P₁ beside P1.
 - Being named in a step's caption counts as a use. A shape with no label goes by its points, so they
   stay for as long as it's used or named.
+- The way up is chosen for a whole stroke, or a whole setting of the width. If neither suits all of a
+  setting, the compass is held so that the hinge ends in view, if it can.
 - A helper circle that gives no point is drawn whole, and so are shapes that stop the construction.
 - A mistake in the text writes nothing, and the output is never saved over an input file, even one
   that comes by `< FILE`. The command can't tell what's behind a pipe.

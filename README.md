@@ -64,6 +64,11 @@ point is taken from. Helpers fade, and their circles are trimmed to arcs. Begin 
 **Captions.** Each step gets a caption, and each method a heading. To write your own, end the line with
 it in double quotes, with labels in braces.
 
+**The compass.** While it's being set to a width or is drawing an arc, its hinge stays in the picture if
+holding it one way up or the other allows that. It turns over between strokes, and never during one.
+Where neither way fits, as with a whole circle near the edge or a very wide compass that opens from
+closed, the hinge leaves the picture. The figure isn't shrunk or moved to make room.
+
 ## What's proved, and what's tested
 
 Proved, for every construction that the command gets through without crashing:
@@ -97,6 +102,8 @@ floating-point geometry as it comes. So these are only tested:
   arcs are where their steps say, that a trimmed arc crosses each of its points and stays near them,
   that marks come and go with the right steps, that no step's caption names a faded mark, and that
   ink is at an instrument's tip. Chromium also plays two animations, to check the tips on the screen.
+- That the hinge is in view whenever either way up allows it, and that the compass doesn't turn over
+  during a stroke. This is played from the SVG too.
 - That the middle of a label is nearer to its own mark than to any other dot, and that of a shape's
   label than to any other shape, or else that it has a pointer.
 - That all of a title, a heading or a caption is on the page. Chromium measures Latin, Greek and

@@ -2,7 +2,7 @@
 import math { pi, tau }
 import vectors { vec2 }
 import ./arcs { Arc }
-import ./drawing { page_height, page_middle, page_width }
+import ./drawing { on_circle, page_height, page_middle, page_width }
 import ./geometry { Circle, Point, distance }
 import ./motion {
   Span, Stroke, Time, Track, drawing_time, fade_time, heading, moving_time, nearest_angle, spend,
@@ -34,7 +34,13 @@ pub fn Compass.measure(edit self, edit clock: Time, from: Point, to: Point) {
 
   width = distance(from, to)
   angle = nearest_angle(heading(from, to), @track.current().angle, tau)
-  @carry(edit clock, from, angle, @better_side(from, width, [angle]))
+  still = Sweep { from: angle, to: angle }
+
+  // If neither side suits all of the move, the width that it ends on matters most.
+  side = @needed_side(from, still, @track.current().width, width)
+    else @needed_side(from, still, width, width)
+    else @better_side(from, width, [angle])
+  @carry(edit clock, from, angle, side)
   opening = spend(edit clock, 250 + moving_time((width - @track.current().width).abs()))
   @track.change(opening, Pose { ..@track.current(), width })
   clock += 300
@@ -46,9 +52,14 @@ pub fn Compass.swing(edit self, edit clock: Time, circle: Circle, drawn: [Arc]) 
 
   sweeps = shortest_route(drawn, @track.current().angle)
   angles = sweeps.flat_map(it => List.filled_by(9, i => it.from + (it.to - it.from) * F64(i) / 8.0))
-  side = @better_side(circle.center, circle.radius, angles)
+  needs = sweeps.map(sweep => @needed_side(circle.center, sweep, circle.radius, circle.radius))
+
+  // Between a circle's arcs, the compass turns over only if it has to.
+  var side =
+    needs.filter_map(it => it).first() else @better_side(circle.center, circle.radius, angles)
   var strokes = List<Stroke>()
-  for sweep in sweeps {
+  for at, sweep in sweeps {
+    side = needs[at] else side
     @carry(edit clock, circle.center, sweep.from, side)
     span = spend(edit clock, drawing_time((sweep.to - sweep.from).abs() * circle.radius))
     @track.change(span, Pose { ..@track.current(), angle: sweep.to })
@@ -81,7 +92,30 @@ fn Compass.carry(edit self, edit clock: Time, needle: Point, angle: F64, side: F
   })
 }
 
-// Chooses the side that keeps the handle on the page, and upright if it can.
+// Returns the side that keeps the hinge on the page throughout a move, if just one of the two does.
+// Whether the compass turns or opens, its hinge swings about the needle at the length of a leg.
+fn Compass.needed_side(self, needle: Point, turn: Sweep, from_width: F64, to_width: F64) -> F64? {
+  orbit = Circle { center: needle, radius: @leg }
+  fitting = [1.0, -1.0].filter(side => stays_on_page(orbit, Sweep {
+    from: turn.from - side * @lean(from_width),
+    to: turn.to - side * @lean(to_width),
+  }))
+
+  if fitting is [side] { side } else { none }
+}
+
+// An arc is nearest to an edge at one of its ends, or at a whole number of quarter turns.
+fn stays_on_page(circle: Circle, sweep: Sweep) -> Bool {
+  (low, high) = (min(sweep.from, sweep.to), max(sweep.from, sweep.to))
+  quarters = [0.0, 0.5, 1.0, 1.5].map(it => nearest_angle(it * pi, (low + high) / 2.0, tau))
+  ([low, high] + quarters.filter(angle => low < angle < high)).all(angle => {
+    point = on_circle(circle, angle)
+    0.0 <= point.x <= page_width and 0.0 <= point.y <= page_height
+  })
+}
+
+// Where the hinge doesn't decide, chooses the side that keeps the handle near the page, and upright
+// if it can.
 fn Compass.better_side(self, needle: Point, width: F64, angles: [F64]) -> F64 {
   side = @track.current().side
   staying = @awkwardness(needle, width, angles, side)

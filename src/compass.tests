@@ -1,7 +1,10 @@
-fn route(degrees: [(Int, Int)], angle: F64) -> List<(F64, F64)> {
+fn arcs_of(degrees: [(Int, Int)]) -> List<Arc> {
   degree = arcs.turn / 360
-  drawn = degrees.map(((start, end)) => Arc { start: start * degree, end: end * degree })
-  shortest_route(drawn, angle.to_radians())
+  degrees.map(((start, end)) => Arc { start: start * degree, end: end * degree })
+}
+
+fn route(degrees: [(Int, Int)], angle: F64) -> List<(F64, F64)> {
+  shortest_route(arcs_of(degrees), angle.to_radians())
     .map(sweep => (sweep.from.to_degrees().round(), sweep.to.to_degrees().round()))
 }
 
@@ -30,4 +33,25 @@ test "the compass turns over to stay upright and on the page" {
   expect compass.track.current().side == -1.0
   compass.measure(edit clock, vec2(500.0, 20.0), vec2(300.0, 20.0))
   expect compass.track.current().side == 1.0
+}
+
+// Returns the side for each arc of a circle whose radius is 200.
+fn sides(center: Point, degrees: [(Int, Int)]) -> List<F64> {
+  var compass = Compass.new(200.0), clock = 0
+  strokes = compass.swing(edit clock, Circle { center, radius: 200.0 }, arcs_of(degrees))
+  strokes.map(
+    it => compass.track.keys.first_where(key => key.time == it.span.end)?.value.side else 0.0
+  )
+}
+
+test "the compass turns over between two arcs of a circle, if the hinge needs it" {
+  expect sides(vec2(480.0, 100.0), [(0, 10), (170, 180)]) == [-1.0, 1.0]
+  expect sides(vec2(480.0, 310.0), [(0, 10), (170, 180)]) == [1.0, 1.0]
+}
+
+test "an arc can leave the page between its ends" {
+  circle = Circle { center: vec2(480.0, 100.0), radius: 101.0 }
+  lap = tau * F64(each(-2..3))
+  expect not stays_on_page(circle, Sweep { from: lap - 1.0, to: lap - 2.0 })
+  expect stays_on_page(circle, Sweep { from: lap - 1.0, to: lap + 4.0 })
 }
