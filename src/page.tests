@@ -203,6 +203,13 @@ test "no caption names a mark that has faded" (recipe: Recipe) {
   }
 }
 
+test "a helper stays for as long as a heading names it" {
+  given = "V = point(0, 0); A = point(4, 0); helper B = point(3, 4); ray(V, A); ray(V, B)"
+  page = page_of(plan_of("{given}; r = bisect_angle(A, V, B); {standard_methods}"))
+  expect page.cards[11].number == "12"
+    and page.drawn[2].showing.fades == page.cards[11].showing.gone
+}
+
 // A word may be one label, or two that are run together, as in "line AB".
 fn names(word: Str, label: Str, labels: Set<Text>) -> Bool {
   word == label
