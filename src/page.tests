@@ -109,15 +109,15 @@ fn label_at(document: Document, at: Size) -> Label {
 
 fn card_at(document: Document, at: Size) -> Card {
   texts = document.find_all(it => it.parent == at).map(it => document.elements[it])
-  caption = texts.filter(it => it.has_class("caption")).map(it => it.text).join(" ")
+  lines = texts.filter(it => it.has_class("heading") or it.has_class("caption")).map(it => it.text)
   Card {
     showing: showing_of(document, at),
     number: texts.first_where(it => it.has_class("number"))?.text,
-    words: caption.words().map(word => "{word.trim_chars(punctuation)}"),
+    words: lines.join(" ").words().map(word => "{word.trim_chars(punctuation)}"),
   }
 }
 
-const punctuation = ascii_set(".,:")
+const punctuation = ascii_set(".,:()")
 
 fn Drawn.finished_at(self) -> F64 {
   var time = max(@showing.whole, @label?.showing.whole else 0.0)
@@ -192,7 +192,7 @@ test "a helper fades as the caption of its last use goes, and any other mark sta
 }
 
 // This goes by the words on the page, and not by the plan's idea of what a step uses.
-test "no caption names a mark that has faded" (recipe: Recipe) {
+test "no heading or caption names a mark that has faded" (recipe: Recipe) {
   page = page_of(generated(recipe))
   labels = page.drawn.filter_map(drawn => drawn.label)
   texts = Set.of(labels.map(label => label.text))

@@ -30,12 +30,14 @@ pub data Line {
   mentions: List<SlotId> = [],
 }
 
-// A method, or the top level. A method's first slots are its parameters.
+// A method, or the top level. A method's first slots are its parameters, and it has a heading of
+// its own if it mentions any.
 pub data Block {
   slots: List<Slot>,
   parameter_count: Int = 0,
   lines: List<Line> = [],
   results: List<SlotId> = [],
+  mentions: List<SlotId> = [],
 }
 
 pub data Sketch { methods: List<Block> = [], main: Block }
@@ -98,6 +100,7 @@ fn Sketch.add_method(edit self, edit rng: Rng, can_stop: Bool) {
 
   locals = method.lines.flat_map(line => line.gives)
   method.results = rng.sample(locals, min(locals.size, rng.below(3)))
+  method.mentions = method.any_mentions(edit rng, 0.5)
   @methods.push(method)
 }
 
@@ -113,9 +116,14 @@ fn Block.add_line(edit self, edit rng: Rng, methods: [Block]) {
   }
 
   gives = kinds.map(is_point => @add_slot(edit rng, is_point))
-  mentions = List.filled_by(max(0, rng.between(-4, 2)), _ => rng.below(@slots.size))
+  mentions = @any_mentions(edit rng, 0.3)
   role: Role = if rng.chance(0.6) { :unstated } else if rng.chance(0.5) { :kept } else { :helper }
   @lines.push(Line { role, gives, move, mentions })
+}
+
+fn Block.any_mentions(self, edit rng: Rng, chance: F64) -> List<SlotId> {
+  if not rng.chance(chance) { return [] }
+  List.filled_by(rng.between(1, 2), _ => rng.below(@slots.size))
 }
 
 fn Block.any_move(self, edit rng: Rng, methods: [Block]) -> Move {
@@ -166,7 +174,8 @@ pub fn Sketch.script(self) -> Text {
   for at, method in @methods {
     parameters = method.names_of(List.filled_by(method.parameter_count, slot => slot))
     results = if method.results.is_empty() { "" } else { " -> {method.names_of(method.results)}" }
-    text.add("method m{at}({parameters}){results} \{\n{method.body()}}\n")
+    heading = method.caption(method.mentions)
+    text.add("method m{at}({parameters}){results}{heading} \{\n{method.body()}}\n")
   }
 
   text
@@ -174,6 +183,10 @@ pub fn Sketch.script(self) -> Text {
 
 fn Block.names_of(self, slots: [SlotId], separator: Str = ", ") -> Text {
   slots.map(slot => @slots[slot].name).join(separator)
+}
+
+fn Block.caption(self, mentions: [SlotId]) -> Text {
+  if mentions.is_empty() { "" } else { " \"See \{{@names_of(mentions, "}, \{")}}\"" }
 }
 
 fn Block.body(self) -> Text {
@@ -194,8 +207,7 @@ fn Block.body(self) -> Text {
       :call(method, arguments) => "m{method}({@names_of(arguments)})"
     })
 
-    if not line.mentions.is_empty() { text.add(" \"See \{{@names_of(line.mentions, "}, \{")}}\"") }
-    text.add("\n")
+    text.add("{@caption(line.mentions)}\n")
   }
 
   text
