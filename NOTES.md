@@ -1,9 +1,6 @@
 # Notes
 
 ## Open questions about the spec
-- **Should a method's heading keep the helpers that it names?** It doesn't, so "Bisect the angle AVB"
-  stays up after a helper B has faded. The same goes for a caption on the line that uses the method.
-  The alternative is to keep them until the method ends, which leaves more on the page.
 - **Should `keep` on a method's result count?** It doesn't, since the caller decides whether a result
   stays. So a circle that a method keeps and returns is still trimmed and faded once a point is taken
   from it, unless the caller writes `keep` too. The alternative is to follow the method when the
@@ -17,7 +14,8 @@
 3. A trimmed arc still includes every intersection that's later taken from it.
 4. Shapes that fail to meet stop the construction at that numbered step, and nothing after it is drawn.
 5. The command never guesses between two intersections that fit the step equally well.
-6. A helper mark stays until its last use, and then fades.
+6. A helper mark stays until its last use, and then fades. No heading or caption names a mark that has
+   faded.
 7. Ink appears only at the tip of an instrument, and the compass keeps its width while it draws.
 8. While the compass is set to a width or draws an arc, the middle of its hinge is in the picture,
    whenever either way up allows that. It never turns over during a stroke.
@@ -51,8 +49,10 @@
 - A method's unnamed and `keep` marks stay, unless the call itself is a helper.
 - A shape that's named inside a method shows no label, and captions call it by its points.
 - A method's point skips a number that sounds like one of the teacher's labels, such as P₁ beside P1.
-- Being named in a step's caption counts as a use. A shape with no label goes by its points, so they
-  stay for as long as it's used or named.
+- Being named in a step's caption counts as a use. So does being named in a heading, at every step
+  that's under it, whether it's the method's own, an automatic one or an outer method's. If the
+  caller's caption replaces a heading, only the caller's counts.
+- A shape with no label goes by its points, so they stay for as long as it's used or named.
 - The way up is chosen for a whole stroke, or a whole setting of the width. If neither suits all of a
   setting, the compass is held so that the hinge ends in view, if it can.
 - A helper circle that gives no point is drawn whole, and so are shapes that stop the construction.

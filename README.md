@@ -62,7 +62,7 @@ point is taken from. Helpers fade, and their circles are trimmed to arcs. Begin 
 `helper` to decide for yourself. For a method's result, put that word on the line that uses the method.
 
 **Captions.** Each step gets a caption, and each method a heading. To write your own, end the line with
-it in double quotes, with labels in braces.
+it in double quotes, with labels in braces. A helper stays while a caption or a heading names it.
 
 **The compass.** While it's being set to a width or is drawing an arc, its hinge stays in the picture if
 holding it one way up or the other allows that. It turns over between strokes, and never during one.
@@ -86,22 +86,22 @@ Proved, for every construction that the command gets through without crashing:
   step's real reason, such as shapes that don't meet.
 - **Arcs.** The arcs that are planned for a circle include the angle of every intersection taken from
   it.
-- **Fading.** In the planned times, a helper starts to fade just as the last step that uses it or names
-  it in the teacher's caption ends, and is gone within a second at normal speed. It stays if the
-  construction stops first, and no other mark fades. A method's heading isn't a use, even if the teacher
-  wrote it, so it can name a helper that has faded.
+- **Fading.** In the planned times, a helper starts to fade just as the last step ends that uses it,
+  names it in the teacher's caption or is under a heading that names it, at any depth of methods. It's
+  gone within a second at normal speed. It stays if the construction stops first, and no other mark
+  fades. Finding what a caption or a heading names is only tested.
 
 The proofs start from the expanded steps, end at the planned marks and times, and take the
 floating-point geometry as it comes. So these are only tested:
 - Reading the text, that a name leads to the right object, and which marks a method or `keep` and
-  `helper` make helpers. Generated constructions have nested and repeated methods, captions and every
-  way to choose, and their steps are compared with a model's. The model doesn't cover headings.
+  `helper` make helpers. Generated constructions have nested and repeated methods, captions, headings
+  and every way to choose, and their steps are compared with a model's.
 - Scaling the given points, where shapes meet and in what order, distances, sides and angles, and the
   size of the tolerance.
 - The SVG. Tests read it back and play it, for generated constructions. They check that dots, lines and
   arcs are where their steps say, that a trimmed arc crosses each of its points and stays near them,
-  that marks come and go with the right steps, that no step's caption names a faded mark, and that
-  ink is at an instrument's tip. Chromium also plays two animations, to check the tips on the screen.
+  that marks come and go with the right steps, that no heading or caption names a faded mark, and
+  that ink is at an instrument's tip. Chromium also plays two animations, to check the tips on the screen.
 - That the hinge is in view whenever either way up allows it, and that the compass doesn't turn over
   during a stroke. This is played from the SVG too.
 - That the middle of a label is nearer to its own mark than to any other dot, and that of a shape's

@@ -3,7 +3,7 @@ import unicode
 import ./drawing { Mark }
 import ./figure { Figure, Stop }
 import ./geometry { Shape, Straight, meet }
-import ./plan { CallId, Id, Plan }
+import ./plan { CallId, Id, Note, Plan }
 import ./syntax { Choice }
 
 // Returns an object's label, or describes a shape that has none by its points.
@@ -34,14 +34,17 @@ fn pair_of_shapes(plan: Plan, first: Id, second: Id) -> Text {
 }
 
 // The heading for a method that has no caption, as in "Bisect angle (A, B, C)".
-pub fn plain_heading(plan: Plan, method: Str, arguments: [Id]) -> Text {
+pub fn plain_heading(plan: Plan, method: Str, arguments: [Id]) -> Note {
   var heading = ""
   for c in method.replace("_", " ").chars {
     heading.push_char(if heading.is_empty() { unicode.title_char(c) } else { c })
   }
 
-  if arguments.is_empty() { return heading }
-  "{heading} ({arguments.map(id => name_of(plan, id)).join(", ")})"
+  if not arguments.is_empty() {
+    heading.add(" ({arguments.map(id => name_of(plan, id)).join(", ")})")
+  }
+
+  Note { text: heading, mentions: arguments }
 }
 
 // Lists the steps that were drawn, indented under the headings of their methods.
@@ -51,7 +54,7 @@ pub fn listing(plan: Plan, marks: [Mark]) -> Text {
     calls = plan.enclosing_calls(plan.steps[id].call).reversed()
     for depth, call in calls {
       if previous.get(depth) != call {
-        text.add("{"  ".repeat(depth)}{plan.calls[call].heading}\n")
+        text.add("{"  ".repeat(depth)}{plan.calls[call].heading.text}\n")
       }
     }
 

@@ -59,7 +59,7 @@ fn Expander.add_statement(
         fail @with_trail(e, scope)
       }
 
-      @plan.calls[call].heading = heading.text
+      @plan.set_heading(call, heading)
     }
   } else {
     @add_basic_steps(edit scope, statement) catch e { fail @with_trail(e, scope) }
@@ -117,7 +117,7 @@ fn Expander.open_call(
   }
 
   for at, purpose in purposes { inner.results[method.results[at]] = purpose }
-  @plan.calls.push(Call { method: name, location, parent: scope.call })
+  @plan.add_call(Call { method: name, location, parent: scope.call })
   (method, inner)
 }
 
@@ -136,12 +136,13 @@ fn Expander.add_body(
     scope.ids.get(name) else fail method.location.mistake("{method.name} never constructs {name}")
   })
 
-  @plan.calls[call].heading = if method.caption is some(template) {
-    fill(@plan, scope, template, method.location).text
+  heading = if method.caption is some(template) {
+    fill(@plan, scope, template, method.location)
   } else {
     captions.plain_heading(@plan, method.name, method.parameters.map(name => scope.ids[name]))
   }
 
+  @plan.set_heading(call, heading)
   results
 }
 
@@ -217,7 +218,7 @@ fn subscript(number: Int) -> Text {
 }
 
 fn fill(plan: Plan, scope: Scope, template: Template, location: Location) -> Note {
-  var note = Note { text: "", mentions: [] }
+  var note = Note {}
   for piece in template {
     match piece {
       :words(words) => note.text.add(words)

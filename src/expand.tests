@@ -86,8 +86,9 @@ test "a caption can name only what exists by the end of its line" {
 }
 
 // What README.md and NOTES.md say that a step should come to. `name` is the one that was written
-// furthest out, and `is_teachers` says whether that was at the top level.
-data Expected { action: Action, mentions: List<Id> = [], wish: Wish }
+// furthest out, and `is_teachers` says whether that was at the top level. `headings` has what each
+// of the step's headings names, innermost first.
+data Expected { action: Action, mentions: List<Id> = [], headings: List<List<Id>> = [], wish: Wish }
 data Wish { name: Text?, is_teachers: Bool, role: Role }
 
 // Expands a block by its slots, with no names to look up. Returns the object in each slot.
@@ -135,6 +136,15 @@ fn model(
 
       inner = model(sketch, method, given.map(slot => ids[slot]), inner_role, passed, edit steps)
       for at in 0..line.gives.size { ids.push(inner[method.results[at]]) }
+      heading = if not line.mentions.is_empty() {
+        line.mentions.map(slot => ids[slot])
+      } else if not method.mentions.is_empty() {
+        method.mentions.map(slot => inner[slot])
+      } else {
+        given.map(slot => ids[slot])
+      }
+
+      for edit step in steps[start..] { step.headings.push(heading) }
     } else {
       for at, action in actions_of(line, ids, start) {
         if at < line.gives.size { ids.push(steps.size) }
@@ -177,7 +187,7 @@ test "a name leads to the right object, through nested and repeated methods" (
 
   expect plan.steps.map(step => step.action) == expected.map(it => it.action)
   expect plan.steps.map(step => step.role) == expected.map(it => it.wish.role)
-  for id, Expected { action, mentions, wish } in expected {
+  for id, Expected { action, mentions, headings, wish } in expected {
     label = plan.steps[id].label
     if wish.is_teachers {
       expect label == wish.name
@@ -190,6 +200,9 @@ test "a name leads to the right object, through nested and repeated methods" (
     words = "See {mentions.map(it => captions.name_of(plan, it)).join(", ")}"
     expect plan.notes.get(id)?.mentions == if mentions.is_empty() { none } else { some(mentions) }
     if plan.notes.get(id) is some(note) { expect note.text == words }
+
+    calls = plan.enclosing_calls(plan.steps[id].call)
+    expect calls.map(call => plan.calls[call].heading.mentions) == headings
   }
 }
 

@@ -1,5 +1,5 @@
 // What the later steps of a plan need from each object.
-import ./plan { Id, Plan }
+import ./plan { Id, Plan, encloses }
 
 // Returns the points that are taken from each object by the first `count` steps.
 pub fn points_taken(plan: Plan, count: Size) -> List<List<Id>> {
@@ -50,15 +50,25 @@ pub fn helpers(plan: Plan) -> List<Bool> {
   })
 }
 
-// Whether a step works from an object, or a caption names it. A shape that has no label is named by
-// its points, so they're used wherever it is.
+// Whether a step works from an object, or names it. A shape that has no label is named by its
+// points, so they're used wherever it is.
 pub spec fn is_used_by(plan: Plan, id: Id, user: Id) -> Bool {
   opaque
   step = plan.steps.get(user) else return false
-  step.action.points_used().has(id)
-    or (any shape in step.action.shapes_used() { id == shape or goes_by(plan, shape, id) })
-    or (plan.notes.get(user) is some(note)
-      and any named in note.mentions { id == named or goes_by(plan, named, id) })
+  step.action.points_used().has(id) or any named: Id {
+    is_named_by(plan, named, user) and (id == named or goes_by(plan, named, id))
+  }
+}
+
+// Whether an object is one of a step's shapes, or is in its caption or a heading that it's under.
+spec fn is_named_by(plan: Plan, id: Id, user: Id) -> Bool {
+  opaque
+  step = plan.steps.get(user) else return false
+  step.action.shapes_used().has(id)
+    or (plan.notes.get(user) is some(note) and note.mentions.has(id))
+    or any at, call in plan.calls {
+      encloses(plan.calls, at, step.call) and call.heading.mentions.has(id)
+    }
 }
 
 spec fn goes_by(plan: Plan, shape: Id, point: Id) -> Bool {
@@ -78,16 +88,14 @@ pub spec fn is_last_use(plan: Plan, id: Id, last: Id) -> Bool {
 }
 
 // Returns all that a student has to see to follow a step: what it works from, and whatever else its
-// caption names.
+// caption and its headings name.
 pub fn objects_needed(plan: Plan, id: Id) -> List<Id> {
   require id < plan.steps.size
   claim every used in plan.steps[id].action.points_used() { result.has(used) }
   claim every used in plan.steps[id].action.shapes_used() { result.has(used) }
   claim every used: Id { result.has(used) == is_used_by(plan, used, id) }
 
-  action = plan.steps[id].action
-  var named = action.shapes_used()
-  if plan.notes.get(id) is some(note) { named.extend(note.mentions) }
+  named = objects_named(plan, id)
   in_names = named.flat_map(object => points_in_name(plan, object))
   prove every object in named {
     every point: Id {
@@ -95,11 +103,17 @@ pub fn objects_needed(plan: Plan, id: Id) -> List<Id> {
     }
   }
 
-  prove if plan.notes.get(id) is some(note) {
-    every object in note.mentions { named.has(object) }
-  }
+  plan.steps[id].action.points_used() + named + in_names
+}
 
-  action.points_used() + named + in_names
+fn objects_named(plan: Plan, id: Id) -> List<Id> {
+  claim every shape in plan.steps[id].action.shapes_used() { result.has(shape) }
+  claim every object: Id { result.has(object) == is_named_by(plan, object, id) }
+
+  step = plan.steps[id]
+  var named = step.action.shapes_used()
+  if plan.notes.get(id) is some(note) { named.extend(note.mentions) }
+  named + plan.enclosing_calls(step.call).flat_map(call => plan.calls[call].heading.mentions)
 }
 
 // A shape that has no label goes by its points, as in "line AB".

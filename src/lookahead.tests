@@ -31,3 +31,28 @@ test "an object is needed until the last step that uses it or names it" {
   expect last_uses(plan_of("{two_points}; M = midpoint(A, B); {midpoint}"))
     == [8, 8, 5, 5, 8, 8, 8, 8, 8]
 }
+
+// The given points are A, B and C, and the method's two steps come last.
+fn last_use_of_c(heading: Str, call: Str) -> Id {
+  method = "method f(X, Y, Z) {heading} \{; line(X, Y); ray(X, Y); }"
+  last_uses(plan_of("{two_points}; C = point(1, 1); {call}; {method}"))[2]
+}
+
+test "a heading uses what it names, at each step that's under it" {
+  expect last_use_of_c("", "f(A, B, C)") == 4
+  expect last_use_of_c(`"Near {Z}"`, "f(A, B, C)") == 4
+  expect last_use_of_c(`"Near {X}"`, "f(A, B, C)") == 2
+  expect last_use_of_c("", "g(A, B, C); method g(X, Y, Z) \{; f(X, Y, X); }") == 4
+  expect last_use_of_c("", "g(C); f(A, B, A); method g(X) \{; }") == 2
+}
+
+test "only the caller's caption counts, if it replaces a heading" {
+  expect last_use_of_c(each("", `"Near {Z}"`), `f(A, B, C) "Near {A}"`) == 2
+  expect last_use_of_c(each("", `"Near {X}"`), `f(A, B, A) "Near {C}"`) == 4
+}
+
+test "a shape with no label goes by its points in a heading" {
+  expect last_use_of_c("", "l = line(A, C); f(A, B, l)") == 3
+  inside = "method g(X, Y, Z) \{; l = line(X, Z); f(X, Y, l); }"
+  expect last_use_of_c("", "g(A, B, C) \"Go\"; {inside}") == 5
+}

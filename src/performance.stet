@@ -104,7 +104,7 @@ pub fn perform(plan: Plan, marks: [Mark], captions: [Text]) -> Performance {
 }
 
 // From the plan to the times: whatever a step works from is complete before the step starts, and
-// doesn't begin to fade until it has ended. Nor does anything that its caption names.
+// doesn't begin to fade until it has ended. Nor does anything that its caption or a heading names.
 pub proof fn nothing_is_missing_when_used(
   plan: Plan,
   figure: Figure,

@@ -18,15 +18,15 @@ pub type Pick = new | first | chosen(Choice<Id>)
 pub data Step { action: Action, label: Text?, role: Role, location: Location, call: CallId? }
 
 // One use of a method, which may be inside another.
-pub data Call { method: Text, location: Location, parent: CallId?, heading: Text = "" }
+pub data Call { method: Text, location: Location, parent: CallId?, heading: Note = Note {} }
 pub type CallId = Size
 
-// The teacher's own caption for a step, and the objects that it names.
-pub data Note { text: Text, mentions: List<Id> }
+// A call's heading, or the teacher's own caption for a step, and the objects that it names.
+pub data Note { text: Text = "", mentions: List<Id> = [] }
 
 pub type Plan {
   pub readonly steps: List<Step> = [],
-  pub calls: List<Call> = [],
+  pub readonly calls: List<Call> = [],
   pub notes: Map<Id, Note> = Map(),
   labeled: Map<Text, Id> = Map(),
 }
@@ -35,6 +35,10 @@ pub type Plan {
   // Every label names exactly one object.
   claim every id, step in @steps {
     if step.label is some(label) { @labeled.get(label) == id }
+  }
+  // A call comes after the one that it's inside.
+  claim every id, call in @calls {
+    if call.parent is some(parent) { parent < id }
   }
 
 pub fn Action.makes_point(self) -> Bool { self is :point(_) | :intersect(_, _, _) }
@@ -86,10 +90,37 @@ pub fn Plan.add(edit self, take step: Step) -> Id {
   id
 }
 
+pub fn Plan.add_call(edit self, take call: Call) {
+  require not (call.parent is some(parent) and parent >= @calls.size)
+
+  @calls.push(call)
+}
+
+pub fn Plan.set_heading(edit self, call: CallId, take heading: Note) {
+  @calls[call].heading = heading
+}
+
+// Whether `outer` is a given call, or one that it's inside, however deeply.
+pub spec fn encloses(calls: [Call], outer: CallId, innermost: CallId?) -> Bool {
+  decreases if innermost is some(inner) { inner + 1 } else { 0 }
+  claim if result { outer < calls.size }
+
+  inner = innermost else return false
+  call = calls.get(inner) else return false
+  inner == outer
+    or (call.parent is some(parent) and parent < inner and encloses(calls, outer, parent))
+}
+
 // Returns a call and those that it's inside, innermost first.
 pub fn Plan.enclosing_calls(self, innermost: CallId?) -> List<CallId> {
+  claim every outer: CallId { result.has(outer) == encloses(@calls, outer, innermost) }
+
   var chain = List<CallId>(), next = innermost
   while next is some(call) {
+    invariant every outer: CallId {
+      encloses(@calls, outer, innermost) == (chain.has(outer) or encloses(@calls, outer, next))
+    }
+
     chain.push(call)
     next = @calls[call].parent
   }

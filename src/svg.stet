@@ -227,7 +227,7 @@ fn cards_for(
 // Names the methods that a step is inside, from the outermost.
 fn heading_of(plan: Plan, id: Id) -> List<Text> {
   calls = plan.enclosing_calls(plan.steps[id].call).reversed()
-  heading_column.wrap(calls.map(call => plan.calls[call].heading).join(" › "))
+  heading_column.wrap(calls.map(call => plan.calls[call].heading.text).join(" › "))
 }
 
 // Every card has room for one line of heading and one of caption.
