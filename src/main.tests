@@ -25,6 +25,12 @@ fn with_tool(scene: fn()) {
   scenarios.run(main, autostart: false, files: [("in", triangle), ("far", too_far_apart)], scene)
 }
 
+fn steps_of(input: Str) -> Text {
+  result = run_command("- --steps", input: input)
+  expect result.exit_code == 0 and result.stderr == ""
+  result.stdout
+}
+
 test "the steps are listed with their numbers" with scenarios {
   listing = """
     1. Start with point A.
@@ -116,5 +122,54 @@ test "trouble with files has its own exit codes" with scenarios {
     expect run_command("in -o ./in")
       == CommandResult { exit_code: 2, stderr: "compass: the output would overwrite in\n" }
     expect run_command("in -o missing/out").exit_code == 3
+  })
+}
+
+const around = """
+  method around(O, A) -> k \{
+    keep k = circle(O, A)
+  }
+  method ring(O, A) -> r \{
+    r = around(O, A)
+  }
+  method opposite(O, A) -> B \{
+    k = around(O, A)
+    l = line(O, A)
+    B = intersect(k, l)
+  }
+  O = point(0, 0)
+  A = point(3, 0)
+  """
+
+test "a result that its method keeps is drawn whole, unless a caller makes it a helper"
+    with scenarios {
+  start = "1. Start with point O.\n2. Start with point A."
+  rest = "l = line(O, A)\nB = intersect(k, l)"
+  end = "4. Draw line l through O and A.\n5. Mark B where circle k and line l meet."
+  with_tool(() => {
+    expect steps_of("{around}\nk = ring(O, A)\n{rest}") == """
+      {start}
+      Ring (O, A)
+        Around (O, A)
+          3. Put the needle on O, open the compass to A and draw circle k.
+      {end}
+
+      """
+    expect steps_of("{around}\nhelper k = around(O, A)\n{rest}") == """
+      {start}
+      Around (O, A)
+        3. Put the needle on O, open the compass to A and draw an arc of circle k.
+      {end}
+
+      """
+    expect steps_of("{around}\nB = opposite(O, A)") == """
+      {start}
+      Opposite (O, A)
+        Around (O, A)
+          3. Put the needle on O, open the compass to A and draw an arc.
+        4. Draw the line through O and A.
+        5. Mark B where the circle about O and line OA meet.
+
+      """
   })
 }
