@@ -88,7 +88,15 @@ test "a caption can name only what exists by the end of its line" {
 // What README.md and NOTES.md say that a step should come to. `name` is the one that was written
 // furthest out, and `is_teachers` says whether that was at the top level. `headings` has what each
 // of the step's headings names, innermost first.
-data Expected { action: Action, mentions: List<Id> = [], headings: List<List<Id>> = [], wish: Wish }
+data Expected {
+  action: Action,
+  mentions: List<Id> = [],
+  headings: List<List<Id>> = [],
+  wish: Wish,
+  // A word that a result brought out of its method, which overrules the wish.
+  carried: Role? = none,
+}
+
 data Wish { name: Text?, is_teachers: Bool, role: Role }
 
 // Expands a block by its slots, with no names to look up. Returns the object in each slot.
@@ -145,6 +153,11 @@ fn model(
       }
 
       for edit step in steps[start..] { step.headings.push(heading) }
+
+      // An unnamed result is one of this block's marks, so it goes if the whole call is a helper.
+      if line.gives.is_empty() and (line.role != :unstated or call_role == :helper) {
+        for slot in method.results { steps[inner[slot]].carried = none }
+      }
     } else {
       for at, action in actions_of(line, ids, start) {
         if at < line.gives.size { ids.push(steps.size) }
@@ -152,6 +165,15 @@ fn model(
       }
 
       for edit step in steps[start..] { step.mentions = line.mentions.map(slot => ids[slot]) }
+    }
+
+    // Lines further out come later, so each overrules those inside it.
+    for slot in line.gives {
+      if block.results.has(slot) {
+        if line.role != :unstated { steps[ids[slot]].carried = line.role }
+      } else if line.role != :unstated or call_role is not none {
+        steps[ids[slot]].carried = none
+      }
     }
   }
 
@@ -186,8 +208,8 @@ test "a name leads to the right object, through nested and repeated methods" (
   _ = model(sketch, sketch.main, [], none, [], edit expected)
 
   expect plan.steps.map(step => step.action) == expected.map(it => it.action)
-  expect plan.steps.map(step => step.role) == expected.map(it => it.wish.role)
-  for id, Expected { action, mentions, headings, wish } in expected {
+  expect plan.steps.map(step => step.role) == expected.map(it => it.carried else it.wish.role)
+  for id, Expected { action, mentions, headings, wish, .. } in expected {
     label = plan.steps[id].label
     if wish.is_teachers {
       expect label == wish.name

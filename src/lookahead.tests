@@ -22,6 +22,42 @@ test "a method keeps its results and its unnamed marks, unless the call is a hel
   expect roles("{two_points}; helper f(A, B); {method}") == "kkhhhh"
 }
 
+test "the outermost word on a result holds, and leaves the method's other marks alone" {
+  words = List.filled_by(3, _ => each("", "keep", "helper"))
+  (shape, usual) = each(("circle", "h"), ("line", "k"))
+  methods = """
+    method outer(A, B) -> r \{; {words[1]} r = inner(A, B); }
+    method inner(A, B) -> s \{
+      {words[2]} s = {shape}(A, B); l = ray(A, B); segment(A, B); keep m = line(B, A)
+      n = circle(B, A); P = intersect(s, n) {if shape == "line" { "rightmost" } else { "upper" }}
+    }
+    """
+  result = match words.first_where(word => word != "") {
+    some(word) => word[..1]
+    none => usual
+  }
+
+  others = if words[0] == "helper" { "hhhhh" } else { "hkkhh" }
+  expect roles("{two_points}; {words[0]} {each("x = ", "")}outer(A, B); {methods}")
+    == "kk{result}{others}"
+}
+
+test "a result that's a working mark of an outer method is a helper, unless that method keeps it" {
+  inner = "method inner(A, B) -> l \{; {each("", "keep", "helper")} l = line(A, B); }"
+  (word, role) = each(("", "h"), ("keep", "k"), ("helper", "h"))
+  methods = "method outer(A, B) \{; {word} l = inner(A, B); }; {inner}"
+  expect roles("{two_points}; {each("", "keep")} outer(A, B); {methods}") == "kk{role}"
+  expect roles("{two_points}; helper outer(A, B); {methods}") == "kkh"
+}
+
+test "a result that an outer method leaves unnamed follows its word, unless that call is a helper" {
+  (word, role) = each(("keep", "k"), ("helper", "h"))
+  methods =
+    "method outer(A, B) \{; inner(A, B); }; method inner(A, B) -> l \{; {word} l = line(A, B); }"
+  expect roles("{two_points}; {each("", "keep")} outer(A, B); {methods}") == "kk{role}"
+  expect roles("{two_points}; helper outer(A, B); {methods}") == "kkh"
+}
+
 test "an object is needed until the last step that uses it or names it" {
   expect last_uses(plan_of("{two_circles}; P = intersect(c, d) nearest B; line(A, P)"))
     == [5, 4, 4, 4, 5, 5]
