@@ -1,10 +1,9 @@
 # Notes
 
 ## Open questions about the spec
-- **Should `keep` on a method's result count?** It doesn't, since the caller decides whether a result
-  stays. So a circle that a method keeps and returns is still trimmed and faded once a point is taken
-  from it, unless the caller writes `keep` too. The alternative is to follow the method when the
-  caller says nothing.
+- **Is `helper r = inner(…)` a helper call, if r is the outer method's own result?** The word holds
+  for r alone, and inner's unnamed and `keep` marks stay, since the ticket leaves a method's other
+  marks as they were. The alternative is to fade them too, as the same line does anywhere else.
 
 ## Rules that must always hold
 1. No step uses a point, a line or a circle before it has been constructed.
@@ -46,7 +45,8 @@
   itself, and has its labels checked only when it's used.
 - The helpers are a method's working marks and any circle that a point is taken from, unless the
   teacher overrules that with `keep` or `helper`.
-- A method's unnamed and `keep` marks stay, unless the call itself is a helper.
+- A method's unnamed and `keep` marks stay, unless the call itself is a helper. An inner call's
+  unnamed results are among those marks, but go by a `helper` on the line that makes them.
 - A shape that's named inside a method shows no label, and captions call it by its points.
 - A method's point skips a number that sounds like one of the teacher's labels, such as P₁ beside P1.
 - Being named in a step's caption counts as a use. So does being named in a heading, at every step

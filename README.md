@@ -59,7 +59,10 @@ A toward B. If both points fit, or neither does, the construction stops.
 
 **Helpers.** A method's named marks are helpers, apart from its results, and so is any circle that a
 point is taken from. Helpers fade, and their circles are trimmed to arcs. Begin a line with `keep` or
-`helper` to decide for yourself. For a method's result, put that word on the line that uses the method.
+`helper` to decide for yourself. On the line that makes a method's result, the word holds for that
+result unless the caller writes one too. It also holds when outer methods pass the result on as their
+own, and the outermost word wins. A result that's just a named working mark of an outer method is a
+helper, unless that method keeps it.
 
 **Captions.** Each step gets a caption, and each method a heading. To write your own, end the line with
 it in double quotes, with labels in braces. A helper stays while a caption or a heading names it.

@@ -13,7 +13,12 @@ type Scope {
 
 // What an object is for. A name that was given inside a method needs a number in the picture, since
 // the method may be used again.
-data Purpose { name: Text, is_inner: Bool, role: Role }
+data Purpose {
+  name: Text,
+  is_inner: Bool,
+  role: Role,  // What the outermost line makes it, which also decides whether a call is a helper.
+  word: Role,  // What overrules that for this object alone, unless it's unstated.
+}
 
 type Expander {
   plan: Plan,
@@ -99,6 +104,7 @@ fn Expander.open_call(
       name: result,
       is_inner: true,
       role: scope.unnamed_role(role),
+      word: if scope.role == :helper { :helper } else { role },
     })
   } else {
     names.map(label => scope.purpose(label, role))
@@ -187,7 +193,7 @@ fn Expander.add_step(
   var label: Text? = none, role = scope.unnamed_role(statement.role)
   if name is some(local) {
     purpose = scope.purpose(local, statement.role)
-    role = purpose.role
+    role = purpose.word.or_else(purpose.role)
     if action.makes_point() or not purpose.is_inner { label = @unused_label(purpose) }
   }
 
@@ -233,12 +239,16 @@ fn fill(plan: Plan, scope: Scope, template: Template, location: Location) -> Not
   note
 }
 
-// Inside a method, a named mark is a helper unless it's a result or the method says to keep it.
+// Inside a method, a named mark is a helper unless it's a result or the method says to keep it. For
+// a result, the outermost `keep` or `helper` holds.
 fn Scope.purpose(self, name: Str, stated: Role) -> Purpose {
-  if @results.get(name) is some(purpose) { return purpose }
+  if @results.get(name) is some(purpose) {
+    return Purpose { ..purpose, word: purpose.word.or_else(stated) }
+  }
+
   is_inner = @call is not none
   role = if is_inner and stated == :unstated { Role.helper } else { @unnamed_role(stated) }
-  Purpose { name, is_inner, role }
+  Purpose { name, is_inner, role, word: role }
 }
 
 // Nothing can use a mark that has no name, so it's there to be seen, as the call's results are.
