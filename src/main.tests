@@ -173,3 +173,13 @@ test "a result that its method keeps is drawn whole, unless a caller makes it a 
       """
   })
 }
+
+test "a lone CR ends a comment, in a construction or a file of methods" with scenarios {
+  with_tool(() => {
+    expect steps_of("A = point(0, 0)\r\nB = point(4, 0) # the base\rsegment(A, B)\r")
+      == "1. Start with point A.\n2. Start with point B.\n3. Draw the segment from A to B.\n"
+    write_file("lib", "# Shared\rmethod join(A, B) \{\rsegment(A, B)\r}")
+    expect run_command("- -m lib --steps", input: "A = point(0, 0)\njoin(A, A)").stderr
+      .starts_with("compass: lib:3: stopped at step 2")
+  })
+}
