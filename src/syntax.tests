@@ -27,6 +27,35 @@ test "comments and blank lines are skipped, but counted" {
   expect script.statements.map(it => (it.location.line, it.names)) == [(4, ["P", "Q"])]
 }
 
+type Content = blank | comment | step | step_and_comment
+
+table Ending | text: Str {
+  lf         | "\n"
+  crlf       | "\r\n"
+  cr         | "\r"
+}
+
+test "every step is read and every line is counted, however each line ends" (
+  lines: [(Content, Ending)],
+) {
+  var text = "", step_lines = List<Int>()
+  for at, (content, ending) in lines {
+    if content is :step | :step_and_comment {
+      text.add("line(A, B)")
+      step_lines.push(at + 1)
+    }
+
+    if content is :comment | :step_and_comment { text.add("# a note") }
+
+    // With nothing between them, a CR and an LF would be one ending.
+    if text.ends_with("\r") and ending == :lf { text.add(" ") }
+    text.add(ending.text)
+  }
+
+  expect parse("f", text).statements.map(it => it.location.line) == step_lines
+  expect complaint(text + "line(A)") == "f:{lines.size + 1}: a line needs two points"
+}
+
 test "a mistake is reported with its line" {
   expect complaint("\nA = point(1, x)") == "f:2: expected a number, such as -2.5"
   expect complaint("A = point({"9".repeat(400)}, 0)") == "f:1: this number is too large"
