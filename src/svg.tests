@@ -66,7 +66,7 @@ test "a damaged script is refused or animated, and never panics" (
   inserted = if added is some(c) { "{c}" } else { "" }
   text = sample[..at] + inserted + sample[min(at + Int(removed) % 4, sample.size)..]
   _ = svg_of(text) catch Mistake(mistake) {
-    expect 1 <= mistake.location.line <= text.lines().size
+    expect 1 <= mistake.location.line <= text.replace("\r\n", "\n").replace("\r", "\n").lines().size
     return
   }
 }

@@ -84,7 +84,8 @@ pub fn how_to_choose() -> Text {
 
 pub fn parse(file: Str, text: Str) -> Script {
   var script = Script {}, open_method: Method? = none
-  for index, line in text.trim_prefix("\u{feff}").lines() {
+  with_line_feeds = text.trim_prefix("\u{feff}").replace("\r\n", "\n").replace("\r", "\n")
+  for index, line in with_line_feeds.lines() {
     location = Location { file, line: index + 1 }
     var input = scan.new(line, scan.Comments { line: "#" })
     if input.skip_to_token() is none { continue }
