@@ -183,3 +183,10 @@ test "a lone CR ends a comment, in a construction or a file of methods" with sce
       .starts_with("compass: lib:3: stopped at step 2")
   })
 }
+
+test "empty braces are refused, in words that say what's wrong" with scenarios {
+  with_tool(() => {
+    expect run_command("- --steps", input: "A = point(0, 0)\nB = point(4, 0) \"Mark \{} next.\"\n")
+      == CommandResult { exit_code: 1, stderr: "compass: -:2: empty braces need a label\n" }
+  })
+}
