@@ -85,6 +85,19 @@ test "a caption can name only what exists by the end of its line" {
   expect complaint("A = point(0, 0) \"\{A\"") == "1: a `\{` in the caption isn't closed"
 }
 
+type Blank = Int where 0 <= it < 4
+
+test "braces with only spaces in them need a label, in any caption or heading" (blanks: [Blank]) {
+  spaces = blanks.map(at => [" ", "\t", "\u{a0}", "\u{3000}"][at]).join("")
+  caption = "\"{each("", "Join \{A} to ")}\{{spaces}}{each("", " and \{A}.")}\""
+  message = "empty braces need a label"
+  expect complaint("{two_points}; line(A, B) {caption}") == "3: {message}"
+  expect complaint("{two_points}; f(A) {caption}; method f(A) \{; }") == "3: {message}"
+  expect complaint("{two_points}; f(A); method f(A) {caption} \{; }") == "4: {message}"
+  expect complaint("{two_points}; f(A); method f(A) \{; line(A, A) {caption}; }")
+    == "5: {message} (in f, used at f:3)"
+}
+
 // What README.md and NOTES.md say that a step should come to. `name` is the one that was written
 // furthest out, and `is_teachers` says whether that was at the top level. `headings` has what each
 // of the step's headings names, innermost first.
