@@ -57,6 +57,7 @@
   setting, the compass is held so that the hinge ends in view, if it can.
 - A helper circle that gives no point is drawn whole, and so are shapes that stop the construction.
 - In every file, a line ends at an LF, a CR LF or a lone CR, and each counts as one line in messages.
+- Braces that are empty or hold only spaces are a mistake. In a method, that's checked when it's used.
 - A mistake in the text writes nothing, and the output is never saved over an input file, even one
   that comes by `< FILE`. The command can't tell what's behind a pipe.
 - A long title, heading or caption is wrapped, and the page grows taller to hold it.

@@ -1,4 +1,5 @@
 // Turns a script into a plan, by expanding its methods and looking up what each label names.
+import unicode
 import ./captions
 import ./plan { Action, Call, CallId, Id, Note, Pick, Plan, Step, can_follow, makes }
 import ./syntax { Choice, Location, Method, Mistake, Role, Script, Statement, Template }
@@ -229,6 +230,7 @@ fn fill(plan: Plan, scope: Scope, template: Template, location: Location) -> Not
     match piece {
       :words(words) => note.text.add(words)
       :label(name) => {
+        if unicode.trim(name).is_empty() { fail location.mistake("empty braces need a label") }
         id = scope.object(name, location)
         note.text.add(captions.name_of(plan, id))
         note.mentions.push(id)
