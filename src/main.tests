@@ -190,3 +190,10 @@ test "empty braces are refused, in words that say what's wrong" with scenarios {
       == CommandResult { exit_code: 1, stderr: "compass: -:2: empty braces need a label\n" }
   })
 }
+
+test "a caption can't send control characters to the terminal" with scenarios {
+  with_tool(() => {
+    expect steps_of("A = point(0, 0) \"Start\twith\u{1b}[2J \{A}.\"\n")
+      == "1. Start with\u{fffd}[2J A.\n"
+  })
+}
