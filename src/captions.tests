@@ -66,3 +66,25 @@ test "a teacher's captions use the labels that the picture shows" {
     "    8. Call it C, on line Y₁A.",
   ]
 }
+
+// Lists a step that has the same words as its caption, its method's heading and a caller's caption.
+fn listed_with(words: Str) -> Text {
+  plan = plan_of("""
+    method inner() "{words}" \{; A = point(0, 0) "{words}"; }
+    method outer() \{; inner(); }
+    outer() "{words}"
+    """)
+  listing(plan, drawing.draw(plan, construct(plan)))
+}
+
+test "the listing shows a tab as a space, and any other control character as U+FFFD" (codes: [u8]) {
+  var written = "", shown = ""
+  for code in codes + [u8(each(0..33))] {
+    // These would end the line or the caption, or begin a label.
+    if code is '\n' | '\r' | ';' | '"' | '{' { continue }
+    written.push_char(Char(code))
+    shown.add(if code == 9 { " " } else if code < 32 { "\u{fffd}" } else { "{Char(code)}" })
+  }
+
+  expect listed_with(written) == "{shown}\n  {shown}\n    1. {shown}\n"
+}
