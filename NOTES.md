@@ -4,6 +4,8 @@
 - **Is `helper r = inner(…)` a helper call, if r is the outer method's own result?** The word holds
   for r alone, and inner's unnamed and `keep` marks stay, since the ticket leaves a method's other
   marks as they were. The alternative is to fade them too, as the same line does anywhere else.
+- **Should the animation show a form feed as U+FFFD?** It shows a space. `--steps` shows U+FFFD, as the
+  ticket spells out, so the two differ on this one character.
 
 ## Rules that must always hold
 1. No step uses a point, a line or a circle before it has been constructed.
@@ -61,4 +63,6 @@
 - A mistake in the text writes nothing, and the output is never saved over an input file, even one
   that comes by `< FILE`. The command can't tell what's behind a pipe.
 - A long title, heading or caption is wrapped, and the page grows taller to hold it.
+- In captions and headings, `--steps` shows a tab as a space, and any other character below U+0020 as
+  U+FFFD. It prints DEL and U+0080 to U+009F as they are.
 - `--speed` runs from 0.01 to 100.

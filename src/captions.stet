@@ -54,12 +54,26 @@ pub fn listing(plan: Plan, marks: [Mark]) -> Text {
     calls = plan.enclosing_calls(plan.steps[id].call).reversed()
     for depth, call in calls {
       if previous.get(depth) != call {
-        text.add("{"  ".repeat(depth)}{plan.calls[call].heading.text}\n")
+        text.add("{"  ".repeat(depth)}{printable(plan.calls[call].heading.text)}\n")
       }
     }
 
-    text.add("{"  ".repeat(calls.size)}{id + 1}. {sentence}\n")
+    text.add("{"  ".repeat(calls.size)}{id + 1}. {printable(sentence)}\n")
     previous = calls
+  }
+
+  text
+}
+
+// A terminal would obey a control character in the teacher's words.
+fn printable(words: Str) -> Text {
+  var text = ""
+  for c in words.chars {
+    text.push_char(match c {
+      '\t' => ' '
+      _ if c < ' ' => '\u{fffd}'
+      else => c
+    })
   }
 
   text
