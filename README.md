@@ -50,7 +50,8 @@ M = intersect(l, s) "{M} is halfway from {A} to {B}."
 
 A label is a letter followed by letters, digits, `_` or `'`. It can't hold combining marks, which
 rules out most Hindi and Thai words, and an accent that's typed apart from its letter. Shapes and a
-method's results may go without one. Points that are named inside a method are shown as P₁, P₂ and so on.
+method's results may go without a label. Points that are named inside a method are shown as P₁, P₂ and
+so on.
 
 **Which intersection.** If the shapes meet twice, and one of the two is already a point on either
 shape, the other is meant. Otherwise follow the step with `upper`, `lower`, `leftmost`, `rightmost`,
@@ -89,10 +90,11 @@ Proved, for every construction that the command gets through without crashing:
   step's real reason, such as shapes that don't meet.
 - **Arcs.** The arcs that are planned for a circle include the angle of every intersection taken from
   it.
-- **Fading.** In the planned times, a helper starts to fade just as the last step ends that uses it,
-  names it in the teacher's caption or is under a heading that names it, at any depth of methods. It's
-  gone within a second at normal speed. It stays if the construction stops first, and no other mark
-  fades. Finding what a caption or a heading names is only tested.
+- **Fading.** In the planned times, a helper starts to fade just as its last use ends, and is gone
+  within a second at normal speed. A step uses it by working from it, by naming it in the teacher's
+  caption, or by being under a heading that names it, at any depth of methods. It stays if the
+  construction stops first, and no other mark fades. Finding what a caption or a heading names, and
+  which method a step is in, is only tested.
 
 The proofs start from the expanded steps, end at the planned marks and times, and take the
 floating-point geometry as it comes. So these are only tested:
@@ -104,7 +106,8 @@ floating-point geometry as it comes. So these are only tested:
 - The SVG. Tests read it back and play it, for generated constructions. They check that dots, lines and
   arcs are where their steps say, that a trimmed arc crosses each of its points and stays near them,
   that marks come and go with the right steps, that no heading or caption names a faded mark, and
-  that ink is at an instrument's tip. Chromium also plays two animations, to check the tips on the screen.
+  that ink is at an instrument's tip. Chromium also plays two animations, to check the tips on the
+  screen.
 - That the hinge is in view whenever either way up allows it, and that the compass doesn't turn over
   during a stroke. This is played from the SVG too.
 - That the middle of a label is nearer to its own mark than to any other dot, and that of a shape's
