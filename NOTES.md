@@ -1,18 +1,16 @@
 # Notes
 
 ## Open questions about the spec
-- **Is `helper r = inner(…)` a helper call, if r is the outer method's own result?** The word holds
-  for r alone, and inner's unnamed and `keep` marks stay, since the ticket leaves a method's other
-  marks as they were. The alternative is to fade them too, as the same line does anywhere else.
-- **Should the animation show a form feed as U+FFFD?** It shows a space. `--steps` shows U+FFFD, as the
-  ticket spells out, so the two differ on this one character.
+- **Should `across s` lengthen the ink of a line or a ray?** It doesn't. The ink runs a little past
+  the shape's own two points and those taken from it, as before, so a crossing that the lesson never
+  marks may lie beyond it. The alternative is to draw s as far as both crossings.
 
 ## Rules that must always hold
 1. No step uses a point, a line or a circle before it has been constructed.
 2. Every label names exactly one object, however often a method is used. On the page, it's nearer to
    that object than to any other dot that's showing, and a shape's label is nearer to it than to any
    other shape. Otherwise it has a pointer to it.
-3. A trimmed arc still includes every intersection that's later taken from it.
+3. A trimmed arc still includes every point that's later marked on it, by an intersection or by `at`.
 4. Shapes that fail to meet stop the construction at that numbered step, and nothing after it is drawn.
 5. The command never guesses between two intersections that fit the step equally well.
 6. A helper mark stays until its last use, and then fades. No heading or caption names a mark that has
@@ -20,13 +18,22 @@
 7. Ink appears only at the tip of an instrument, and the compass keeps its width while it draws.
 8. While the compass is set to a width or draws an arc, the middle of its hinge is in the picture,
    whenever either way up allows that. It never turns over during a stroke.
+9. A chosen width is what its caption says: more than half of AB, short of each point that's named, or
+   wide enough to cross the shape twice. A copied width is that of the circle that's copied.
+10. The compass never takes a width from a mark that isn't on the page. For `like`, its needle is on
+    the circle's center and its pencil on ink that the circle really has. For `over half`, `short of`
+    and `across`, it opens with its needle on the new center, and measures nothing.
 
 ## Other rules that a user would notice
 - Lengths count as equal within about a billionth of the given points' spread, so shapes that come that
   close touch at one point.
-- An intersection that's more than about a million times that spread away stops the construction, since
-  rounding there could turn a touch into a miss.
+- An intersection or a point marked by `at` that's more than about a million times that spread away
+  stops the construction, since rounding there could turn a touch into a miss.
 - So do shapes that overlap, and a line or a radius whose two points are at the same place.
+- So does a width of nothing from `over half` or `short of`, in the same words. They name A and B, or
+  the center and the nearer point. From `across`, the words are that no width crosses twice.
+- The number after `at` is taken exactly, so 0 and 1 are on a segment and anything beyond them is off
+  it. Degrees may be negative, or more than 360.
 - A construction that stops still writes its animation up to that step, which replaces an older file
   of the same name.
 - Steps are numbered after methods are expanded, so a number in a message is the one in the caption.
@@ -34,7 +41,12 @@
   left looking from the first circle's center to the second's. If the shapes meet once, Q's step stops.
 - Its caption is shown for both steps, so it can name Q before Q appears.
 - A point is "already on" a shape if it was taken from it, or is one of the two that gave its direction
-  or its radius. That includes points that have faded.
+  or its radius. That includes points that have faded. A circle whose width was chosen or copied has
+  only the points that were taken from it.
+- A point marked by `at` counts as taken from its shape in every way that an intersection does.
+  Copying a circle, or opening the compass across a line, takes no point from it.
+- A step uses all that it names, and `like` also uses its circle's center, even if the width is kept.
+- If the compass has a chosen width already, it isn't opened again, though the caption stays the same.
 - Letters that only look alike, such as a Latin A and a Cyrillic А, are different labels.
 - Two labels may name points that lie at the same place. Dots within 2 pixels can count as one spot,
   and then either's label may be nearer to the other.
@@ -49,6 +61,8 @@
   teacher overrules that with `keep` or `helper`.
 - A method's unnamed and `keep` marks stay, unless the call itself is a helper. An inner call's
   unnamed results are among those marks, but go by a `helper` on the line that makes them.
+- `helper r = inner(…)`, where r is the outer method's own result, holds for r alone. Inner's unnamed
+  and `keep` marks stay.
 - A shape that's named inside a method shows no label, and captions call it by its points.
 - A method's point skips a number that sounds like one of the teacher's labels, such as P₁ beside P1.
 - Being named in a step's caption counts as a use. So does being named in a heading, at every step
@@ -64,5 +78,5 @@
   that comes by `< FILE`. The command can't tell what's behind a pipe.
 - A long title, heading or caption is wrapped, and the page grows taller to hold it.
 - In captions and headings, `--steps` shows a tab as a space, and any other character below U+0020 as
-  U+FFFD. It prints DEL and U+0080 to U+009F as they are.
+  U+FFFD. It prints DEL and U+0080 to U+009F as they are. The animation shows a form feed as a space.
 - `--speed` runs from 0.01 to 100.
