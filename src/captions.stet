@@ -3,7 +3,7 @@ import unicode
 import ./drawing { Mark }
 import ./figure { Figure, Stop }
 import ./geometry { Shape, Straight, meet }
-import ./plan { CallId, Id, Note, Plan }
+import ./plan { CallId, Id, Note, Plan, Width }
 import ./syntax { Choice }
 
 // Returns an object's label, or describes a shape that has none by its points.
@@ -15,8 +15,8 @@ fn noun_phrase(plan: Plan, id: Id) -> Text {
   match (step.action, step.label) {
     (:straight(extent, _, _), some(label)) => "{extent.name} {label}"
     (:straight(extent, start, end), none) => "{extent.name} {pair(plan, start, end)}"
-    (:circle(_, _, _), some(label)) => "circle {label}"
-    (:circle(center, _, _), none) => "the circle about {name_of(plan, center)}"
+    (:circle(_, _), some(label)) => "circle {label}"
+    (:circle(center, _), none) => "the circle about {name_of(plan, center)}"
     (_, label) => "point {label else panic("every point has a label")}"
   }
 }
@@ -26,7 +26,7 @@ fn pair(plan: Plan, first: Id, second: Id) -> Text { name_of(plan, first) + name
 fn pair_of_shapes(plan: Plan, first: Id, second: Id) -> Text {
   (a, b) = (plan.steps[first], plan.steps[second])
   match (a.action, a.label, b.action, b.label) {
-    (:circle(one, _, _), none, :circle(other, _, _), none) => {
+    (:circle(one, _), none, :circle(other, _), none) => {
       "the circles about {name_of(plan, one)} and {name_of(plan, other)}"
     }
     else => "{noun_phrase(plan, first)} and {noun_phrase(plan, second)}"
@@ -100,16 +100,8 @@ fn instruction(plan: Plan, id: Id, mark: Mark, keeps_width: Bool) -> Text {
         :segment => "Draw {shape} from {a} to {b}."
       }
     }
-    :circle(center, from, to) => {
-      needle = name_of(plan, center)
-      setup = if keeps_width {
-        "Keep the width {pair(plan, from, to)}, put the needle on {needle}"
-      } else if center == from {
-        "Put the needle on {needle}, open the compass to {name_of(plan, to)}"
-      } else {
-        "Open the compass to the width {pair(plan, from, to)}, put the needle on {needle}"
-      }
-
+    :circle(center, width) => {
+      setup = compass_setup(plan, center, width, keeps_width)
       circle = if step.label is none { "the circle" } else { noun_phrase(plan, id) }
       if mark.ink is :swung(_, arcs) and not arcs[0].is_whole() {
         part = if arcs.size == 1 { "an arc" } else { "{arcs.size} arcs" }
@@ -128,6 +120,20 @@ fn instruction(plan: Plan, id: Id, mark: Mark, keeps_width: Bool) -> Text {
       "Mark {name_of(plan, id)} where {pair_of_shapes(plan, first, second)} meet{which}."
     }
   }
+}
+
+// Says how to open the compass, and where its needle goes.
+fn compass_setup(plan: Plan, center: Id, width: Width, keeps_width: Bool) -> Text {
+  needle = name_of(plan, center)
+  opening = match width {
+    :between(from, to) if keeps_width => "Keep the width {pair(plan, from, to)}"
+    :between(from, to) if from == center => {
+      return "Put the needle on {needle}, open the compass to {name_of(plan, to)}"
+    }
+    :between(from, to) => "Open the compass to the width {pair(plan, from, to)}"
+  }
+
+  "{opening}, put the needle on {needle}"
 }
 
 // For example, "other than P" or "left of AB".

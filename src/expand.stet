@@ -1,7 +1,7 @@
 // Turns a script into a plan, by expanding its methods and looking up what each label names.
 import unicode
 import ./captions
-import ./plan { Action, Call, CallId, Id, Note, Pick, Plan, Step, can_follow, makes }
+import ./plan { Action, Call, CallId, Id, Note, Pick, Plan, Step, Width, can_follow, makes }
 import ./syntax { Choice, Location, Method, Mistake, Role, Script, Statement, Template }
 
 // The top level of the script, or the inside of one call.
@@ -161,7 +161,7 @@ fn Expander.add_basic_steps(edit self, edit scope: Scope, statement: Statement) 
     :intersect(_, _, _) if names.size is not 1..=2 => {
       fail location.mistake("an intersection needs one label, or two to take both points")
     }
-    :straight(_, _, _) | :circle(_, _, _) if names.size > 1 => {
+    :straight(_, _, _) | :circle(_, _) if names.size > 1 => {
       fail location.mistake("a shape has at most one label")
     }
     else => {}
@@ -275,9 +275,8 @@ fn resolve(plan: Plan, scope: Scope, statement: Statement) -> Action {
     :straight(extent, start, end) => {
       :straight(extent, scope.point(plan, start, here), scope.point(plan, end, here))
     }
-    :circle(center, from, to) => {
-      center_id = scope.point(plan, center, here)
-      :circle(center_id, scope.point(plan, from, here), scope.point(plan, to, here))
+    :circle(center, width) => {
+      :circle(scope.point(plan, center, here), scope.width(plan, width, here))
     }
     :intersect(first, second, choice) => {
       shapes = (scope.shape(plan, first, here), scope.shape(plan, second, here))
@@ -291,6 +290,12 @@ fn resolve(plan: Plan, scope: Scope, statement: Statement) -> Action {
       :intersect(shapes.0, shapes.1, pick)
     }
     :call(_, _) => panic("a call is expanded, and never becomes a step")
+  }
+}
+
+fn Scope.width(self, plan: Plan, written: syntax.Width, here: Location) -> Width {
+  match written {
+    :between(from, to) => :between(@point(plan, from, here), @point(plan, to, here))
   }
 }
 

@@ -10,7 +10,7 @@ fn complaint(text: Str) -> Text {
 test "labels become the steps that made them" {
   steps = plan_of("{two_circles}; P, Q = intersect(d, c); segment(Q, A)").steps
   expect steps.map(step => step.label else "-") == ["A", "B", "c", "d", "P", "Q", "-"]
-  expect steps[3].action == :circle(1, 1, 0)
+  expect steps[3].action == :circle(1, :between(1, 0))
   expect steps[4].action == :intersect(3, 2, :first)
   expect steps[5].action == :intersect(3, 2, :chosen(Choice { rule: :other, points: [4] }))
   expect steps[6].action == :straight(:segment, 5, 0)
@@ -197,7 +197,7 @@ fn actions_of(line: Line, ids: [Id], next: Id) -> List<Action> {
   match line.move {
     :point(x, y) => [:point(vec2(x, y))]
     :straight(extent, a, b) => [:straight(extent, ids[a], ids[b])]
-    :circle(center, from, to) => [:circle(ids[center], ids[from], ids[to])]
+    :circle(center, from, to) => [:circle(ids[center], :between(ids[from], ids[to]))]
     :cross(a, b, choice) => {
       pick: Pick = match choice {
         some(it) => :chosen(Choice { rule: it.rule, points: it.points.map(slot => ids[slot]) })

@@ -5,7 +5,7 @@ import vectors { vec2 }
 import ./geometry {
   Circle, Extent, Meeting, Point, Shape, Straight, coincide, distance, meet, tolerance,
 }
-import ./plan { Action, Id, Pick, Plan, Step }
+import ./plan { Action, Id, Pick, Plan, Step, Width }
 import ./syntax { Choice }
 
 pub type Object = point(Point) | shape(Shape)
@@ -108,7 +108,7 @@ pub fn construct(plan: Plan) -> Figure {
 fn points_drawn_through(action: Action) -> List<Id> {
   match action {
     :straight(_, start, end) => [start, end]
-    :circle(_, from, to) => [from, to]
+    :circle(_, :between(from, to)) => [from, to]
     :point(_) | :intersect(_, _, _) => []
   }
 }
@@ -141,9 +141,8 @@ fn carry_out(figure: Figure, steps: [Step], frame: Frame, points_on: [List<Id>])
   match steps[figure.objects.size].action {
     :point(given) => :point(frame.place(given))
     :straight(extent, start, end) => :shape(:straight(figure.straight(extent, start, end)))
-    :circle(center, from, to) => {
-      radius = figure.straight(:segment, from, to).length()
-      :shape(:circle(Circle { center: figure.point(center), radius }))
+    :circle(center, width) => {
+      :shape(:circle(Circle { center: figure.point(center), radius: figure.radius(width) }))
     }
     :intersect(first, second, pick) => {
       :at(points) = meet(figure.shape(first), figure.shape(second)) else fail Stop.overlap
@@ -176,6 +175,15 @@ fn Figure.straight(self, extent: Extent, start: Id, end: Id) -> Straight {
 
   if coincide(@point(start), @point(end)) { fail Stop.same_point(start, end) }
   Straight { extent, start: @point(start), end: @point(end) }
+}
+
+fn Figure.radius(self, width: Width) -> F64 {
+  claim if succeeds { is_radius_for(result, width, @objects) }
+  claim if fails stop { gives_no_radius(stop, width, @objects) }
+
+  match width {
+    :between(from, to) => @straight(:segment, from, to).length()
+  }
 }
 
 // Returns the points that a step could mean, of those where its shapes meet.

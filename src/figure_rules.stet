@@ -13,10 +13,9 @@ spec fn is_asked_for(object: Object, steps: [Step], earlier: [Object], frame: Fr
       and identical(straight.start, position(earlier, start))
       and identical(straight.end, position(earlier, end))
       and not share_a_place(earlier, start, end)
-    :circle(center, from, to) => object is :shape(:circle(circle))
+    :circle(center, width) => object is :shape(:circle(circle))
       and identical(circle.center, position(earlier, center))
-      and identical(circle.radius, distance(position(earlier, from), position(earlier, to)))
-      and not share_a_place(earlier, from, to)
+      and is_radius_for(circle.radius, width, earlier)
     :intersect(first, second, pick) => meeting(earlier, first, second) is :at(points)
       and not lacks_a_side(pick, earlier)
       and meant(points, steps, earlier, first, second, pick) is [only]
@@ -31,9 +30,8 @@ spec fn is_stopped_by(stop: Stop, steps: [Step], earlier: [Object]) -> Bool {
   step = steps.get(earlier.size) else return false
   match step.action {
     :point(_) => false
-    :straight(_, a, b) | :circle(_, a, b) => {
-      stop == :same_point(a, b) and share_a_place(earlier, a, b)
-    }
+    :straight(_, a, b) => stop == :same_point(a, b) and share_a_place(earlier, a, b)
+    :circle(_, width) => gives_no_radius(stop, width, earlier)
     :intersect(first, second, pick) => {
       :at(points) = meeting(earlier, first, second) else return stop is :overlap
       if points.size == 0 { return stop is :miss }
@@ -49,6 +47,20 @@ spec fn is_stopped_by(stop: Stop, steps: [Step], earlier: [Object]) -> Bool {
         else => stop is :both_fit
       }
     }
+  }
+}
+
+// Whether a radius is the one that a width asks for.
+spec fn is_radius_for(radius: F64, width: Width, earlier: [Object]) -> Bool {
+  match width {
+    :between(a, b) => identical(radius, apart(earlier, a, b)) and not share_a_place(earlier, a, b)
+  }
+}
+
+// Whether a width gives no circle, for the reason that's given.
+spec fn gives_no_radius(stop: Stop, width: Width, earlier: [Object]) -> Bool {
+  match width {
+    :between(a, b) => stop == :same_point(a, b) and share_a_place(earlier, a, b)
   }
 }
 
@@ -108,12 +120,16 @@ spec fn is_already_on(point: Id, shape: Id, steps: [Step]) -> Bool {
 
 spec fn gave_rise_to(point: Id, shape: Id, steps: [Step]) -> Bool {
   shape < steps.size
-    and steps[shape].action is :straight(_, a, b) | :circle(_, a, b)
+    and steps[shape].action is :straight(_, a, b) | :circle(_, :between(a, b))
     and (point == a or point == b)
 }
 
 spec fn was_taken_from(point: Id, shape: Id, steps: [Step]) -> Bool {
   point < steps.size and steps[point].action is :intersect(a, b, _) and (shape == a or shape == b)
+}
+
+spec fn apart(earlier: [Object], a: Id, b: Id) -> F64 {
+  distance(position(earlier, a), position(earlier, b))
 }
 
 spec fn share_a_place(earlier: [Object], a: Id, b: Id) -> Bool {

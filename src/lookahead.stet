@@ -34,7 +34,7 @@ pub spec fn only_helps(plan: Plan, id: Id) -> Bool {
   }
 
   step.role == :helper
-    or (step.role == :unstated and step.action is :circle(_, _, _) and gives_a_point)
+    or (step.role == :unstated and step.action is :circle(_, _) and gives_a_point)
 }
 
 // Says which objects are only there to help.
@@ -46,7 +46,7 @@ pub fn helpers(plan: Plan) -> List<Bool> {
   List.filled_by(plan.steps.size, id => match plan.steps[id].role {
     :kept => false
     :helper => true
-    :unstated => plan.steps[id].action is :circle(_, _, _) and not taken[id].is_empty()
+    :unstated => plan.steps[id].action is :circle(_, _) and not taken[id].is_empty()
   })
 }
 
@@ -75,7 +75,7 @@ spec fn goes_by(plan: Plan, shape: Id, point: Id) -> Bool {
   step = plan.steps.get(shape) else return false
   step.label is none and match step.action {
     :straight(_, start, end) => point == start or point == end
-    :circle(center, _, _) => point == center
+    :circle(center, _) => point == center
     :point(_) | :intersect(_, _, _) => false
   }
 }
@@ -123,7 +123,7 @@ fn points_in_name(plan: Plan, id: Id) -> List<Id> {
   if plan.steps[id].label is not none { return [] }
   match plan.steps[id].action {
     :straight(_, start, end) => [start, end]
-    :circle(center, _, _) => [center]
+    :circle(center, _) => [center]
     :point(_) | :intersect(_, _, _) => []
   }
 }

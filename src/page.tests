@@ -255,7 +255,7 @@ fn check_shapes(plan: Plan, page: Page) {
             or (extent == :line and (to_b - to_a).is_near(between, 0.01))
         }
       }
-      :circle(center, from, to) => {
+      :circle(center, :between(from, to)) => {
         radius = distance(page.drawn[from].at(), page.drawn[to].at())
         expect drawn.ink().all(it => distance(it, page.drawn[center].at()).is_near(radius, 0.01))
       }
@@ -272,7 +272,7 @@ fn check_arcs(plan: Plan, page: Page) {
   helpers = lookahead.helpers(plan)
   at_fault: List<Id> = plan.steps.get(page.drawn.size)?.action.shapes_used() else []
   for id, drawn in page.drawn {
-    :circle(center_id, _, _) = plan.steps[id].action else continue
+    :circle(center_id, _) = plan.steps[id].action else continue
     (center, ink) = (page.drawn[center_id].at(), drawn.ink())
     crossings = List
       .filled_by(page.drawn.size, at => at)
@@ -305,7 +305,7 @@ fn turned(point: Point, center: Point, radians: F64) -> Point {
 fn check_tips(plan: Plan, page: Page) {
   document = page.document
   for id, drawn in page.drawn {
-    name = if plan.steps[id].action is :circle(_, _, _) { "compass-tip" } else { "pencil-tip" }
+    name = if plan.steps[id].action is :circle(_, _) { "compass-tip" } else { "pencil-tip" }
     for stroke in drawn.strokes {
       tip = document.find_all(it => it.attributes.get("id") == name)[0]
       for share in [0.01, 0.3, 0.8, 0.99] {
@@ -417,7 +417,7 @@ fn check_hinge(plan: Plan) {
   Page { document, drawn, .. } = page_of(plan)
   watch = watch_compass(document)
   for id, it in drawn {
-    if plan.steps[id].action is not :circle(_, _, _) { continue }
+    if plan.steps[id].action is not :circle(_, _) { continue }
     for stroke in it.strokes {
       watch.check_move(document, moments(stroke.start, stroke.end))
     }

@@ -58,9 +58,11 @@ pub fn perform(plan: Plan, marks: [Mark], captions: [Text]) -> Performance {
     if mark.ink is not :ruled(_, _) { ruler.put_away(start) }
 
     strokes: List<Stroke> = match (plan.steps[id].action, mark.ink) {
-      (:circle(_, from, to), :swung(circle, arcs)) => {
+      (:circle(_, width), :swung(circle, arcs)) => {
         if not keeps_width[id] {
-          compass.measure(edit clock, marks[from].dot(), marks[to].dot())
+          match width {
+            :between(from, to) => compass.measure(edit clock, marks[from].dot(), marks[to].dot())
+          }
         }
 
         compass.swing(edit clock, circle, arcs)

@@ -8,8 +8,11 @@ pub type Id = Size
 pub type Action =
   | point(Point)
   | straight(Extent, Id, Id)
-  | circle(center: Id, from: Id, to: Id)
+  | circle(center: Id, Width)
   | intersect(Id, Id, Pick)
+
+// How far the compass is opened.
+pub type Width = between(Id, Id)
 
 // Which of two intersections a step takes. `new` is the one that isn't a known point already.
 pub type Pick = new | first | chosen(Choice<Id>)
@@ -46,7 +49,8 @@ pub fn Action.makes_point(self) -> Bool { self is :point(_) | :intersect(_, _, _
 // The plan's claims go by these two lists, so each has to leave nothing out.
 pub fn Action.points_used(self) -> List<Id> {
   claim if self is :straight(_, a, b) { result.has(a) and result.has(b) }
-  claim if self is :circle(a, b, c) { result.has(a) and result.has(b) and result.has(c) }
+  claim if self is :circle(center, _) { result.has(center) }
+  claim if self is :circle(_, :between(a, b)) { result.has(a) and result.has(b) }
   claim if self is :intersect(_, _, :chosen(choice)) {
     every id in choice.points { result.has(id) }
   }
@@ -54,7 +58,7 @@ pub fn Action.points_used(self) -> List<Id> {
   match self {
     :point(_) | :intersect(_, _, :new | :first) => []
     :straight(_, start, end) => [start, end]
-    :circle(center, from, to) => [center, from, to]
+    :circle(center, :between(from, to)) => [center, from, to]
     :intersect(_, _, :chosen(choice)) => choice.points
   }
 }

@@ -44,9 +44,12 @@ pub type Piece = words(Text) | label(Text)
 pub type Operation =
   | point(Point)
   | straight(Extent, Text, Text)
-  | circle(center: Text, from: Text, to: Text)  // The radius is the distance between the last two.
+  | circle(center: Text, Width)
   | intersect(Text, Text, Choice<Text>?)
   | call(method: Text, arguments: List<Text>)
+
+// The ways to say how far the compass is opened.
+pub type Width = between(Text, Text)
 
 // The ways to say which of two intersections is meant.
 pub table Rule | words: Str      | point_count: Int {
@@ -183,8 +186,8 @@ fn parse_operation(edit input: Scanner, verb: Str) -> Operation {
   }
 
   match (verb, arguments[..]) {
-    ("circle", [center, through]) => :circle(center, center, through)
-    ("circle", [center, from, to]) => :circle(center, from, to)
+    ("circle", [center, through]) => :circle(center, :between(center, through))
+    ("circle", [center, from, to]) => :circle(center, :between(from, to))
     ("circle", _) =>
       fail input.error("a circle needs its center, and one or two points for its radius")
     ("intersect", [first, second]) => :intersect(first, second, parse_choice(edit input))
