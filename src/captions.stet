@@ -131,6 +131,11 @@ fn compass_setup(plan: Plan, center: Id, width: Width, keeps_width: Bool) -> Tex
       return "Put the needle on {needle}, open the compass to {name_of(plan, to)}"
     }
     :between(from, to) => "Open the compass to the width {pair(plan, from, to)}"
+    :over_half(a, b) => "Open the compass to more than half of {pair(plan, a, b)}"
+    :short_of(a, none) => "Open the compass to any width short of {name_of(plan, a)}"
+    :short_of(a, some(b)) => {
+      "Open the compass to any width short of {name_of(plan, a)} and {name_of(plan, b)}"
+    }
   }
 
   "{opening}, put the needle on {needle}"

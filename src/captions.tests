@@ -27,6 +27,18 @@ test "each kind of step has an instruction" {
     == "Mark Q₁ where the circles about A and B meet, other than P₁."
 }
 
+test "a chosen width has the same words, whether or not the compass has it already" {
+  (step, opening) = each(
+    ("over half B A", "more than half of BA"),
+    ("short of B", "any width short of B"),
+    ("short of C B", "any width short of C and B"),
+  )
+
+  before = each("", "circle(A) {step}")
+  expect last_instruction("{two_points}; C = point(0, 9); {before}; c = circle(A) {step}")
+    == "Open the compass to {opening}, put the needle on A and draw circle c."
+}
+
 test "a stop is explained in the teacher's labels" {
   sides = "{two_points}; C = point(9, 1); D = point(9, 2); s = segment(A, B)"
   expect why_stopped("{sides}; l = line(C, D); P = intersect(s, l)")

@@ -32,15 +32,29 @@ pub fn Compass.lean(self, width: F64) -> F64 { (width / (2.0 * @leg)).acos() }
 pub fn Compass.measure(edit self, edit clock: Time, from: Point, to: Point) {
   claim clock >= old clock
 
-  width = distance(from, to)
   angle = nearest_angle(heading(from, to), @track.current().angle, tau)
+  @set_width(edit clock, from, angle, distance(from, to))
+}
+
+// Opens the compass on a circle's own center, until the pencil is where its first stroke will
+// start.
+pub fn Compass.open_for(edit self, edit clock: Time, circle: Circle, drawn: [Arc]) {
+  claim clock >= old clock
+
+  first = shortest_route(drawn, @track.current().angle)[0]
+  @set_width(edit clock, circle.center, first.from, circle.radius)
+}
+
+fn Compass.set_width(edit self, edit clock: Time, needle: Point, angle: F64, width: F64) {
+  claim clock >= old clock
+
   still = Sweep { from: angle, to: angle }
 
   // If neither side suits all of the move, the width that it ends on matters most.
-  side = @needed_side(from, still, @track.current().width, width)
-    else @needed_side(from, still, width, width)
-    else @better_side(from, width, [angle])
-  @carry(edit clock, from, angle, side)
+  side = @needed_side(needle, still, @track.current().width, width)
+    else @needed_side(needle, still, width, width)
+    else @better_side(needle, width, [angle])
+  @carry(edit clock, needle, angle, side)
   opening = spend(edit clock, 250 + moving_time((width - @track.current().width).abs()))
   @track.change(opening, Pose { ..@track.current(), width })
   clock += 300

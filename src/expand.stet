@@ -296,6 +296,8 @@ fn resolve(plan: Plan, scope: Scope, statement: Statement) -> Action {
 fn Scope.width(self, plan: Plan, written: syntax.Width, here: Location) -> Width {
   match written {
     :between(from, to) => :between(@point(plan, from, here), @point(plan, to, here))
+    :over_half(a, b) => :over_half(@point(plan, a, here), @point(plan, b, here))
+    :short_of(a, b) => :short_of(@point(plan, a, here), b.map(name => @point(plan, name, here)))
   }
 }
 

@@ -39,6 +39,11 @@ test "a step needs the right kinds of object, and the right number of labels" {
     == "5: an intersection needs one label, or two to take both points"
 }
 
+test "a width needs the right kinds of object" {
+  words = each("over half c B", "over half A c", "short of c", "short of A c")
+  expect complaint("{two_circles}; circle(A) {words}") == "5: c isn't a point"
+}
+
 fn labels(text: Str) -> Text {
   plan_of(text).steps.map(step => step.label else "-").join(" ")
 }
@@ -198,6 +203,8 @@ fn actions_of(line: Line, ids: [Id], next: Id) -> List<Action> {
     :point(x, y) => [:point(vec2(x, y))]
     :straight(extent, a, b) => [:straight(extent, ids[a], ids[b])]
     :circle(center, from, to) => [:circle(ids[center], :between(ids[from], ids[to]))]
+    :over_half(center, a, b) => [:circle(ids[center], :over_half(ids[a], ids[b]))]
+    :short_of(center, a, b) => [:circle(ids[center], :short_of(ids[a], b.map(slot => ids[slot])))]
     :cross(a, b, choice) => {
       pick: Pick = match choice {
         some(it) => :chosen(Choice { rule: it.rule, points: it.points.map(slot => ids[slot]) })

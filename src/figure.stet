@@ -109,7 +109,7 @@ fn points_drawn_through(action: Action) -> List<Id> {
   match action {
     :straight(_, start, end) => [start, end]
     :circle(_, :between(from, to)) => [from, to]
-    :point(_) | :intersect(_, _, _) => []
+    :point(_) | :circle(_, _) | :intersect(_, _, _) => []
   }
 }
 
@@ -142,7 +142,7 @@ fn carry_out(figure: Figure, steps: [Step], frame: Frame, points_on: [List<Id>])
     :point(given) => :point(frame.place(given))
     :straight(extent, start, end) => :shape(:straight(figure.straight(extent, start, end)))
     :circle(center, width) => {
-      :shape(:circle(Circle { center: figure.point(center), radius: figure.radius(width) }))
+      :shape(:circle(Circle { center: figure.point(center), radius: figure.radius(center, width) }))
     }
     :intersect(first, second, pick) => {
       :at(points) = meet(figure.shape(first), figure.shape(second)) else fail Stop.overlap
@@ -177,13 +177,27 @@ fn Figure.straight(self, extent: Extent, start: Id, end: Id) -> Straight {
   Straight { extent, start: @point(start), end: @point(end) }
 }
 
-fn Figure.radius(self, width: Width) -> F64 {
-  claim if succeeds { is_radius_for(result, width, @objects) }
-  claim if fails stop { gives_no_radius(stop, width, @objects) }
+fn Figure.radius(self, center: Id, width: Width) -> F64 {
+  claim if succeeds { is_radius_for(result, center, width, @objects) }
+  claim if fails stop { gives_no_radius(stop, center, width, @objects) }
 
   match width {
     :between(from, to) => @straight(:segment, from, to).length()
+    :over_half(a, b) => @share_of_distance(2.0 / 3.0, a, b)
+    :short_of(a, some(b)) if @distance(center, b) < @distance(center, a) => {
+      @share_of_distance(0.5, center, b)
+    }
+    :short_of(a, _) => @share_of_distance(0.5, center, a)
   }
+}
+
+fn Figure.distance(self, a: Id, b: Id) -> F64 { distance(@point(a), @point(b)) }
+
+// Points that are too close to give a width count as being at the same place.
+fn Figure.share_of_distance(self, share: F64, a: Id, b: Id) -> F64 {
+  width = share * @distance(a, b)
+  if width <= tolerance { fail Stop.same_point(a, b) }
+  width
 }
 
 // Returns the points that a step could mean, of those where its shapes meet.

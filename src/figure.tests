@@ -53,6 +53,38 @@ test "a step that can't be done stops the construction there" {
   expect outcome("{crossing}; P = intersect(c, d) left of A A") == "step 6: same_point(0, 0)"
 }
 
+// Returns the last circle's radius in the script's own units, or the step that stopped and why.
+fn width_of(text: Str) -> Text {
+  plan = plan_of(text)
+  figure = construct(plan)
+  if figure.stop is some(stop) { return "step {figure.objects.size + 1}: {stop}" }
+  :circle(circle) = figure.shape(figure.objects.size - 1) else panic("expected a circle")
+  "{(circle.radius * frame_for(plan).unit * 2.0).round_to(6)}"
+}
+
+const corner = "O = point(0, 0); A = point(6, 0); B = point(0, 8)"
+
+test "over half is two thirds, and short of is halfway to the nearer point" {
+  expect width_of("{corner}; circle({each("O", "A", "B")}) over half O A") == "4"
+  expect width_of("{corner}; circle(O) short of {each("A", "A B", "B A", "A A")}") == "3"
+  expect width_of("{corner}; circle(O) short of B") == "4"
+}
+
+test "a width of nothing stops the construction" {
+  twin = "{corner}; T = point({each("0", "0.00000001")}, 0)"
+  expect width_of("{twin}; circle(A) over half T O") == "step 5: same_point(3, 0)"
+  expect width_of("{twin}; circle(O) short of {each("T", "T A", "A T")}")
+    == "step 5: same_point(0, 3)"
+}
+
+test "no point is already on a circle whose width was chosen, until it's taken from it" {
+  // The circle passes through A, which is one of the points that gave its width.
+  start = "O = point(0, 0); A = point(2, 0); B = point(5, 0); c = circle(O) over half A B"
+  rest = "l = line(O, B); P = intersect(c, l)"
+  expect outcome("{start}; {rest}") == "step 6: both_fit"
+  expect outcome("{start}; {rest} rightmost; Q = intersect(c, l)") == "(-2, 0)"
+}
+
 test "lines that are all but parallel meet out of reach" {
   points = "{two_points}; C = point(0, 1); D = point(4, 1.0000001)"
   expect outcome("{points}; l = line(A, B); m = line(C, D); P = intersect(l, m)")

@@ -15,7 +15,7 @@ spec fn is_asked_for(object: Object, steps: [Step], earlier: [Object], frame: Fr
       and not share_a_place(earlier, start, end)
     :circle(center, width) => object is :shape(:circle(circle))
       and identical(circle.center, position(earlier, center))
-      and is_radius_for(circle.radius, width, earlier)
+      and is_radius_for(circle.radius, center, width, earlier)
     :intersect(first, second, pick) => meeting(earlier, first, second) is :at(points)
       and not lacks_a_side(pick, earlier)
       and meant(points, steps, earlier, first, second, pick) is [only]
@@ -31,7 +31,7 @@ spec fn is_stopped_by(stop: Stop, steps: [Step], earlier: [Object]) -> Bool {
   match step.action {
     :point(_) => false
     :straight(_, a, b) => stop == :same_point(a, b) and share_a_place(earlier, a, b)
-    :circle(_, width) => gives_no_radius(stop, width, earlier)
+    :circle(center, width) => gives_no_radius(stop, center, width, earlier)
     :intersect(first, second, pick) => {
       :at(points) = meeting(earlier, first, second) else return stop is :overlap
       if points.size == 0 { return stop is :miss }
@@ -51,17 +51,33 @@ spec fn is_stopped_by(stop: Stop, steps: [Step], earlier: [Object]) -> Bool {
 }
 
 // Whether a radius is the one that a width asks for.
-spec fn is_radius_for(radius: F64, width: Width, earlier: [Object]) -> Bool {
+spec fn is_radius_for(radius: F64, center: Id, width: Width, earlier: [Object]) -> Bool {
   match width {
     :between(a, b) => identical(radius, apart(earlier, a, b)) and not share_a_place(earlier, a, b)
+    :over_half(a, b) =>
+      identical(radius, 2.0 / 3.0 * apart(earlier, a, b)) and not radius <= tolerance
+    :short_of(a, b) => identical(
+      radius,
+      0.5 * apart(earlier, center, nearer(earlier, center, a, b)),
+    ) and not radius <= tolerance
   }
 }
 
 // Whether a width gives no circle, for the reason that's given.
-spec fn gives_no_radius(stop: Stop, width: Width, earlier: [Object]) -> Bool {
+spec fn gives_no_radius(stop: Stop, center: Id, width: Width, earlier: [Object]) -> Bool {
   match width {
     :between(a, b) => stop == :same_point(a, b) and share_a_place(earlier, a, b)
+    :over_half(a, b) => stop == :same_point(a, b) and 2.0 / 3.0 * apart(earlier, a, b) <= tolerance
+    :short_of(a, b) => {
+      near = nearer(earlier, center, a, b)
+      stop == :same_point(center, near) and 0.5 * apart(earlier, center, near) <= tolerance
+    }
   }
+}
+
+spec fn nearer(earlier: [Object], center: Id, a: Id, b: Id?) -> Id {
+  other = b else return a
+  if apart(earlier, center, other) < apart(earlier, center, a) { other } else { a }
 }
 
 // Of the points where two shapes meet, those that a step could mean.

@@ -6,7 +6,7 @@ import ./figure { construct }
 import ./geometry { Point, distance }
 import ./helpers { plan_of, two_circles }
 import ./lookahead
-import ./plan { Id, Plan }
+import ./plan { Id, Plan, Width }
 import ./sketch { Recipe, generated }
 import ./svg
 import ./viewer { Animation, Document }
@@ -255,8 +255,8 @@ fn check_shapes(plan: Plan, page: Page) {
             or (extent == :line and (to_b - to_a).is_near(between, 0.01))
         }
       }
-      :circle(center, :between(from, to)) => {
-        radius = distance(page.drawn[from].at(), page.drawn[to].at())
+      :circle(center, width) => {
+        radius = page.radius_for(center, width)
         expect drawn.ink().all(it => distance(it, page.drawn[center].at()).is_near(radius, 0.01))
       }
       :intersect(first, second, _) => {
@@ -264,6 +264,17 @@ fn check_shapes(plan: Plan, page: Page) {
         expect page.drawn[second].passes_through(drawn.at())
       }
     }
+  }
+}
+
+fn Page.apart(self, a: Id, b: Id) -> F64 { distance(@drawn[a].at(), @drawn[b].at()) }
+
+// Works out a width in pixels from the dots on the page, as README.md describes it.
+fn Page.radius_for(self, center: Id, width: Width) -> F64 {
+  match width {
+    :between(a, b) => @apart(a, b)
+    :over_half(a, b) => @apart(a, b) * 2.0 / 3.0
+    :short_of(a, b) => min(@apart(center, a), @apart(center, b else a)) / 2.0
   }
 }
 
@@ -423,16 +434,22 @@ fn check_hinge(plan: Plan) {
     }
   }
 
-  // The hinge's own joint turns just while the compass is being set to a width.
-  joint = document.elements[watch.hinge].parent else panic("the hinge has no joint")
-  Animation { times, values, .. } = document.elements[joint].animations[0]
-  for at in 1..times.size {
-    if values[at] == values[at - 1] { continue }
-    watch.check_move(document, moments(times[at - 1], times[at]))
+  for (start, end) in watch.settings(document) {
+    watch.check_move(document, moments(start, end))
 
     // Even if neither way suits all of the move, one may suit the width that it ends on.
-    watch.check_move(document, [times[at]])
+    watch.check_move(document, [end])
   }
+}
+
+// Returns when each setting of the width starts and ends. The hinge's own joint turns just then.
+fn Watch.settings(self, document: Document) -> List<(F64, F64)> {
+  joint = document.elements[@hinge].parent else panic("the hinge has no joint")
+  Animation { times, values, .. } = document.elements[joint].animations[0]
+  List
+    .filled_by(times.size - 1, at => at)
+    .filter(at => values[at] != values[at + 1])
+    .map(at => (times[at], times[at + 1]))
 }
 
 test "the hinge is in view while the compass works, if either way up allows it" (recipe: Recipe) {
@@ -450,6 +467,52 @@ test "so is the hinge in each standard method, on any triangle" (triangle: Trian
     "raise_perpendicular(A, C)",
   ]
   check_hinge(plan_of("{corners}; {uses[Int(which) % uses.size]}; {standard_methods}"))
+}
+
+// Finds each circle's setting of the width, and looks at where the needle and the pencil are.
+fn check_settings(plan: Plan) {
+  page = page_of(plan)
+  watch = watch_compass(page.document)
+  settings = watch.settings(page.document)
+  var before: F64? = none
+  for id, drawn in page.drawn {
+    :circle(center, width) = plan.steps[id].action else continue
+    (card, radius) = (page.cards[id].showing, page.radius_for(center, width))
+    own = settings.filter(((start, _)) => card.appears <= start < card.gone)
+    expect own.size <= 1
+    if before is some(last) and not last.is_near(radius, 0.1) { expect own.size == 1 }
+    before = radius
+
+    (start, end) = own.first() else continue
+    expect end < drawn.strokes[0].start
+    pencil = page.document.origin_of(watch.pencil, end) - watch.low
+    needle = match width {
+      :between(from, to) => {
+        expect distance(pencil, page.drawn[to].at()) < 0.1
+        from
+      }
+      :over_half(_, _) | :short_of(_, _) => {
+        expect distance(pencil, drawn.strokes[0].points[0]) < 0.1
+        center
+      }
+    }
+
+    expect page.drawn[needle].is_there(start, end)
+    for time in [start, end] {
+      spot = page.document.origin_of(watch.needle, time) - watch.low
+      expect distance(spot, page.drawn[needle].at()) < 0.1
+    }
+  }
+}
+
+fn Drawn.is_there(self, start: F64, end: F64) -> Bool {
+  @finished_at() < start and end < @showing.fades
+}
+
+test "the compass is set on the marks that give its width, or else on its own center" (
+  recipe: Recipe,
+) {
+  check_settings(generated(recipe))
 }
 
 // A label is beside its own mark and nearer to it than to any other dot, or else it points to it.

@@ -12,7 +12,7 @@ pub type Action =
   | intersect(Id, Id, Pick)
 
 // How far the compass is opened.
-pub type Width = between(Id, Id)
+pub type Width = between(Id, Id) | over_half(Id, Id) | short_of(Id, Id?)
 
 // Which of two intersections a step takes. `new` is the one that isn't a known point already.
 pub type Pick = new | first | chosen(Choice<Id>)
@@ -50,7 +50,11 @@ pub fn Action.makes_point(self) -> Bool { self is :point(_) | :intersect(_, _, _
 pub fn Action.points_used(self) -> List<Id> {
   claim if self is :straight(_, a, b) { result.has(a) and result.has(b) }
   claim if self is :circle(center, _) { result.has(center) }
-  claim if self is :circle(_, :between(a, b)) { result.has(a) and result.has(b) }
+  claim if self is :circle(_, :between(a, b) | :over_half(a, b) | :short_of(a, some(b))) {
+    result.has(a) and result.has(b)
+  }
+
+  claim if self is :circle(_, :short_of(a, none)) { result.has(a) }
   claim if self is :intersect(_, _, :chosen(choice)) {
     every id in choice.points { result.has(id) }
   }
@@ -58,7 +62,8 @@ pub fn Action.points_used(self) -> List<Id> {
   match self {
     :point(_) | :intersect(_, _, :new | :first) => []
     :straight(_, start, end) => [start, end]
-    :circle(center, :between(from, to)) => [center, from, to]
+    :circle(center, :between(a, b) | :over_half(a, b) | :short_of(a, some(b))) => [center, a, b]
+    :circle(center, :short_of(a, none)) => [center, a]
     :intersect(_, _, :chosen(choice)) => choice.points
   }
 }

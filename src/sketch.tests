@@ -19,6 +19,8 @@ pub type Move =
   | point(F64, F64)
   | straight(Extent, SlotId, SlotId)
   | circle(SlotId, SlotId, SlotId)
+  | over_half(SlotId, SlotId, SlotId)
+  | short_of(SlotId, SlotId, SlotId?)
   | cross(SlotId, SlotId, Choice<SlotId>?)
   | call(method: Int, arguments: List<SlotId>)
 
@@ -110,9 +112,9 @@ fn Block.add_line(edit self, edit rng: Rng, methods: [Block]) {
   kinds: List<Bool> = match move {
     :point(_, _) => [true]
     :cross(_, _, _) => List.filled(rng.between(1, 2), true)
-    :straight(_, _, _) | :circle(_, _, _) | :call(_, _) if not is_named => []
-    :straight(_, _, _) | :circle(_, _, _) => [false]
+    _ if not is_named => []
     :call(method, _) => methods[method].results.map(slot => methods[method].slots[slot].is_point)
+    else => [false]
   }
 
   gives = kinds.map(is_point => @add_slot(edit rng, is_point))
@@ -129,7 +131,7 @@ fn Block.any_mentions(self, edit rng: Rng, chance: F64) -> List<SlotId> {
 fn Block.any_move(self, edit rng: Rng, methods: [Block]) -> Move {
   has_shape = @slots.any(slot => not slot.is_point)
   (a, b) = @any_pair(edit rng, true)
-  match rng.below(12) {
+  match rng.below(14) {
     0 => :point(F64(rng.below(9)), F64(rng.below(7)))
     1..=4 if has_shape => {
       (first, second) = @any_pair(edit rng, false)
@@ -143,6 +145,8 @@ fn Block.any_move(self, edit rng: Rng, methods: [Block]) -> Move {
       :call(method, parameters.map(slot => @any_slot(edit rng, slot.is_point)))
     }
     1 | 5 | 8 | 9 => :straight(Extent.all[rng.below(Extent.all.size)], a, b)
+    12 => :over_half(@any_slot(edit rng, true), a, b)
+    13 => :short_of(a, b, if rng.chance(0.5) { none } else { some(@any_slot(edit rng, true)) })
     else => :circle(if rng.chance(0.6) { a } else { @any_slot(edit rng, true) }, a, b)
   }
 }
@@ -200,6 +204,10 @@ fn Block.body(self) -> Text {
       :straight(extent, a, b) => "{extent.name}({@names_of([a, b])})"
       :circle(center, from, to) if center == from => "circle({@names_of([center, to])})"
       :circle(center, from, to) => "circle({@names_of([center, from, to])})"
+      :over_half(center, a, b) => "circle({@names_of([center])}) over half {@names_of([a, b], " ")}"
+      :short_of(center, a, b) => {
+        "circle({@names_of([center])}) short of {@names_of([a, b].filter_map(it => it), " ")}"
+      }
       :cross(a, b, none) => "intersect({@names_of([a, b])})"
       :cross(a, b, some(choice)) => {
         "intersect({@names_of([a, b])}) {choice.rule.words} {@names_of(choice.points, " ")}"
@@ -224,6 +232,7 @@ test "generated constructions carry out every kind of step, and stop in every co
         seen.add(if pick is :chosen(choice) { choice.rule.name } else { "{pick}" })
       }
 
+      if step.action is :circle(_, width) { seen.add("{width}".cut('(').0) }
       if plan.notes.has(id) { seen.add("caption") }
       call = plan.calls[step.call else continue]
       if call.parent is some(parent)
@@ -237,6 +246,7 @@ test "generated constructions carry out every kind of step, and stop in every co
     expect seen.has(kind)
   }
 
+  for width in ["between", "over_half", "short_of"] { expect seen.has(width) }
   for rule in Rule.all { expect seen.has(rule.name) }
   for end in ["finished", "miss", "overlap", "same_point", "none_fits", "both_fit"] {
     expect seen.has(end)

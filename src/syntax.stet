@@ -49,7 +49,7 @@ pub type Operation =
   | call(method: Text, arguments: List<Text>)
 
 // The ways to say how far the compass is opened.
-pub type Width = between(Text, Text)
+pub type Width = between(Text, Text) | over_half(Text, Text) | short_of(Text, Text?)
 
 // The ways to say which of two intersections is meant.
 pub table Rule | words: Str      | point_count: Int {
@@ -186,6 +186,7 @@ fn parse_operation(edit input: Scanner, verb: Str) -> Operation {
   }
 
   match (verb, arguments[..]) {
+    ("circle", [center]) => :circle(center, parse_width(edit input))
     ("circle", [center, through]) => :circle(center, :between(center, through))
     ("circle", [center, from, to]) => :circle(center, :between(from, to))
     ("circle", _) =>
@@ -196,20 +197,28 @@ fn parse_operation(edit input: Scanner, verb: Str) -> Operation {
   }
 }
 
+// Reads the words after `circle(O)`.
+fn parse_width(edit input: Scanner) -> Width {
+  if eat_phrase(edit input, "over half") {
+    needs = "`over half` needs 2 points"
+    return :over_half(parse_label(edit input, needs), parse_label(edit input, needs))
+  }
+
+  if eat_phrase(edit input, "short of") {
+    first = parse_label(edit input, "`short of` needs 1 or 2 points")
+    second = eat_word(edit input)
+    return :short_of(first, if second.is_empty() { none } else { some(second) })
+  }
+
+  fail input.error("a circle needs a width. Follow it with one of: over half P Q, short of P")
+}
+
 fn parse_choice(edit input: Scanner) -> Choice<Text>? {
   for rule in Rule.all {
-    var ahead = copy input
-    if rule.words.words().all(word => eat_keyword(edit ahead, word)) {
-      input = ahead
+    if eat_phrase(edit input, rule.words) {
+      needs = "`{rule.words}` needs {rule.point_count.with_noun("point", "points")}"
       var points = List<Text>()
-      while points.size < rule.point_count {
-        name = eat_word(edit input)
-        if name.is_empty() {
-          fail input.error("`{rule.words}` needs {rule.point_count.with_noun("point", "points")}")
-        }
-
-        points.push(name)
-      }
+      while points.size < rule.point_count { points.push(parse_label(edit input, needs)) }
 
       return Choice { rule, points }
     }
@@ -233,11 +242,12 @@ fn parse_names(edit input: Scanner) -> List<Text> {
 }
 
 fn parse_name(edit input: Scanner) -> Text {
-  name = eat_word(edit input)
-  if name.is_empty() {
-    fail input.error("expected a name, which begins with a letter")
-  }
+  parse_label(edit input, "expected a name, which begins with a letter")
+}
 
+fn parse_label(edit input: Scanner, if_missing: Str) -> Text {
+  name = eat_word(edit input)
+  if name.is_empty() { fail input.error(if_missing) }
   name
 }
 
@@ -251,6 +261,13 @@ fn eat_word(edit input: Scanner) -> Text {
 fn eat_keyword(edit input: Scanner, keyword: Str) -> Bool {
   var ahead = copy input
   if eat_word(edit ahead) != keyword { return false }
+  input = ahead
+  true
+}
+
+fn eat_phrase(edit input: Scanner, phrase: Str) -> Bool {
+  var ahead = copy input
+  if not phrase.words().all(word => eat_keyword(edit ahead, word)) { return false }
   input = ahead
   true
 }

@@ -13,6 +13,26 @@ test "each basic step is read" {
   expect operation_of("P = intersect(c, d)") == :intersect("c", "d", none)
 }
 
+test "each way to open the compass is read, and its words can be labels too" {
+  expect operation_of("circle(O) over half A B") == :circle("O", :over_half("A", "B"))
+  expect operation_of("circle(O) short of A B") == :circle("O", :short_of("A", "B"))
+  expect operation_of("circle(O) short of A {each("", "# B", "\"B\"")}")
+    == :circle("O", :short_of("A", none))
+  expect operation_of("over = circle(half) over half over half")
+    == :circle("half", :over_half("over", "half"))
+  expect operation_of("short = circle(of) short of of short")
+    == :circle("of", :short_of("of", "short"))
+}
+
+test "a circle that has only its center needs its words" {
+  expect complaint("circle(O) {each("", "over A B", "short A", "overhalf A B", "\"Draw\"")}")
+    == "f:1: a circle needs a width. Follow it with one of: over half P Q, short of P"
+  expect complaint("circle(O) over half A") == "f:1: `over half` needs 2 points"
+  expect complaint("circle(O) short of") == "f:1: `short of` needs 1 or 2 points"
+  expect complaint("circle(O) short of A B C") == "f:1: didn't expect `C` here"
+  expect complaint("circle(O, A) short of B") == "f:1: didn't expect `short of B` here"
+}
+
 test "each way to choose is read" {
   rule = each(Rule.all)
   points: List<Text> = copy ["A", "B"].map(name => "{name}")[..rule.point_count]
