@@ -136,6 +136,7 @@ fn compass_setup(plan: Plan, center: Id, width: Width, keeps_width: Bool) -> Tex
     :short_of(a, some(b)) => {
       "Open the compass to any width short of {name_of(plan, a)} and {name_of(plan, b)}"
     }
+    :across(shape) => "Open the compass wide enough to cross {noun_phrase(plan, shape)} twice"
   }
 
   "{opening}, put the needle on {needle}"
@@ -162,6 +163,9 @@ pub fn explanation(plan: Plan, figure: Figure, stop: Stop) -> Text {
     :none_fits(choice) => "{both} have no point in common {choice_phrase(plan, choice)}"
     :both_fit => "{both} meet twice, and the step doesn't settle which point is meant"
     :out_of_reach => "{both} meet too far away to draw"
+    :no_crossing(center, shape) => {
+      "no width about {name_of(plan, center)} crosses {noun_phrase(plan, shape)} twice"
+    }
   }
 }
 

@@ -29,14 +29,15 @@ test "each kind of step has an instruction" {
 
 test "a chosen width has the same words, whether or not the compass has it already" {
   (step, opening) = each(
-    ("over half B A", "more than half of BA"),
-    ("short of B", "any width short of B"),
-    ("short of C B", "any width short of C and B"),
+    ("over half B A", "to more than half of BA"),
+    ("short of B", "to any width short of B"),
+    ("short of C B", "to any width short of C and B"),
+    ("across s", "wide enough to cross ray s twice"),
   )
 
-  before = each("", "circle(A) {step}")
-  expect last_instruction("{two_points}; C = point(0, 9); {before}; c = circle(A) {step}")
-    == "Open the compass to {opening}, put the needle on A and draw circle c."
+  before = "{two_points}; C = point(0, 9); s = ray(B, C); {each("", "circle(A) {step}")}"
+  expect last_instruction("{before}; c = circle(A) {step}")
+    == "Open the compass {opening}, put the needle on A and draw circle c."
 }
 
 test "a stop is explained in the teacher's labels" {

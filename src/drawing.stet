@@ -82,7 +82,7 @@ pub fn draw(plan: Plan, figure: Figure) -> List<Mark> {
   // A trimmed arc still includes every intersection that's later taken from it.
   claim every id, object in figure.objects {
     if object is :point(point) {
-      every shape in plan.steps[id].action.shapes_used() {
+      every shape in plan.steps[id].action.taken_from() {
         if figure.objects[shape] is :shape(:circle(circle)) {
           shows(result[shape].ink, circle, point)
         }

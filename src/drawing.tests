@@ -69,7 +69,7 @@ test "all ink is on the page, and each intersection's dot is on the ink of both 
   for id, mark in marks {
     expect traced(mark.ink)
       .all(at => -0.01 <= at.x <= page_width + 0.01 and -0.01 <= at.y <= page_height + 0.01)
-    for shape in plan.steps[id].action.shapes_used() {
+    for shape in plan.steps[id].action.taken_from() {
       expect mark.ink is :dot(dot) and traced(marks[shape].ink).any(at => distance(at, dot) <= 0.51)
     }
   }

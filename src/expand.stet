@@ -298,6 +298,14 @@ fn Scope.width(self, plan: Plan, written: syntax.Width, here: Location) -> Width
     :between(from, to) => :between(@point(plan, from, here), @point(plan, to, here))
     :over_half(a, b) => :over_half(@point(plan, a, here), @point(plan, b, here))
     :short_of(a, b) => :short_of(@point(plan, a, here), b.map(name => @point(plan, name, here)))
+    :across(name) => {
+      id = @object(name, here)
+      if plan.steps[id].action is not :straight(_, _, _) {
+        fail here.mistake("{name} isn't a line, a ray or a segment")
+      }
+
+      :across(id)
+    }
   }
 }
 

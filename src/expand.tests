@@ -42,6 +42,9 @@ test "a step needs the right kinds of object, and the right number of labels" {
 test "a width needs the right kinds of object" {
   words = each("over half c B", "over half A c", "short of c", "short of A c")
   expect complaint("{two_circles}; circle(A) {words}") == "5: c isn't a point"
+  wrong = each("c", "B")
+  expect complaint("{two_circles}; circle(A) across {wrong}")
+    == "5: {wrong} isn't a line, a ray or a segment"
 }
 
 fn labels(text: Str) -> Text {
@@ -205,6 +208,7 @@ fn actions_of(line: Line, ids: [Id], next: Id) -> List<Action> {
     :circle(center, from, to) => [:circle(ids[center], :between(ids[from], ids[to]))]
     :over_half(center, a, b) => [:circle(ids[center], :over_half(ids[a], ids[b]))]
     :short_of(center, a, b) => [:circle(ids[center], :short_of(ids[a], b.map(slot => ids[slot])))]
+    :across(center, shape) => [:circle(ids[center], :across(ids[shape]))]
     :cross(a, b, choice) => {
       pick: Pick = match choice {
         some(it) => :chosen(Choice { rule: it.rule, points: it.points.map(slot => ids[slot]) })

@@ -18,6 +18,7 @@ pub type Stop =
   | none_fits(Choice<Id>)
   | both_fit
   | out_of_reach
+  | no_crossing(center: Id, Id)
 
 // The objects are in the order of their steps. If there's a stop, it's at the step after the last.
 pub data Figure { objects: List<Object> = [], stop: Stop? = none }
@@ -188,6 +189,18 @@ fn Figure.radius(self, center: Id, width: Width) -> F64 {
       @share_of_distance(0.5, center, b)
     }
     :short_of(a, _) => @share_of_distance(0.5, center, a)
+    :across(id) => {
+      :straight(straight) = @shape(id) else panic("a plan never takes a circle for a line")
+      radius = straight.crossing_radius(@point(center)) else fail Stop.no_crossing(center, id)
+
+      // Very near an end, the two crossings are so close that the circle only touches.
+      circle = Circle { center: @point(center), radius }
+      if meet(:circle(circle), :straight(straight)) is not :at([_, _]) {
+        fail Stop.no_crossing(center, id)
+      }
+
+      radius
+    }
   }
 }
 

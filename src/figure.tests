@@ -70,6 +70,36 @@ test "over half is two thirds, and short of is halfway to the nearer point" {
   expect width_of("{corner}; circle(O) short of B") == "4"
 }
 
+// The shape runs from (0, 0) through (20, 0), so a fifth of it is 4.
+fn width_across(extent: Str, center: Str) -> Text {
+  width_of("""
+    A = point(0, 0); B = point(20, 0); s = {extent}(A, B); O = point({center}); circle(O) across s
+    """)
+}
+
+test "across goes by the center's distance or the shape's length, whichever gives more" {
+  extent = each("line", "ray", "segment")
+  expect width_across(extent, "10, {each("8", "-8")}") == "10"
+  expect width_across(extent, "10, 3") == "5"
+  expect width_across(extent, "10, 0") == "4"
+}
+
+test "across stays clear of the ends that a shape has" {
+  expect width_across(each("ray", "segment"), "4, 4") == "5"
+  expect width_across("segment", "16, 4") == "5"
+  expect width_across("segment", "2, 0") == "1.5"
+  expect width_across(each("line", "ray"), "{each("16", "20", "90")}, 3") == "5"
+  expect width_across("line", "{each("4", "0", "-90")}, 3") == "5"
+}
+
+test "across stops if the foot is at an end, past it or so near that the circle would only touch" {
+  y = each("0", "4")
+  stop = "step 5: no_crossing(3, 2)"
+  expect width_across(each("ray", "segment"), "{each("0", "-1", "-90")}, {y}") == stop
+  expect width_across("segment", "{each("20", "21", "19.99999999")}, {y}") == stop
+  expect width_across("segment", "0.0001, 4") == stop
+}
+
 test "a width of nothing stops the construction" {
   twin = "{corner}; T = point({each("0", "0.00000001")}, 0)"
   expect width_of("{twin}; circle(A) over half T O") == "step 5: same_point(3, 0)"

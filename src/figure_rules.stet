@@ -60,6 +60,7 @@ spec fn is_radius_for(radius: F64, center: Id, width: Width, earlier: [Object]) 
       radius,
       0.5 * apart(earlier, center, nearer(earlier, center, a, b)),
     ) and not radius <= tolerance
+    :across(shape) => radius_across(earlier, center, shape) is some(it) and identical(radius, it)
   }
 }
 
@@ -72,7 +73,18 @@ spec fn gives_no_radius(stop: Stop, center: Id, width: Width, earlier: [Object])
       near = nearer(earlier, center, a, b)
       stop == :same_point(center, near) and 0.5 * apart(earlier, center, near) <= tolerance
     }
+    :across(shape) =>
+      stop == :no_crossing(center, shape) and radius_across(earlier, center, shape) is none
   }
+}
+
+// The radius for `across`, if it gives a circle that meets the shape twice.
+spec fn radius_across(earlier: [Object], center: Id, shape: Id) -> F64? {
+  some(:shape(:straight(straight))) = earlier.get(shape) else return none
+  middle = position(earlier, center)
+  radius = try straight.crossing_radius(middle)
+  meets = meet(:circle(Circle { center: middle, radius }), :straight(straight))
+  if meets is :at([_, _]) { radius } else { none }
 }
 
 spec fn nearer(earlier: [Object], center: Id, a: Id, b: Id?) -> Id {

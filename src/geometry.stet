@@ -37,6 +37,16 @@ pub fn Straight.across(self, point: Point) -> F64 { @direction().cross(point - @
 
 pub fn Straight.point_at(self, along: F64) -> Point { @start + @direction() * along }
 
+// Returns a radius about `center` that's meant to cross the shape on both sides of the foot of the
+// perpendicular, or none if the foot is at or past an end.
+pub fn Straight.crossing_radius(self, center: Point) -> F64? {
+  (foot, height) = (@along(center), @across(center).abs())
+  var half_chord = max(0.75 * height, @length() / 5.0)
+  if not @extent.runs_back { half_chord = min(half_chord, 0.75 * foot) }
+  if not @extent.runs_on { half_chord = min(half_chord, 0.75 * (@length() - foot)) }
+  if half_chord > 0.0 { height.hypot(half_chord) } else { none }
+}
+
 // Whether a ray or a segment runs as far as this point of its line.
 fn Straight.reaches(self, point: Point) -> Bool {
   along = @along(point)

@@ -6,12 +6,12 @@ pub fn points_taken(plan: Plan, count: Size) -> List<List<Id>> {
   require count <= plan.steps.size
   claim result.size == plan.steps.size
   claim every point in 0..count {
-    every shape in plan.steps[point].action.shapes_used() { result[shape].has(point) }
+    every shape in plan.steps[point].action.taken_from() { result[shape].has(point) }
   }
 
   claim every shape, points in result {
     every point in points {
-      point < count and plan.steps[point].action.shapes_used().has(shape)
+      point < count and plan.steps[point].action.taken_from().has(shape)
     }
   }
 

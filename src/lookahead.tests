@@ -68,6 +68,17 @@ test "an object is needed until the last step that uses it or names it" {
     == [8, 8, 5, 5, 8, 8, 8, 8, 8]
 }
 
+test "a chosen width uses all that it names" {
+  given = "{two_points}; C = point(1, 1)"
+  expect last_uses(plan_of("{given}; circle(C) {each("over half", "short of")} A B"))
+    == [3, 3, 3, 3]
+  expect last_uses(plan_of("{given}; l = line(A, B); circle(C) across l")) == [3, 3, 4, 4, 4]
+
+  // Inside a method, the caption says "line AB".
+  method = "method f(A, B, C) \"Go\" \{; l = line(A, B); circle(C) across l; }"
+  expect last_uses(plan_of("{given}; f(A, B, C); {method}")) == [4, 4, 4, 4, 4]
+}
+
 // The given points are A, B and C, and the method's two steps come last.
 fn last_use_of_c(heading: Str, call: Str) -> Id {
   method = "method f(X, Y, Z) {heading} \{; line(X, Y); ray(X, Y); }"

@@ -197,3 +197,34 @@ test "a caption can't send control characters to the terminal" with scenarios {
       == "1. Start with\u{fffd}[2J A.\n"
   })
 }
+
+test "a width across a segment is narrower near an end, and there's none past it" with scenarios {
+  input = """
+    A = point(0, 0)
+    B = point(10, 0)
+    P = point(1, 4)
+    Q = point(12, 4)
+    s = segment(A, B)
+    keep c = circle(P) across s
+    X, Y = intersect(c, s)
+    circle(Q) across s
+    """
+  listing = """
+    1. Start with point A.
+    2. Start with point B.
+    3. Start with point P.
+    4. Start with point Q.
+    5. Draw segment s from A to B.
+    6. Open the compass wide enough to cross segment s twice, put the needle on P and draw circle c.
+    7. Mark X where circle c and segment s meet.
+    8. Mark Y where circle c and segment s meet, other than X.
+
+    """
+  with_tool(() => {
+    expect run_command("- --steps", input: input) == CommandResult {
+      exit_code: 1,
+      stdout: listing,
+      stderr: "compass: -:8: stopped at step 9: no width about Q crosses segment s twice\n",
+    }
+  })
+}

@@ -256,7 +256,7 @@ fn check_shapes(plan: Plan, page: Page) {
         }
       }
       :circle(center, width) => {
-        radius = page.radius_for(center, width)
+        radius = page.radius_for(plan, center, width)
         expect drawn.ink().all(it => distance(it, page.drawn[center].at()).is_near(radius, 0.01))
       }
       :intersect(first, second, _) => {
@@ -270,11 +270,20 @@ fn check_shapes(plan: Plan, page: Page) {
 fn Page.apart(self, a: Id, b: Id) -> F64 { distance(@drawn[a].at(), @drawn[b].at()) }
 
 // Works out a width in pixels from the dots on the page, as README.md describes it.
-fn Page.radius_for(self, center: Id, width: Width) -> F64 {
+fn Page.radius_for(self, plan: Plan, center: Id, width: Width) -> F64 {
   match width {
     :between(a, b) => @apart(a, b)
     :over_half(a, b) => @apart(a, b) * 2.0 / 3.0
     :short_of(a, b) => min(@apart(center, a), @apart(center, b else a)) / 2.0
+    :across(shape) => {
+      :straight(extent, start, end) = plan.steps[shape].action else panic("expected a line")
+      (o, a, b) = (@drawn[center].at(), @drawn[start].at(), @drawn[end].at())
+      foot = a.mix(b, (o - a).dot(b - a) / (b - a).dot(b - a))
+      var each_side = max(distance(o, foot) * 3.0 / 4.0, distance(a, b) / 5.0)
+      if extent != :line { each_side = min(each_side, distance(foot, a) * 3.0 / 4.0) }
+      if extent == :segment { each_side = min(each_side, distance(foot, b) * 3.0 / 4.0) }
+      distance(o, foot + (b - a).normalize_or_zero() * each_side)
+    }
   }
 }
 
@@ -287,7 +296,7 @@ fn check_arcs(plan: Plan, page: Page) {
     (center, ink) = (page.drawn[center_id].at(), drawn.ink())
     crossings = List
       .filled_by(page.drawn.size, at => at)
-      .filter(at => plan.steps[at].action.shapes_used().has(id))
+      .filter(at => plan.steps[at].action.taken_from().has(id))
       .map(at => page.drawn[at].at())
 
     if helpers[id] and not crossings.is_empty() and not at_fault.has(id) {
@@ -477,7 +486,7 @@ fn check_settings(plan: Plan) {
   var before: F64? = none
   for id, drawn in page.drawn {
     :circle(center, width) = plan.steps[id].action else continue
-    (card, radius) = (page.cards[id].showing, page.radius_for(center, width))
+    (card, radius) = (page.cards[id].showing, page.radius_for(plan, center, width))
     own = settings.filter(((start, _)) => card.appears <= start < card.gone)
     expect own.size <= 1
     if before is some(last) and not last.is_near(radius, 0.1) { expect own.size == 1 }
@@ -491,7 +500,7 @@ fn check_settings(plan: Plan) {
         expect distance(pencil, page.drawn[to].at()) < 0.1
         from
       }
-      :over_half(_, _) | :short_of(_, _) => {
+      :over_half(_, _) | :short_of(_, _) | :across(_) => {
         expect distance(pencil, drawn.strokes[0].points[0]) < 0.1
         center
       }

@@ -62,7 +62,9 @@ pub fn perform(plan: Plan, marks: [Mark], captions: [Text]) -> Performance {
         if not keeps_width[id] {
           match width {
             :between(from, to) => compass.measure(edit clock, marks[from].dot(), marks[to].dot())
-            :over_half(_, _) | :short_of(_, _) => compass.open_for(edit clock, circle, arcs)
+            :over_half(_, _) | :short_of(_, _) | :across(_) => {
+              compass.open_for(edit clock, circle, arcs)
+            }
           }
         }
 

@@ -12,7 +12,7 @@ pub type Action =
   | intersect(Id, Id, Pick)
 
 // How far the compass is opened.
-pub type Width = between(Id, Id) | over_half(Id, Id) | short_of(Id, Id?)
+pub type Width = between(Id, Id) | over_half(Id, Id) | short_of(Id, Id?) | across(Id)
 
 // Which of two intersections a step takes. `new` is the one that isn't a known point already.
 pub type Pick = new | first | chosen(Choice<Id>)
@@ -46,7 +46,7 @@ pub type Plan {
 
 pub fn Action.makes_point(self) -> Bool { self is :point(_) | :intersect(_, _, _) }
 
-// The plan's claims go by these two lists, so each has to leave nothing out.
+// The plan's claims go by these lists, so each has to leave nothing out.
 pub fn Action.points_used(self) -> List<Id> {
   claim if self is :straight(_, a, b) { result.has(a) and result.has(b) }
   claim if self is :circle(center, _) { result.has(center) }
@@ -64,11 +64,20 @@ pub fn Action.points_used(self) -> List<Id> {
     :straight(_, start, end) => [start, end]
     :circle(center, :between(a, b) | :over_half(a, b) | :short_of(a, some(b))) => [center, a, b]
     :circle(center, :short_of(a, none)) => [center, a]
+    :circle(center, :across(_)) => [center]
     :intersect(_, _, :chosen(choice)) => choice.points
   }
 }
 
 pub fn Action.shapes_used(self) -> List<Id> {
+  claim every shape in @taken_from() { result.has(shape) }
+  claim if self is :circle(_, :across(shape)) { result.has(shape) }
+
+  if self is :circle(_, :across(shape)) { [shape] } else { @taken_from() }
+}
+
+// Returns the shapes that a step's point is taken from.
+pub fn Action.taken_from(self) -> List<Id> {
   claim if self is :intersect(a, b, _) { result.has(a) and result.has(b) }
 
   if self is :intersect(first, second, _) { [first, second] } else { [] }

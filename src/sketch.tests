@@ -13,7 +13,8 @@ type Length = Int where 0 <= it <= 25
 
 // The position of a name among its block's slots.
 pub type SlotId = Int
-pub data Slot { name: Text, is_point: Bool }
+pub data Slot { name: Text, kind: Kind }
+pub type Kind = point | straight | circle
 
 pub type Move =
   | point(F64, F64)
@@ -21,6 +22,7 @@ pub type Move =
   | circle(SlotId, SlotId, SlotId)
   | over_half(SlotId, SlotId, SlotId)
   | short_of(SlotId, SlotId, SlotId?)
+  | across(SlotId, SlotId)
   | cross(SlotId, SlotId, Choice<SlotId>?)
   | call(method: Int, arguments: List<SlotId>)
 
@@ -70,7 +72,10 @@ pub fn sketched(recipe: Recipe, can_stop: Bool = false) -> Sketch {
 // Three points and two circles, in slots 0 to 4.
 fn opening() -> Block {
   Block {
-    slots: ["A", "B", "c", "d", "C"].map(name => Slot { name, is_point: name is not "c" | "d" }),
+    slots: ["A", "B", "c", "d", "C"].map(name => Slot {
+      name,
+      kind: if name is "c" | "d" { :circle } else { :point },
+    }),
     lines: [
       Line { gives: [0], move: :point(0.0, 0.0) },
       Line { gives: [1], move: :point(4.0, 0.0) },
@@ -91,7 +96,7 @@ fn Sketch.add_method(edit self, edit rng: Rng, can_stop: Bool) {
   var arguments: List<SlotId> = [0, 1] + rng.sample([2, 4], rng.below(3))
   rng.shuffle(edit arguments)
   var method = Block { slots: [], parameter_count: arguments.size }, main = opening()
-  for argument in arguments { _ = method.add_slot(edit rng, main.slots[argument].is_point) }
+  for argument in arguments { _ = method.add_slot(edit rng, main.slots[argument].kind) }
   main.lines.push(Line { gives: [], move: :call(@methods.size, arguments) })
 
   for _ in 0..rng.between(2, 9) {
@@ -109,15 +114,16 @@ fn Sketch.add_method(edit self, edit rng: Rng, can_stop: Bool) {
 fn Block.add_line(edit self, edit rng: Rng, methods: [Block]) {
   move = @any_move(edit rng, methods)
   is_named = rng.chance(0.8)
-  kinds: List<Bool> = match move {
-    :point(_, _) => [true]
-    :cross(_, _, _) => List.filled(rng.between(1, 2), true)
+  kinds: List<Kind> = match move {
+    :point(_, _) => [:point]
+    :cross(_, _, _) => List.filled(rng.between(1, 2), Kind.point)
     _ if not is_named => []
-    :call(method, _) => methods[method].results.map(slot => methods[method].slots[slot].is_point)
-    else => [false]
+    :call(method, _) => methods[method].results.map(slot => methods[method].slots[slot].kind)
+    :straight(_, _, _) => [:straight]
+    else => [:circle]
   }
 
-  gives = kinds.map(is_point => @add_slot(edit rng, is_point))
+  gives = kinds.map(kind => @add_slot(edit rng, kind))
   mentions = @any_mentions(edit rng, 0.3)
   role: Role = if rng.chance(0.6) { :unstated } else if rng.chance(0.5) { :kept } else { :helper }
   @lines.push(Line { role, gives, move, mentions })
@@ -128,46 +134,51 @@ fn Block.any_mentions(self, edit rng: Rng, chance: F64) -> List<SlotId> {
   List.filled_by(rng.between(1, 2), _ => rng.below(@slots.size))
 }
 
+const shapes: List<Kind> = [:straight, :circle]
+
 fn Block.any_move(self, edit rng: Rng, methods: [Block]) -> Move {
-  has_shape = @slots.any(slot => not slot.is_point)
-  (a, b) = @any_pair(edit rng, true)
-  match rng.below(14) {
+  (a, b) = @any_pair(edit rng, [:point])
+  other = @any_slot(edit rng, [:point])
+  match rng.below(16) {
     0 => :point(F64(rng.below(9)), F64(rng.below(7)))
-    1..=4 if has_shape => {
-      (first, second) = @any_pair(edit rng, false)
+    1..=4 if @has(shapes) => {
+      (first, second) = @any_pair(edit rng, shapes)
       rule = Rule.all.get(rng.below(Rule.all.size + 4)) else return :cross(first, second, none)
       :cross(first, second, Choice { rule, points: copy [a, b][..rule.point_count] })
     }
     5..=7 if not methods.is_empty() => {
       method = rng.below(methods.size)
       parameters = methods[method].slots[..methods[method].parameter_count]
-      if not has_shape and parameters.any(slot => not slot.is_point) { return :circle(a, a, b) }
-      :call(method, parameters.map(slot => @any_slot(edit rng, slot.is_point)))
+      if not parameters.all(slot => @has([slot.kind])) { return :circle(a, a, b) }
+      :call(method, parameters.map(slot => @any_slot(edit rng, [slot.kind])))
     }
-    1 | 5 | 8 | 9 => :straight(Extent.all[rng.below(Extent.all.size)], a, b)
-    12 => :over_half(@any_slot(edit rng, true), a, b)
-    13 => :short_of(a, b, if rng.chance(0.5) { none } else { some(@any_slot(edit rng, true)) })
-    else => :circle(if rng.chance(0.6) { a } else { @any_slot(edit rng, true) }, a, b)
+    12 => :over_half(other, a, b)
+    13 => :short_of(a, b, if rng.chance(0.5) { none } else { some(other) })
+    14 | 15 if @has([:straight]) => :across(a, @any_slot(edit rng, [:straight]))
+    1 | 5 | 8 | 9 | 14 | 15 => :straight(Extent.all[rng.below(Extent.all.size)], a, b)
+    else => :circle(if rng.chance(0.6) { a } else { other }, a, b)
   }
 }
 
-fn Block.any_slot(self, edit rng: Rng, is_point: Bool) -> SlotId {
+fn Block.has(self, kinds: [Kind]) -> Bool { @slots.any(slot => kinds.has(slot.kind)) }
+
+fn Block.any_slot(self, edit rng: Rng, kinds: [Kind]) -> SlotId {
   loop {
     slot = rng.below(@slots.size)
-    if @slots[slot].is_point == is_point { return slot }
+    if kinds.has(@slots[slot].kind) { return slot }
   }
 }
 
 // The two are seldom the same.
-fn Block.any_pair(self, edit rng: Rng, is_point: Bool) -> (SlotId, SlotId) {
-  first = @any_slot(edit rng, is_point)
-  tries = List.filled_by(3, _ => @any_slot(edit rng, is_point))
+fn Block.any_pair(self, edit rng: Rng, kinds: [Kind]) -> (SlotId, SlotId) {
+  first = @any_slot(edit rng, kinds)
+  tries = List.filled_by(3, _ => @any_slot(edit rng, kinds))
   (first, tries.first_where(slot => slot != first) else first)
 }
 
-fn Block.add_slot(edit self, edit rng: Rng, is_point: Bool) -> SlotId {
+fn Block.add_slot(edit self, edit rng: Rng, kind: Kind) -> SlotId {
   free = names.filter(name => @slots.all(slot => slot.name != name))
-  @slots.push(Slot { name: rng.choice(free) else "x{@slots.size}", is_point })
+  @slots.push(Slot { name: rng.choice(free) else "x{@slots.size}", kind })
   @slots.size - 1
 }
 
@@ -208,6 +219,7 @@ fn Block.body(self) -> Text {
       :short_of(center, a, b) => {
         "circle({@names_of([center])}) short of {@names_of([a, b].filter_map(it => it), " ")}"
       }
+      :across(center, shape) => "circle({@names_of([center])}) across {@names_of([shape])}"
       :cross(a, b, none) => "intersect({@names_of([a, b])})"
       :cross(a, b, some(choice)) => {
         "intersect({@names_of([a, b])}) {choice.rule.words} {@names_of(choice.points, " ")}"
@@ -246,9 +258,9 @@ test "generated constructions carry out every kind of step, and stop in every co
     expect seen.has(kind)
   }
 
-  for width in ["between", "over_half", "short_of"] { expect seen.has(width) }
+  for width in ["between", "over_half", "short_of", "across"] { expect seen.has(width) }
   for rule in Rule.all { expect seen.has(rule.name) }
-  for end in ["finished", "miss", "overlap", "same_point", "none_fits", "both_fit"] {
+  for end in ["finished", "miss", "overlap", "same_point", "none_fits", "both_fit", "no_crossing"] {
     expect seen.has(end)
   }
 }

@@ -49,7 +49,7 @@ pub type Operation =
   | call(method: Text, arguments: List<Text>)
 
 // The ways to say how far the compass is opened.
-pub type Width = between(Text, Text) | over_half(Text, Text) | short_of(Text, Text?)
+pub type Width = between(Text, Text) | over_half(Text, Text) | short_of(Text, Text?) | across(Text)
 
 // The ways to say which of two intersections is meant.
 pub table Rule | words: Str      | point_count: Int {
@@ -210,7 +210,12 @@ fn parse_width(edit input: Scanner) -> Width {
     return :short_of(first, if second.is_empty() { none } else { some(second) })
   }
 
-  fail input.error("a circle needs a width. Follow it with one of: over half P Q, short of P")
+  if eat_keyword(edit input, "across") {
+    return :across(parse_label(edit input, "`across` needs a line, a ray or a segment"))
+  }
+
+  ways = "over half P Q, short of P, across s"
+  fail input.error("a circle needs a width. Follow it with one of: {ways}")
 }
 
 fn parse_choice(edit input: Scanner) -> Choice<Text>? {

@@ -22,13 +22,15 @@ test "each way to open the compass is read, and its words can be labels too" {
     == :circle("half", :over_half("over", "half"))
   expect operation_of("short = circle(of) short of of short")
     == :circle("of", :short_of("of", "short"))
+  expect operation_of("across = circle(O) across across") == :circle("O", :across("across"))
 }
 
 test "a circle that has only its center needs its words" {
   expect complaint("circle(O) {each("", "over A B", "short A", "overhalf A B", "\"Draw\"")}")
-    == "f:1: a circle needs a width. Follow it with one of: over half P Q, short of P"
+    == "f:1: a circle needs a width. Follow it with one of: over half P Q, short of P, across s"
   expect complaint("circle(O) over half A") == "f:1: `over half` needs 2 points"
   expect complaint("circle(O) short of") == "f:1: `short of` needs 1 or 2 points"
+  expect complaint("circle(O) across") == "f:1: `across` needs a line, a ray or a segment"
   expect complaint("circle(O) short of A B C") == "f:1: didn't expect `C` here"
   expect complaint("circle(O, A) short of B") == "f:1: didn't expect `short of B` here"
 }
