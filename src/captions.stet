@@ -137,6 +137,8 @@ fn compass_setup(plan: Plan, center: Id, width: Width, keeps_width: Bool) -> Tex
       "Open the compass to any width short of {name_of(plan, a)} and {name_of(plan, b)}"
     }
     :across(shape) => "Open the compass wide enough to cross {noun_phrase(plan, shape)} twice"
+    :like(circle, _) if keeps_width => "Keep the width of {noun_phrase(plan, circle)}"
+    :like(circle, _) => "Open the compass to the width of {noun_phrase(plan, circle)}"
   }
 
   "{opening}, put the needle on {needle}"

@@ -40,6 +40,13 @@ test "a chosen width has the same words, whether or not the compass has it alrea
     == "Open the compass {opening}, put the needle on A and draw circle c."
 }
 
+test "a copy keeps the width if the compass has it, from whichever circle" {
+  rest = "of circle c, put the needle on B and draw the circle."
+  expect last_instruction("{two_circles}; line(A, B); circle(B) like c") == "Keep the width {rest}"
+  expect last_instruction("{two_circles}; circle(A) short of B; circle(B) like c")
+    == "Open the compass to the width {rest}"
+}
+
 test "a stop is explained in the teacher's labels" {
   sides = "{two_points}; C = point(9, 1); D = point(9, 2); s = segment(A, B)"
   expect why_stopped("{sides}; l = line(C, D); P = intersect(s, l)")

@@ -36,8 +36,16 @@ pub fn Compass.measure(edit self, edit clock: Time, from: Point, to: Point) {
   @set_width(edit clock, from, angle, distance(from, to))
 }
 
-// Opens the compass on a circle's own center, until the pencil is where its first stroke will
-// start.
+// Puts the needle on a circle's center, and the pencil in the middle of one of its arcs.
+pub fn Compass.measure_circle(edit self, edit clock: Time, circle: Circle, drawn: [Arc]) {
+  claim clock >= old clock
+
+  first = shortest_route(drawn, @track.current().angle)[0]
+  angle = if drawn[0].is_whole() { first.from } else { (first.from + first.to) / 2.0 }
+  @set_width(edit clock, circle.center, angle, circle.radius)
+}
+
+// Opens the compass on a circle's own center, until the pencil is where it will start to draw.
 pub fn Compass.open_for(edit self, edit clock: Time, circle: Circle, drawn: [Arc]) {
   claim clock >= old clock
 

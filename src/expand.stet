@@ -306,6 +306,11 @@ fn Scope.width(self, plan: Plan, written: syntax.Width, here: Location) -> Width
 
       :across(id)
     }
+    :like(name) => {
+      id = @object(name, here)
+      :circle(center, _) = plan.steps[id].action else fail here.mistake("{name} isn't a circle")
+      :like(id, center)
+    }
   }
 }
 

@@ -45,6 +45,8 @@ test "a width needs the right kinds of object" {
   wrong = each("c", "B")
   expect complaint("{two_circles}; circle(A) across {wrong}")
     == "5: {wrong} isn't a line, a ray or a segment"
+  expect complaint("{two_circles}; circle(A) like B") == "5: B isn't a circle"
+  expect complaint("{two_points}; c = circle(A) like c") == "3: c hasn't been constructed yet"
 }
 
 fn labels(text: Str) -> Text {
@@ -180,7 +182,7 @@ fn model(
         for slot in method.results { steps[inner[slot]].carried = none }
       }
     } else {
-      for at, action in actions_of(line, ids, start) {
+      for at, action in actions_of(line, ids, steps) {
         if at < line.gives.size { ids.push(steps.size) }
         steps.push(Expected { action, wish: wishes.get(at) else unnamed })
       }
@@ -201,7 +203,7 @@ fn model(
   ids
 }
 
-fn actions_of(line: Line, ids: [Id], next: Id) -> List<Action> {
+fn actions_of(line: Line, ids: [Id], earlier: [Expected]) -> List<Action> {
   match line.move {
     :point(x, y) => [:point(vec2(x, y))]
     :straight(extent, a, b) => [:straight(extent, ids[a], ids[b])]
@@ -209,13 +211,17 @@ fn actions_of(line: Line, ids: [Id], next: Id) -> List<Action> {
     :over_half(center, a, b) => [:circle(ids[center], :over_half(ids[a], ids[b]))]
     :short_of(center, a, b) => [:circle(ids[center], :short_of(ids[a], b.map(slot => ids[slot])))]
     :across(center, shape) => [:circle(ids[center], :across(ids[shape]))]
+    :like(center, circle) => {
+      :circle(its_center, _) = earlier[ids[circle]].action else panic("expected a circle")
+      [:circle(ids[center], :like(ids[circle], its_center))]
+    }
     :cross(a, b, choice) => {
       pick: Pick = match choice {
         some(it) => :chosen(Choice { rule: it.rule, points: it.points.map(slot => ids[slot]) })
         none => if line.gives.size == 1 { :new } else { :first }
       }
 
-      other = Pick.chosen(Choice { rule: :other, points: [next] })
+      other = Pick.chosen(Choice { rule: :other, points: [earlier.size] })
       [pick, other][..line.gives.size].map(it => Action.intersect(ids[a], ids[b], it))
     }
     :call(_, _) => panic("a call isn't a step")

@@ -201,6 +201,10 @@ fn Figure.radius(self, center: Id, width: Width) -> F64 {
 
       radius
     }
+    :like(id, _) => {
+      :circle(circle) = @shape(id) else panic("a plan never takes a line for a circle")
+      circle.radius
+    }
   }
 }
 

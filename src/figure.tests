@@ -115,6 +115,15 @@ test "no point is already on a circle whose width was chosen, until it's taken f
   expect outcome("{start}; {rest} rightmost; Q = intersect(c, l)") == "(-2, 0)"
 }
 
+test "a copy has its circle's width, and none of its points" {
+  expect width_of("{corner}; c = circle(O, B); d = circle(A) like c; circle(B) like d") == "8"
+
+  // B gave c its radius, and lies on d too.
+  copied = "{corner}; c = circle(O, B); d = circle(O) like c; T = point(0, 1); l = line(O, T)"
+  expect outcome("{copied}; P = intersect(c, l)") == "(0, -8)"
+  expect outcome("{copied}; P = intersect(d, l)") == "step 8: both_fit"
+}
+
 test "lines that are all but parallel meet out of reach" {
   points = "{two_points}; C = point(0, 1); D = point(4, 1.0000001)"
   expect outcome("{points}; l = line(A, B); m = line(C, D); P = intersect(l, m)")

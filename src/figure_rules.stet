@@ -61,6 +61,7 @@ spec fn is_radius_for(radius: F64, center: Id, width: Width, earlier: [Object]) 
       0.5 * apart(earlier, center, nearer(earlier, center, a, b)),
     ) and not radius <= tolerance
     :across(shape) => radius_across(earlier, center, shape) is some(it) and identical(radius, it)
+    :like(id, _) => earlier.get(id) is some(:shape(:circle(it))) and identical(radius, it.radius)
   }
 }
 
@@ -75,6 +76,7 @@ spec fn gives_no_radius(stop: Stop, center: Id, width: Width, earlier: [Object])
     }
     :across(shape) =>
       stop == :no_crossing(center, shape) and radius_across(earlier, center, shape) is none
+    :like(_, _) => false
   }
 }
 

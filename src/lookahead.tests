@@ -79,6 +79,12 @@ test "a chosen width uses all that it names" {
   expect last_uses(plan_of("{given}; f(A, B, C); {method}")) == [4, 4, 4, 4, 4]
 }
 
+test "a copy uses its circle and that circle's center, and doesn't make it a helper" {
+  copied = "{two_points}; C = point(1, 1); c = circle(A, B); circle(C) like c"
+  expect last_uses(plan_of(copied)) == [4, 3, 4, 4, 4]
+  expect roles(copied) == "kkkkk"
+}
+
 // The given points are A, B and C, and the method's two steps come last.
 fn last_use_of_c(heading: Str, call: Str) -> Id {
   method = "method f(X, Y, Z) {heading} \{; line(X, Y); ray(X, Y); }"

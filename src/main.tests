@@ -228,3 +228,87 @@ test "a width across a segment is narrower near an end, and there's none past it
     }
   })
 }
+
+test "a segment is bisected with a width of more than half" with scenarios {
+  input = """
+    A = point(0, 0)
+    B = point(6, 0)
+    s = segment(A, B)
+    c = circle(A) over half A B
+    d = circle(B) like c
+    P, Q = intersect(c, d)
+    l = line(P, Q)
+    M = intersect(l, s)
+    """
+  listing = """
+    1. Start with point A.
+    2. Start with point B.
+    3. Draw segment s from A to B.
+    4. Open the compass to more than half of AB, put the needle on A and draw 2 arcs of circle c.
+    5. Keep the width of circle c, put the needle on B and draw 2 arcs of circle d.
+    6. Mark P where circle c and circle d meet.
+    7. Mark Q where circle c and circle d meet, other than P.
+    8. Draw line l through P and Q.
+    9. Mark M where line l and segment s meet.
+
+    """
+  with_tool(() => { expect steps_of(input) == listing })
+}
+
+test "an angle is copied inside a method" with scenarios {
+  input = """
+    method copy_angle(A, V, B, W, X) -> r "Copy the angle \{A}\{V}\{B}" \{
+      a = ray(V, A)
+      b = ray(V, B)
+      x = ray(W, X)
+      c = circle(V) short of A B
+      P = intersect(c, a)
+      Q = intersect(c, b)
+      d = circle(W) like c
+      S = intersect(d, x)
+      e = circle(S, P, Q)
+      T = intersect(d, e) left of W X
+      r = ray(W, T)
+    }
+    V = point(0, 0)
+    A = point(6, 0)
+    B = point(0, 8)
+    W = point(8, 0)
+    X = point(14, 0)
+    r = copy_angle(A, V, B, W, X)
+    """
+  listing = """
+    1. Start with point V.
+    2. Start with point A.
+    3. Start with point B.
+    4. Start with point W.
+    5. Start with point X.
+    Copy the angle AVB
+      6. Draw the ray from V through A.
+      7. Draw the ray from V through B.
+      8. Draw the ray from W through X.
+      9. Open the compass to any width short of A and B, put the needle on V and draw 2 arcs.
+      10. Mark P₁ where the circle about V and ray VA meet.
+      11. Mark Q₁ where the circle about V and ray VB meet.
+      12. Keep the width of the circle about V, put the needle on W and draw 2 arcs.
+      13. Mark S₁ where the circle about W and ray WX meet.
+      14. Open the compass to the width P₁Q₁, put the needle on S₁ and draw an arc.
+      15. Mark T₁ where the circles about W and S₁ meet, left of WX.
+      16. Draw ray r from W through T₁.
+
+    """
+  with_tool(() => { expect steps_of(input) == listing })
+}
+
+test "only a circle can be copied" with scenarios {
+  input = """
+    A = point(0, 0)
+    B = point(4, 3)
+    l = line(A, B)
+    circle(A) like l
+    """
+  with_tool(() => {
+    expect run_command("- --steps", input: input)
+      == CommandResult { exit_code: 1, stderr: "compass: -:4: l isn't a circle\n" }
+  })
+}

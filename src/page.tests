@@ -284,7 +284,13 @@ fn Page.radius_for(self, plan: Plan, center: Id, width: Width) -> F64 {
       if extent == :segment { each_side = min(each_side, distance(foot, b) * 3.0 / 4.0) }
       distance(o, foot + (b - a).normalize_or_zero() * each_side)
     }
+    :like(circle, _) => distance(@drawn[center_of(plan, circle)].at(), @drawn[circle].ink()[0])
   }
+}
+
+fn center_of(plan: Plan, circle: Id) -> Id {
+  :circle(center, _) = plan.steps[circle].action else panic("expected a circle")
+  center
 }
 
 // An arc runs 30 pixels past a crossing, or less on a small circle, and small gaps are closed.
@@ -504,6 +510,10 @@ fn check_settings(plan: Plan) {
         expect distance(pencil, drawn.strokes[0].points[0]) < 0.1
         center
       }
+      :like(circle, _) => {
+        expect page.drawn[circle].passes_through(pencil) and page.drawn[circle].is_there(start, end)
+        center_of(plan, circle)
+      }
     }
 
     expect page.drawn[needle].is_there(start, end)
@@ -522,6 +532,17 @@ test "the compass is set on the marks that give its width, or else on its own ce
   recipe: Recipe,
 ) {
   check_settings(generated(recipe))
+}
+
+test "a width is copied from a helper's short arc, long after its point was taken" {
+  plan = plan_of("""
+    helper O = point(0, 0); A = point(6, 0); B = point({each("1, 5", "-3, -2", "7, 1")})
+    c = circle(O) short of A; r = ray(O, B); P = intersect(c, r)
+    circle(A, B); circle(B) like c
+    """)
+  check_settings(plan)
+  check_hinge(plan)
+  check_picture(plan)
 }
 
 // A label is beside its own mark and nearer to it than to any other dot, or else it points to it.

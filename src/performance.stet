@@ -65,6 +65,10 @@ pub fn perform(plan: Plan, marks: [Mark], captions: [Text]) -> Performance {
             :over_half(_, _) | :short_of(_, _) | :across(_) => {
               compass.open_for(edit clock, circle, arcs)
             }
+            :like(other, _) => {
+              :swung(copied, ink) = marks[other].ink else panic("a step's ink suits its action")
+              compass.measure_circle(edit clock, copied, ink)
+            }
           }
         }
 

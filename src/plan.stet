@@ -12,7 +12,12 @@ pub type Action =
   | intersect(Id, Id, Pick)
 
 // How far the compass is opened.
-pub type Width = between(Id, Id) | over_half(Id, Id) | short_of(Id, Id?) | across(Id)
+pub type Width =
+  | between(Id, Id)
+  | over_half(Id, Id)
+  | short_of(Id, Id?)
+  | across(Id)
+  | like(circle: Id, its_center: Id)
 
 // Which of two intersections a step takes. `new` is the one that isn't a known point already.
 pub type Pick = new | first | chosen(Choice<Id>)
@@ -54,7 +59,7 @@ pub fn Action.points_used(self) -> List<Id> {
     result.has(a) and result.has(b)
   }
 
-  claim if self is :circle(_, :short_of(a, none)) { result.has(a) }
+  claim if self is :circle(_, :short_of(a, none) | :like(_, a)) { result.has(a) }
   claim if self is :intersect(_, _, :chosen(choice)) {
     every id in choice.points { result.has(id) }
   }
@@ -63,7 +68,7 @@ pub fn Action.points_used(self) -> List<Id> {
     :point(_) | :intersect(_, _, :new | :first) => []
     :straight(_, start, end) => [start, end]
     :circle(center, :between(a, b) | :over_half(a, b) | :short_of(a, some(b))) => [center, a, b]
-    :circle(center, :short_of(a, none)) => [center, a]
+    :circle(center, :short_of(a, none) | :like(_, a)) => [center, a]
     :circle(center, :across(_)) => [center]
     :intersect(_, _, :chosen(choice)) => choice.points
   }
@@ -71,9 +76,9 @@ pub fn Action.points_used(self) -> List<Id> {
 
 pub fn Action.shapes_used(self) -> List<Id> {
   claim every shape in @taken_from() { result.has(shape) }
-  claim if self is :circle(_, :across(shape)) { result.has(shape) }
+  claim if self is :circle(_, :across(shape) | :like(shape, _)) { result.has(shape) }
 
-  if self is :circle(_, :across(shape)) { [shape] } else { @taken_from() }
+  if self is :circle(_, :across(shape) | :like(shape, _)) { [shape] } else { @taken_from() }
 }
 
 // Returns the shapes that a step's point is taken from.
@@ -87,6 +92,11 @@ pub fn Action.taken_from(self) -> List<Id> {
 pub spec fn can_follow(action: Action, steps: [Step], count: Int) -> Bool {
   (every id in action.points_used() { id < count and makes(steps, id, true) })
     and (every id in action.shapes_used() { id < count and makes(steps, id, false) })
+    and if action is :circle(_, :like(circle, center)) { is_circle_about(steps, circle, center) }
+}
+
+pub spec fn is_circle_about(steps: [Step], id: Id, center: Id) -> Bool {
+  id < steps.size and steps[id].action is :circle(its_center, _) and its_center == center
 }
 
 pub spec fn makes(steps: [Step], id: Id, is_point: Bool) -> Bool {

@@ -23,6 +23,7 @@ pub type Move =
   | over_half(SlotId, SlotId, SlotId)
   | short_of(SlotId, SlotId, SlotId?)
   | across(SlotId, SlotId)
+  | like(SlotId, SlotId)
   | cross(SlotId, SlotId, Choice<SlotId>?)
   | call(method: Int, arguments: List<SlotId>)
 
@@ -139,9 +140,9 @@ const shapes: List<Kind> = [:straight, :circle]
 fn Block.any_move(self, edit rng: Rng, methods: [Block]) -> Move {
   (a, b) = @any_pair(edit rng, [:point])
   other = @any_slot(edit rng, [:point])
-  match rng.below(16) {
+  match rng.below(20) {
     0 => :point(F64(rng.below(9)), F64(rng.below(7)))
-    1..=4 if @has(shapes) => {
+    1..=4 | 17..=19 if @has(shapes) => {
       (first, second) = @any_pair(edit rng, shapes)
       rule = Rule.all.get(rng.below(Rule.all.size + 4)) else return :cross(first, second, none)
       :cross(first, second, Choice { rule, points: copy [a, b][..rule.point_count] })
@@ -155,6 +156,7 @@ fn Block.any_move(self, edit rng: Rng, methods: [Block]) -> Move {
     12 => :over_half(other, a, b)
     13 => :short_of(a, b, if rng.chance(0.5) { none } else { some(other) })
     14 | 15 if @has([:straight]) => :across(a, @any_slot(edit rng, [:straight]))
+    16 if @has([:circle]) => :like(a, @any_slot(edit rng, [:circle]))
     1 | 5 | 8 | 9 | 14 | 15 => :straight(Extent.all[rng.below(Extent.all.size)], a, b)
     else => :circle(if rng.chance(0.6) { a } else { other }, a, b)
   }
@@ -220,6 +222,7 @@ fn Block.body(self) -> Text {
         "circle({@names_of([center])}) short of {@names_of([a, b].filter_map(it => it), " ")}"
       }
       :across(center, shape) => "circle({@names_of([center])}) across {@names_of([shape])}"
+      :like(center, circle) => "circle({@names_of([center])}) like {@names_of([circle])}"
       :cross(a, b, none) => "intersect({@names_of([a, b])})"
       :cross(a, b, some(choice)) => {
         "intersect({@names_of([a, b])}) {choice.rule.words} {@names_of(choice.points, " ")}"
@@ -235,7 +238,7 @@ fn Block.body(self) -> Text {
 
 test "generated constructions carry out every kind of step, and stop in every common way" {
   var seen = Set<Text>()
-  for seed in 0..60 {
+  for seed in 0..200 {
     plan = generated(Recipe { seed: u32(seed), length: Length(6 + seed % 14) })
     figure = construct(plan)
     seen.add(if figure.stop is some(stop) { "{stop}".cut('(').0 } else { "finished" })
@@ -258,7 +261,7 @@ test "generated constructions carry out every kind of step, and stop in every co
     expect seen.has(kind)
   }
 
-  for width in ["between", "over_half", "short_of", "across"] { expect seen.has(width) }
+  for width in ["between", "over_half", "short_of", "across", "like"] { expect seen.has(width) }
   for rule in Rule.all { expect seen.has(rule.name) }
   for end in ["finished", "miss", "overlap", "same_point", "none_fits", "both_fit", "no_crossing"] {
     expect seen.has(end)

@@ -49,7 +49,12 @@ pub type Operation =
   | call(method: Text, arguments: List<Text>)
 
 // The ways to say how far the compass is opened.
-pub type Width = between(Text, Text) | over_half(Text, Text) | short_of(Text, Text?) | across(Text)
+pub type Width =
+  | between(Text, Text)
+  | over_half(Text, Text)
+  | short_of(Text, Text?)
+  | across(Text)
+  | like(Text)
 
 // The ways to say which of two intersections is meant.
 pub table Rule | words: Str      | point_count: Int {
@@ -214,7 +219,11 @@ fn parse_width(edit input: Scanner) -> Width {
     return :across(parse_label(edit input, "`across` needs a line, a ray or a segment"))
   }
 
-  ways = "over half P Q, short of P, across s"
+  if eat_keyword(edit input, "like") {
+    return :like(parse_label(edit input, "`like` needs a circle"))
+  }
+
+  ways = "over half P Q, short of P, across s, like c"
   fail input.error("a circle needs a width. Follow it with one of: {ways}")
 }
 

@@ -23,14 +23,16 @@ test "each way to open the compass is read, and its words can be labels too" {
   expect operation_of("short = circle(of) short of of short")
     == :circle("of", :short_of("of", "short"))
   expect operation_of("across = circle(O) across across") == :circle("O", :across("across"))
+  expect operation_of("like = circle(O) like like") == :circle("O", :like("like"))
 }
 
 test "a circle that has only its center needs its words" {
   expect complaint("circle(O) {each("", "over A B", "short A", "overhalf A B", "\"Draw\"")}")
-    == "f:1: a circle needs a width. Follow it with one of: over half P Q, short of P, across s"
+    == "f:1: a circle needs a width. Follow it with one of: over half P Q, short of P, across s, like c"
   expect complaint("circle(O) over half A") == "f:1: `over half` needs 2 points"
   expect complaint("circle(O) short of") == "f:1: `short of` needs 1 or 2 points"
   expect complaint("circle(O) across") == "f:1: `across` needs a line, a ray or a segment"
+  expect complaint("circle(O) like") == "f:1: `like` needs a circle"
   expect complaint("circle(O) short of A B C") == "f:1: didn't expect `C` here"
   expect complaint("circle(O, A) short of B") == "f:1: didn't expect `short of B` here"
 }
