@@ -91,6 +91,7 @@ fn instruction(plan: Plan, id: Id, mark: Mark, keeps_width: Bool) -> Text {
   step = plan.steps[id]
   match step.action {
     :point(_) => "Start with {noun_phrase(plan, id)}."
+    :point_on(shape, _) => "Mark any point {name_of(plan, id)} on {noun_phrase(plan, shape)}."
     :straight(extent, start, end) => {
       (a, b) = (name_of(plan, start), name_of(plan, end))
       shape = if step.label is none { "the {extent.name}" } else { noun_phrase(plan, id) }
@@ -151,7 +152,8 @@ fn choice_phrase(plan: Plan, choice: Choice<Id>) -> Text {
 
 // Says why the construction stopped, at the step after the figure's last object.
 pub fn explanation(plan: Plan, figure: Figure, stop: Stop) -> Text {
-  step = plan.steps[figure.objects.size]
+  id = figure.objects.size
+  step = plan.steps[id]
   shapes = step.action.shapes_used()
   both = if shapes is [first, second] { pair_of_shapes(plan, first, second) } else { "" }
   match stop {
@@ -164,7 +166,11 @@ pub fn explanation(plan: Plan, figure: Figure, stop: Stop) -> Text {
     :overlap => "{both} overlap, so they have no single intersection"
     :none_fits(choice) => "{both} have no point in common {choice_phrase(plan, choice)}"
     :both_fit => "{both} meet twice, and the step doesn't settle which point is meant"
+    :out_of_reach if step.action is :point_on(_, _) => {
+      "{name_of(plan, id)} would be too far away to draw"
+    }
     :out_of_reach => "{both} meet too far away to draw"
+    :off_shape => "{name_of(plan, id)} would be off {noun_phrase(plan, shapes[0])}"
     :no_crossing(center, shape) => {
       "no width about {name_of(plan, center)} crosses {noun_phrase(plan, shape)} twice"
     }

@@ -57,6 +57,9 @@ test "a stop is explained in the teacher's labels" {
     == "segment s and circle c have no point in common other than P"
   expect why_stopped("{two_points}; C = point(0, 0); circle(A, C)")
     == "A and C are at the same place"
+  expect why_stopped("{sides}; P = point(s) at 1.1") == "P would be off segment s"
+  expect why_stopped("{sides}; l = line(A, B); P = point(l) at 9000000")
+    == "P would be too far away to draw"
 }
 
 test "a teacher's captions use the labels that the picture shows" {

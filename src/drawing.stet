@@ -79,7 +79,7 @@ pub fn draw(plan: Plan, figure: Figure) -> List<Mark> {
   require figure.objects.size <= plan.steps.size
   claim result.size == figure.objects.size
 
-  // A trimmed arc still includes every intersection that's later taken from it.
+  // A trimmed arc still includes every point that's later taken from it.
   claim every id, object in figure.objects {
     if object is :point(point) {
       every shape in plan.steps[id].action.taken_from() {

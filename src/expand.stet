@@ -157,7 +157,9 @@ fn Expander.add_basic_steps(edit self, edit scope: Scope, statement: Statement) 
   Statement { location, names, operation, caption, .. } = statement
   check_unused(scope, names, location)
   match operation {
-    :point(_) if names.size != 1 => fail location.mistake("a point needs one label")
+    :point(_) | :point_on(_, _) if names.size != 1 => {
+      fail location.mistake("a point needs one label")
+    }
     :intersect(_, _, _) if names.size is not 1..=2 => {
       fail location.mistake("an intersection needs one label, or two to take both points")
     }
@@ -272,6 +274,7 @@ fn resolve(plan: Plan, scope: Scope, statement: Statement) -> Action {
   here = statement.location
   match statement.operation {
     :point(position) => :point(position)
+    :point_on(shape, at) => :point_on(scope.shape(plan, shape, here), at)
     :straight(extent, start, end) => {
       :straight(extent, scope.point(plan, start, here), scope.point(plan, end, here))
     }

@@ -34,6 +34,9 @@ test "a step needs the right kinds of object, and the right number of labels" {
   expect complaint("{two_circles}; line(A, c)") == "5: c isn't a point"
   expect complaint("{two_circles}; P = intersect(c, A)") == "5: A isn't a line or a circle"
   expect complaint("point(0, 0)") == "1: a point needs one label"
+  expect complaint("{two_circles}; {each("", "P, Q =")} point(c) at 9")
+    == "5: a point needs one label"
+  expect complaint("{two_points}; P = point(A) at 0.5") == "3: A isn't a line or a circle"
   expect complaint("{two_points}; l, m = line(A, B)") == "3: a shape has at most one label"
   expect complaint("{two_circles}; intersect(c, d)")
     == "5: an intersection needs one label, or two to take both points"
@@ -206,6 +209,7 @@ fn model(
 fn actions_of(line: Line, ids: [Id], earlier: [Expected]) -> List<Action> {
   match line.move {
     :point(x, y) => [:point(vec2(x, y))]
+    :point_on(shape, at) => [:point_on(ids[shape], at)]
     :straight(extent, a, b) => [:straight(extent, ids[a], ids[b])]
     :circle(center, from, to) => [:circle(ids[center], :between(ids[from], ids[to]))]
     :over_half(center, a, b) => [:circle(ids[center], :over_half(ids[a], ids[b]))]

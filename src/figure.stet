@@ -3,7 +3,7 @@ part figure_rules
 
 import vectors { vec2 }
 import ./geometry {
-  Circle, Extent, Meeting, Point, Shape, Straight, coincide, distance, meet, tolerance,
+  Circle, Extent, Meeting, Point, Shape, Straight, coincide, distance, meet, point_on, tolerance,
 }
 import ./plan { Action, Id, Pick, Plan, Step, Width }
 import ./syntax { Choice }
@@ -19,6 +19,7 @@ pub type Stop =
   | both_fit
   | out_of_reach
   | no_crossing(center: Id, Id)
+  | off_shape
 
 // The objects are in the order of their steps. If there's a stop, it's at the step after the last.
 pub data Figure { objects: List<Object> = [], stop: Stop? = none }
@@ -97,10 +98,7 @@ pub fn construct(plan: Plan) -> Figure {
     }
 
     figure.objects.push(object)
-    if step.action is :intersect(first, second, _) {
-      points_on[first].push(id)
-      points_on[second].push(id)
-    }
+    for shape in step.action.taken_from() { points_on[shape].push(id) }
   }
 
   figure
@@ -110,7 +108,7 @@ fn points_drawn_through(action: Action) -> List<Id> {
   match action {
     :straight(_, start, end) => [start, end]
     :circle(_, :between(from, to)) => [from, to]
-    :point(_) | :circle(_, _) | :intersect(_, _, _) => []
+    :point(_) | :point_on(_, _) | :circle(_, _) | :intersect(_, _, _) => []
   }
 }
 
@@ -141,6 +139,11 @@ fn carry_out(figure: Figure, steps: [Step], frame: Frame, points_on: [List<Id>])
 
   match steps[figure.objects.size].action {
     :point(given) => :point(frame.place(given))
+    :point_on(shape, at) => {
+      point = point_on(figure.shape(shape), at) else fail Stop.off_shape
+      if not point.length() <= reach { fail Stop.out_of_reach }
+      :point(point)
+    }
     :straight(extent, start, end) => :shape(:straight(figure.straight(extent, start, end)))
     :circle(center, width) => {
       :shape(:circle(Circle { center: figure.point(center), radius: figure.radius(center, width) }))

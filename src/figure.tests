@@ -124,6 +124,37 @@ test "a copy has its circle's width, and none of its points" {
   expect outcome("{copied}; P = intersect(d, l)") == "step 8: both_fit"
 }
 
+test "a point on a straight shape is a fraction of the way along, as far as the shape runs" {
+  extent = each(Extent.all)
+  on = "A = point(2, 1); B = point(6, 3); s = {extent.name}(A, B); P = point(s) at"
+  off = "step 4: off_shape"
+  expect outcome("{on} 0.25") == "(3, 1.5)"
+  expect outcome("{on} {each("0", "-0")}") == "(2, 1)" and outcome("{on} 1") == "(6, 3)"
+  expect outcome("{on} -0.5") == if extent == :line { "(0, 0)" } else { off }
+  expect outcome("{on} 1.5") == if extent == :segment { off } else { "(8, 4)" }
+  expect outcome("{on} 1.0000000001") == if extent == :segment { off } else { "(6, 3)" }
+}
+
+test "a point on a circle is some degrees counterclockwise from its rightmost point" {
+  on = "O = point(1, 1); A = point(1, 3); c = circle(O, A); P = point(c) at"
+  expect outcome("{on} {each("0", "360")}") == "(3, 1)"
+  expect outcome("{on} {each("90", "-270", "3600000000000090")}") == "(1, 3)"
+  expect outcome("{on} 210") == "(-0.732051, 0)"
+  expect construct(plan_of("{on} {"9".repeat(308)}")).stop is none
+}
+
+test "a point that's marked on a shape is already on it, and has to be in reach" {
+  on_circle = "{crossing}; l = line(A, B); P = point(c) at 180"
+  expect outcome("{on_circle}; Q = intersect(l, c)") == "(5, 0)"
+  expect outcome("{crossing}; l = line(A, B); P = point(l) at 0.625; Q = intersect(l, c)")
+    == "(-5, 0)"
+
+  on_line = "{two_points}; l = line(A, B); P = point(l) at"
+  expect outcome("{on_line} 500000") == "(2000000, 0)"
+  expect outcome("{on_line} {each("2000000", "-2000000", "9".repeat(308))}")
+    == "step 4: out_of_reach"
+}
+
 test "lines that are all but parallel meet out of reach" {
   points = "{two_points}; C = point(0, 1); D = point(4, 1.0000001)"
   expect outcome("{points}; l = line(A, B); m = line(C, D); P = intersect(l, m)")

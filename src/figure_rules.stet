@@ -8,6 +8,10 @@ spec fn is_asked_for(object: Object, steps: [Step], earlier: [Object], frame: Fr
   step = steps.get(earlier.size) else return false
   match step.action {
     :point(given) => object is :point(point) and identical(point, frame.place(given))
+    :point_on(shape, at) => place_on(earlier, shape, at) is some(place)
+      and object is :point(point)
+      and identical(point, place)
+      and point.length() <= reach
     :straight(extent, start, end) => object is :shape(:straight(straight))
       and straight.extent == extent
       and identical(straight.start, position(earlier, start))
@@ -30,6 +34,10 @@ spec fn is_stopped_by(stop: Stop, steps: [Step], earlier: [Object]) -> Bool {
   step = steps.get(earlier.size) else return false
   match step.action {
     :point(_) => false
+    :point_on(shape, at) => {
+      place = place_on(earlier, shape, at) else return stop is :off_shape
+      stop is :out_of_reach and not place.length() <= reach
+    }
     :straight(_, a, b) => stop == :same_point(a, b) and share_a_place(earlier, a, b)
     :circle(center, width) => gives_no_radius(stop, center, width, earlier)
     :intersect(first, second, pick) => {
@@ -48,6 +56,11 @@ spec fn is_stopped_by(stop: Stop, steps: [Step], earlier: [Object]) -> Bool {
       }
     }
   }
+}
+
+spec fn place_on(earlier: [Object], id: Id, at: F64) -> Point? {
+  some(:shape(shape)) = earlier.get(id) else return none
+  point_on(shape, at)
 }
 
 // Whether a radius is the one that a width asks for.
@@ -155,7 +168,7 @@ spec fn gave_rise_to(point: Id, shape: Id, steps: [Step]) -> Bool {
 }
 
 spec fn was_taken_from(point: Id, shape: Id, steps: [Step]) -> Bool {
-  point < steps.size and steps[point].action is :intersect(a, b, _) and (shape == a or shape == b)
+  point < steps.size and plan.takes_from(steps[point].action, shape)
 }
 
 spec fn apart(earlier: [Object], a: Id, b: Id) -> F64 {

@@ -1,5 +1,5 @@
 // Lines and circles in the plane, and where they cross.
-import vectors { Vec2 }
+import vectors { Vec2, vec2 }
 
 pub type Point = Vec2<F64>
 
@@ -36,6 +36,21 @@ pub fn Straight.along(self, point: Point) -> F64 { (point - @start).dot(@directi
 pub fn Straight.across(self, point: Point) -> F64 { @direction().cross(point - @start) }
 
 pub fn Straight.point_at(self, along: F64) -> Point { @start + @direction() * along }
+
+// Returns the point that's a fraction of the way from a straight shape's start to its end, or some
+// degrees counterclockwise from a circle's rightmost point. It's none if it's past an end.
+pub fn point_on(shape: Shape, at: F64) -> Point? {
+  match shape {
+    :straight(Straight { extent, start, end }) => {
+      is_off = (at < 0.0 and not extent.runs_back) or (at > 1.0 and not extent.runs_on)
+      if is_off { none } else { start + (end - start) * at }
+    }
+    :circle(Circle { center, radius }) => {
+      radians = at.floor_mod(360.0).to_radians()
+      center + vec2(radians.cos(), radians.sin()) * radius
+    }
+  }
+}
 
 // Returns a radius about `center` that's meant to cross the shape on both sides of the foot of the
 // perpendicular, or none if the foot is at or past an end.

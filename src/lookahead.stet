@@ -1,5 +1,5 @@
 // What the later steps of a plan need from each object.
-import ./plan { Id, Plan, encloses }
+import ./plan { Id, Plan, encloses, takes_from }
 
 // Returns the points that are taken from each object by the first `count` steps.
 pub fn points_taken(plan: Plan, count: Size) -> List<List<Id>> {
@@ -17,10 +17,7 @@ pub fn points_taken(plan: Plan, count: Size) -> List<List<Id>> {
 
   var taken = List.filled(plan.steps.size, List<Id>())
   for point in 0..count {
-    if plan.steps[point].action is :intersect(first, second, _) {
-      taken[first].push(point)
-      taken[second].push(point)
-    }
+    for shape in plan.steps[point].action.taken_from() { taken[shape].push(point) }
   }
 
   taken
@@ -29,10 +26,7 @@ pub fn points_taken(plan: Plan, count: Size) -> List<List<Id>> {
 // Unless the teacher says otherwise, the helpers include any circle that a point is taken from.
 pub spec fn only_helps(plan: Plan, id: Id) -> Bool {
   step = plan.steps.get(id) else return false
-  gives_a_point = any later in plan.steps {
-    later.action is :intersect(a, b, _) and (a == id or b == id)
-  }
-
+  gives_a_point = any later in plan.steps { takes_from(later.action, id) }
   step.role == :helper
     or (step.role == :unstated and step.action is :circle(_, _) and gives_a_point)
 }
@@ -76,7 +70,7 @@ spec fn goes_by(plan: Plan, shape: Id, point: Id) -> Bool {
   step.label is none and match step.action {
     :straight(_, start, end) => point == start or point == end
     :circle(center, _) => point == center
-    :point(_) | :intersect(_, _, _) => false
+    :point(_) | :point_on(_, _) | :intersect(_, _, _) => false
   }
 }
 
@@ -124,7 +118,7 @@ fn points_in_name(plan: Plan, id: Id) -> List<Id> {
   match plan.steps[id].action {
     :straight(_, start, end) => [start, end]
     :circle(center, _) => [center]
-    :point(_) | :intersect(_, _, _) => []
+    :point(_) | :point_on(_, _) | :intersect(_, _, _) => []
   }
 }
 

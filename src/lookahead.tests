@@ -8,6 +8,7 @@ fn roles(text: Str) -> Text {
 test "a circle is a helper if a point is taken from it, unless the teacher says otherwise" {
   expect roles(two_circles) == "kkkk"
   expect roles("{two_circles}; l = line(A, B); P = intersect(l, c)") == "kkhkkk"
+  expect roles("{two_circles}; P = point(d) at 30") == "kkkhk"
   expect roles("{two_points}; keep c = circle(A, B); helper l = line(A, B); P = intersect(l, c)")
     == "kkkhk"
 }

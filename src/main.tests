@@ -312,3 +312,137 @@ test "only a circle can be copied" with scenarios {
       == CommandResult { exit_code: 1, stderr: "compass: -:4: l isn't a circle\n" }
   })
 }
+
+test "a perpendicular is raised at any point of a line" with scenarios {
+  input = """
+    A = point(0, 0)
+    B = point(10, 0)
+    l = line(A, B)
+    P = point(l) at 1.2
+    c = circle(P) across l
+    X, Y = intersect(c, l)
+    d = circle(X) over half X Y
+    e = circle(Y) like d
+    R = intersect(d, e) upper
+    like = line(P, R)
+    circle(R) short of P
+    """
+  listing = """
+    1. Start with point A.
+    2. Start with point B.
+    3. Draw line l through A and B.
+    4. Mark any point P on line l.
+    5. Open the compass wide enough to cross line l twice, put the needle on P and draw 2 arcs of circle c.
+    6. Mark X where circle c and line l meet.
+    7. Mark Y where circle c and line l meet, other than X.
+    8. Open the compass to more than half of XY, put the needle on X and draw an arc of circle d.
+    9. Keep the width of circle d, put the needle on Y and draw an arc of circle e.
+    10. Mark R where circle d and circle e meet, at the upper point.
+    11. Draw line like through P and R.
+    12. Open the compass to any width short of P, put the needle on R and draw the circle.
+
+    """
+  with_tool(() => { expect steps_of(input) == listing })
+}
+
+test "each way to open the compass gives just its own width" with scenarios {
+  input = """
+    # Each intersection is a touch, so any other width would stop sooner.
+    O = point(0, 0)
+    A = point(6, 0)
+    B = point(0, 8)
+    U = point(4, -5)
+    V = point(4, 5)
+    t = line(U, V)
+    keep d = circle(O) short of B A    # 3
+    keep c = circle(O) over half O A   # 4
+    keep e = circle(A) like d          # 3
+    keep g = circle(O) across t        # 5
+    T = intersect(d, e)
+    W = intersect(c, t)
+    Q = point(g) at 90
+    h = circle(B, Q)
+    Z = intersect(g, h)
+    s = segment(O, A)
+    P = point(s) at 0.5
+    circle(P) short of A T
+    """
+  listing = """
+    1. Start with point O.
+    2. Start with point A.
+    3. Start with point B.
+    4. Start with point U.
+    5. Start with point V.
+    6. Draw line t through U and V.
+    7. Open the compass to any width short of B and A, put the needle on O and draw circle d.
+    8. Open the compass to more than half of OA, put the needle on O and draw circle c.
+    9. Open the compass to the width of circle d, put the needle on A and draw circle e.
+    10. Open the compass wide enough to cross line t twice, put the needle on O and draw circle g.
+    11. Mark T where circle d and circle e meet.
+    12. Mark W where circle c and line t meet.
+    13. Mark any point Q on circle g.
+    14. Put the needle on B, open the compass to Q and draw an arc of circle h.
+    15. Mark Z where circle g and circle h meet.
+    16. Draw segment s from O to A.
+    17. Mark any point P on segment s.
+
+    """
+  with_tool(() => {
+    expect run_command("- --steps", input: input) == CommandResult {
+      exit_code: 1,
+      stdout: listing,
+      stderr: "compass: -:19: stopped at step 18: P and T are at the same place\n",
+    }
+  })
+}
+
+test "any point of a circle gets an arc, and is already on the circle" with scenarios {
+  input = """
+    O = point(0, 0)
+    A = point(5, 0)
+    k = circle(O, A)
+    P = point(k) at 100
+    c = circle(P) like k
+    Q = intersect(c, k) leftmost
+    d = circle(Q) like k
+    R = intersect(d, k)
+    segment(P, R)
+    """
+  listing = """
+    1. Start with point O.
+    2. Start with point A.
+    3. Put the needle on O, open the compass to A and draw 3 arcs of circle k.
+    4. Mark any point P on circle k.
+    5. Keep the width of circle k, put the needle on P and draw an arc of circle c.
+    6. Mark Q where circle c and circle k meet, at the leftmost point.
+    7. Keep the width of circle k, put the needle on Q and draw an arc of circle d.
+    8. Mark R where circle d and circle k meet.
+    9. Draw the segment from P to R.
+
+    """
+  with_tool(() => { expect steps_of(input) == listing })
+}
+
+test "a point past the end of a ray stops the construction" with scenarios {
+  input = """
+    A = point(0, 0)
+    B = point(4, 3)
+    r = ray(A, B)
+    P = point(r) at 2
+    Q = point(r) at -0.5
+    """
+  listing = """
+    1. Start with point A.
+    2. Start with point B.
+    3. Draw ray r from A through B.
+    4. Mark any point P on ray r.
+
+    """
+  with_tool(() => {
+    expect run_command("- --steps", input: input) == CommandResult {
+      exit_code: 1,
+      stdout: listing,
+      stderr: "compass: -:5: stopped at step 5: Q would be off ray r\n",
+    }
+  })
+}

@@ -243,6 +243,17 @@ fn check_shapes(plan: Plan, page: Page) {
   for id, drawn in page.drawn {
     match plan.steps[id].action {
       :point(_) => {}
+      :point_on(shape, at) => {
+        expect page.drawn[shape].passes_through(drawn.at())
+        if plan.steps[shape].action is :straight(_, start, end) {
+          expect distance(drawn.at(), page.drawn[start].at().mix(page.drawn[end].at(), at)) < 0.01
+        } else {
+          // The page's y runs downward.
+          center = page.drawn[center_of(plan, shape)].at()
+          rightmost = center + vec2(distance(center, drawn.at()), 0.0)
+          expect distance(drawn.at(), turned(rightmost, center, -at.to_radians())) < 0.01
+        }
+      }
       :straight(extent, start, end) => {
         (a, b) = (page.drawn[start].at(), page.drawn[end].at())
         expect drawn.passes_through(a) and drawn.passes_through(b)

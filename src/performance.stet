@@ -80,8 +80,8 @@ pub fn perform(plan: Plan, marks: [Mark], captions: [Text]) -> Performance {
         clock += 400
         []
       }
-      // The shapes light up before their crossing is marked.
-      (:intersect(_, _, _), :dot(_)) => {
+      // The shapes light up before a point is marked on them.
+      (:point_on(_, _) | :intersect(_, _, _), :dot(_)) => {
         clock += 1000
         []
       }

@@ -7,6 +7,7 @@ pub type Id = Size
 
 pub type Action =
   | point(Point)
+  | point_on(shape: Id, at: F64)  // A fraction of a straight shape, or degrees around a circle.
   | straight(Extent, Id, Id)
   | circle(center: Id, Width)
   | intersect(Id, Id, Pick)
@@ -49,7 +50,9 @@ pub type Plan {
     if call.parent is some(parent) { parent < id }
   }
 
-pub fn Action.makes_point(self) -> Bool { self is :point(_) | :intersect(_, _, _) }
+pub fn Action.makes_point(self) -> Bool {
+  self is :point(_) | :point_on(_, _) | :intersect(_, _, _)
+}
 
 // The plan's claims go by these lists, so each has to leave nothing out.
 pub fn Action.points_used(self) -> List<Id> {
@@ -65,7 +68,7 @@ pub fn Action.points_used(self) -> List<Id> {
   }
 
   match self {
-    :point(_) | :intersect(_, _, :new | :first) => []
+    :point(_) | :point_on(_, _) | :intersect(_, _, :new | :first) => []
     :straight(_, start, end) => [start, end]
     :circle(center, :between(a, b) | :over_half(a, b) | :short_of(a, some(b))) => [center, a, b]
     :circle(center, :short_of(a, none) | :like(_, a)) => [center, a]
@@ -81,11 +84,21 @@ pub fn Action.shapes_used(self) -> List<Id> {
   if self is :circle(_, :across(shape) | :like(shape, _)) { [shape] } else { @taken_from() }
 }
 
+// A point that's marked anywhere on a shape is taken from it, just as an intersection is.
+pub spec fn takes_from(action: Action, shape: Id) -> Bool {
+  (action is :intersect(a, b, _) and (shape == a or shape == b))
+    or (action is :point_on(on, _) and shape == on)
+}
+
 // Returns the shapes that a step's point is taken from.
 pub fn Action.taken_from(self) -> List<Id> {
-  claim if self is :intersect(a, b, _) { result.has(a) and result.has(b) }
+  claim every shape: Id { result.has(shape) == takes_from(self, shape) }
 
-  if self is :intersect(first, second, _) { [first, second] } else { [] }
+  match self {
+    :intersect(first, second, _) => [first, second]
+    :point_on(shape, _) => [shape]
+    :point(_) | :straight(_, _, _) | :circle(_, _) => []
+  }
 }
 
 // Whether the first `count` steps make all that an action needs.

@@ -18,6 +18,7 @@ pub type Kind = point | straight | circle
 
 pub type Move =
   | point(F64, F64)
+  | point_on(SlotId, F64)
   | straight(Extent, SlotId, SlotId)
   | circle(SlotId, SlotId, SlotId)
   | over_half(SlotId, SlotId, SlotId)
@@ -116,7 +117,7 @@ fn Block.add_line(edit self, edit rng: Rng, methods: [Block]) {
   move = @any_move(edit rng, methods)
   is_named = rng.chance(0.8)
   kinds: List<Kind> = match move {
-    :point(_, _) => [:point]
+    :point(_, _) | :point_on(_, _) => [:point]
     :cross(_, _, _) => List.filled(rng.between(1, 2), Kind.point)
     _ if not is_named => []
     :call(method, _) => methods[method].results.map(slot => methods[method].slots[slot].kind)
@@ -140,7 +141,7 @@ const shapes: List<Kind> = [:straight, :circle]
 fn Block.any_move(self, edit rng: Rng, methods: [Block]) -> Move {
   (a, b) = @any_pair(edit rng, [:point])
   other = @any_slot(edit rng, [:point])
-  match rng.below(20) {
+  match rng.below(22) {
     0 => :point(F64(rng.below(9)), F64(rng.below(7)))
     1..=4 | 17..=19 if @has(shapes) => {
       (first, second) = @any_pair(edit rng, shapes)
@@ -157,6 +158,11 @@ fn Block.any_move(self, edit rng: Rng, methods: [Block]) -> Move {
     13 => :short_of(a, b, if rng.chance(0.5) { none } else { some(other) })
     14 | 15 if @has([:straight]) => :across(a, @any_slot(edit rng, [:straight]))
     16 if @has([:circle]) => :like(a, @any_slot(edit rng, [:circle]))
+    20 if @has([:circle]) =>
+      :point_on(@any_slot(edit rng, [:circle]), 15.0 * F64(rng.between(-9, 30)))
+    21 if @has([:straight]) => {
+      :point_on(@any_slot(edit rng, [:straight]), F64(rng.between(-4, 8)) / 4.0)
+    }
     1 | 5 | 8 | 9 | 14 | 15 => :straight(Extent.all[rng.below(Extent.all.size)], a, b)
     else => :circle(if rng.chance(0.6) { a } else { other }, a, b)
   }
@@ -214,6 +220,7 @@ fn Block.body(self) -> Text {
     if not line.gives.is_empty() { text.add("{@names_of(line.gives)} = ") }
     text.add(match line.move {
       :point(x, y) => "point({x}, {y})"
+      :point_on(shape, at) => "point({@names_of([shape])}) at {at}"
       :straight(extent, a, b) => "{extent.name}({@names_of([a, b])})"
       :circle(center, from, to) if center == from => "circle({@names_of([center, to])})"
       :circle(center, from, to) => "circle({@names_of([center, from, to])})"
@@ -248,6 +255,10 @@ test "generated constructions carry out every kind of step, and stop in every co
       }
 
       if step.action is :circle(_, width) { seen.add("{width}".cut('(').0) }
+      if step.action is :point_on(shape, _) {
+        seen.add("on a {plan.steps[shape].action}".cut('(').0)
+      }
+
       if plan.notes.has(id) { seen.add("caption") }
       call = plan.calls[step.call else continue]
       if call.parent is some(parent)
@@ -262,6 +273,7 @@ test "generated constructions carry out every kind of step, and stop in every co
   }
 
   for width in ["between", "over_half", "short_of", "across", "like"] { expect seen.has(width) }
+  expect seen.has("on a straight") and seen.has("on a circle") and seen.has("off_shape")
   for rule in Rule.all { expect seen.has(rule.name) }
   for end in ["finished", "miss", "overlap", "same_point", "none_fits", "both_fit", "no_crossing"] {
     expect seen.has(end)

@@ -43,6 +43,7 @@ pub type Piece = words(Text) | label(Text)
 
 pub type Operation =
   | point(Point)
+  | point_on(shape: Text, at: F64)
   | straight(Extent, Text, Text)
   | circle(center: Text, Width)
   | intersect(Text, Text, Choice<Text>?)
@@ -176,13 +177,7 @@ fn parse_statement(edit input: Scanner, location: Location) -> Statement {
 }
 
 fn parse_operation(edit input: Scanner, verb: Str) -> Operation {
-  if verb == "point" {
-    x = parse_number(edit input)
-    input.expect_token(",")
-    y = parse_number(edit input)
-    input.expect_token(")")
-    return :point(vec2(x, y))
-  }
+  if verb == "point" { return parse_point(edit input) }
 
   arguments = parse_arguments(edit input)
   if Extent.from_name(verb) is some(extent) {
@@ -200,6 +195,25 @@ fn parse_operation(edit input: Scanner, verb: Str) -> Operation {
     ("intersect", _) => fail input.error("intersect needs two shapes")
     else => :call(verb, arguments)
   }
+}
+
+fn parse_point(edit input: Scanner) -> Operation {
+  var ahead = copy input
+  shape = eat_word(edit ahead)
+  if not shape.is_empty() and ahead.eat_token(")") {
+    input = ahead
+    if not eat_keyword(edit input, "at") {
+      fail input.error("a point on a shape needs a place. Follow it with `at` and a number")
+    }
+
+    return :point_on(shape, parse_number(edit input))
+  }
+
+  x = parse_number(edit input)
+  input.expect_token(",")
+  y = parse_number(edit input)
+  input.expect_token(")")
+  :point(vec2(x, y))
 }
 
 // Reads the words after `circle(O)`.

@@ -37,6 +37,15 @@ test "a circle that has only its center needs its words" {
   expect complaint("circle(O, A) short of B") == "f:1: didn't expect `short of B` here"
 }
 
+test "a point on a shape needs `at` and a number" {
+  expect operation_of("P = point(s) at -0.25") == :point_on("s", -0.25)
+  expect operation_of("at = point(at) at 90 \"Mark it\"") == :point_on("at", 90.0)
+  expect complaint("P = point(s) {each("", "0.5", "at0.5")}")
+    == "f:1: a point on a shape needs a place. Follow it with `at` and a number"
+  expect complaint("P = point{each("(s) at", "(s) at B", "(x, 1)", "()")}")
+    == "f:1: expected a number, such as -2.5"
+}
+
 test "each way to choose is read" {
   rule = each(Rule.all)
   points: List<Text> = copy ["A", "B"].map(name => "{name}")[..rule.point_count]
