@@ -1,4 +1,4 @@
-import ./helpers { plan_of, two_points }
+import ./helpers { plan_of, standard_methods, textbook_methods, two_points }
 import ./sketch { Block, Recipe, Sketch, sketched }
 
 // The circles cross at (4, 3) and (4, -3).
@@ -186,12 +186,11 @@ test "the size of the coordinates doesn't matter" {
   expect figure.stop is none and coincide(figure.point(4), vec2(0.5, 0.75.sqrt()))
 }
 
-const standard_methods: Str = embed "../examples/methods.geo"
 const pentagon: Str = embed "../examples/pentagon.geo"
 
 type Coordinate = Int where -6 <= it <= 6
 
-test "the standard methods do what they say, for any triangle" (
+test "the methods of both files do what they say, for any triangle" (
   corners: [(Coordinate, Coordinate); 2],
 ) {
   [(bx, by), (cx, cy)] = corners
@@ -199,7 +198,8 @@ test "the standard methods do what they say, for any triangle" (
   plan = plan_of("""
     A = point(0, 0); B = point({bx}, {by}); C = point({cx}, {cy}); M = midpoint(A, B)
     half = bisect_angle(B, A, C); down = drop_perpendicular(C, A, B); up = raise_perpendicular(A, B)
-    beside = parallel(C, A, B); {standard_methods}
+    middle = perpendicular_bisector(A, B)
+    beside = parallel(C, A, B); {each(standard_methods, textbook_methods)}
     """)
   figure = construct(plan)
   expect figure.stop is none
@@ -211,10 +211,46 @@ test "the standard methods do what they say, for any triangle" (
   expect runs(figure.shape(id_of(plan, "down")), c, along.perpendicular())
   expect runs(figure.shape(id_of(plan, "up")), a, along.perpendicular())
   expect runs(figure.shape(id_of(plan, "beside")), c, along)
+
+  // Which point comes first on a line depends on its direction, so both files have to agree on it.
+  (left, side) = (along.perpendicular(), along.cross(toward_c).sign())
+  expect heads(plan, figure, "half", along + toward_c) and heads(plan, figure, "down", left * -side)
+  expect heads(plan, figure, "up", left) and heads(plan, figure, "beside", along)
+  expect heads(plan, figure, "middle", -left)
+}
+
+fn heads(plan: Plan, figure: Figure, label: Str, direction: Point) -> Bool {
+  figure.shape(id_of(plan, label)) is :straight(line) and line.direction().dot(direction) > 0.0
+}
+
+test "the textbook's methods have the names, parameters and results of the standard ones" {
+  [standard, textbook] = [standard_methods, textbook_methods].map(text => {
+    syntax.parse("f", text).methods.map(it => (it.name, it.parameters, it.results))
+  }) else panic("expected two files")
+
+  expect textbook.filter(it => it.0 != "copy_angle") == standard
+}
+
+test "the textbook's method copies any angle, to the left of any arm" (
+  spots: [(Coordinate, Coordinate); 3],
+) {
+  [(ax, ay), (bx, by), (x, y)] = spots
+  if ax * by == ay * bx or (x, y) == (1, 2) { return }
+  plan = plan_of("""
+    A = point({ax}, {ay}); V = point(0, 0); B = point({bx}, {by}); W = point(1, 2)
+    X = point({x}, {y}); r = copy_angle(A, V, B, W, X); {textbook_methods}
+    """)
+  figure = construct(plan)
+  expect figure.stop is none
+
+  turn = vec2(F64(ax * bx + ay * by), F64((ax * by - ay * bx).abs())).normalize_or_zero()
+  wanted = vec2(F64(x - 1), F64(y - 2)).rotate(turn)
+  expect runs(figure.shape(id_of(plan, "r")), figure.point(3), wanted)
+  expect heads(plan, figure, "r", wanted)
 }
 
 test "the example's pentagon is regular" {
-  plan = plan_of(pentagon + standard_methods)
+  plan = plan_of(pentagon + each(standard_methods, textbook_methods))
   figure = construct(plan)
   corners = ["A", "B", "C", "D", "E", "A"].map(label => figure.point(id_of(plan, label)))
   side = 2.0 * distance(figure.point(0), corners[0]) * (36.0).to_radians().sin()

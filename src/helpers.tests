@@ -8,6 +8,9 @@ pub fn plan_of(text: Str) -> Plan { expand.expand(syntax.parse("f", text.replace
 pub const two_points = "A = point(0, 0); B = point(4, 0)"
 pub const two_circles = "{two_points}; c = circle(A, B); d = circle(B, A)"
 
+pub const standard_methods: Str = embed "../examples/methods.geo"
+pub const textbook_methods: Str = embed "../examples/textbook-methods.geo"
+
 pub const midpoint = """
   method bisector(A, B) -> l \{
     c = circle(A, B); d = circle(B, A); P, Q = intersect(c, d); l = line(P, Q)

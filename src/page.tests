@@ -4,7 +4,7 @@ import vectors { vec2 }
 import ./drawing
 import ./figure { construct }
 import ./geometry { Point, distance }
-import ./helpers { plan_of, two_circles }
+import ./helpers { plan_of, standard_methods, textbook_methods, two_circles }
 import ./lookahead
 import ./plan { Id, Plan, Width }
 import ./sketch { Recipe, generated }
@@ -374,14 +374,12 @@ test "the dots, lines and arcs are where their steps say, and are drawn by a tip
   check_picture(generated(recipe))
 }
 
-const standard_methods: Str = embed "../examples/methods.geo"
 const examples = embed "../examples/"
 
 test "so are those of the examples" {
+  methods = each(standard_methods, textbook_methods)
   for (name, bytes) in examples {
-    if name != "methods.geo" {
-      check_picture(plan_of(bytes.utf8_lossy() + standard_methods))
-    }
+    if not name.ends_with("methods.geo") { check_picture(plan_of(bytes.utf8_lossy() + methods)) }
   }
 }
 
@@ -482,7 +480,10 @@ test "the hinge is in view while the compass works, if either way up allows it" 
   check_hinge(generated(recipe))
 }
 
-test "so is the hinge in each standard method, on any triangle" (triangle: Triangle, which: u8) {
+test "so is the hinge in each method of both files, on any triangle" (
+  triangle: Triangle,
+  which: u8,
+) {
   Triangle { base, x, height } = triangle
   corners = "A = point(0, 0); B = point({base}, 0); C = point({x}, {height})"
   uses = [
@@ -492,7 +493,10 @@ test "so is the hinge in each standard method, on any triangle" (triangle: Trian
     "drop_perpendicular(C, A, B)",
     "raise_perpendicular(A, C)",
   ]
-  check_hinge(plan_of("{corners}; {uses[Int(which) % uses.size]}; {standard_methods}"))
+  methods = each(standard_methods, textbook_methods)
+  plan = plan_of("{corners}; {uses[Int(which) % uses.size]}; {methods}")
+  check_hinge(plan)
+  check_settings(plan)
 }
 
 // Finds each circle's setting of the width, and looks at where the needle and the pencil are.
@@ -641,7 +645,7 @@ const nine_point_circle = """
 test "the nine-point circle and the examples have room for each label beside its own mark" {
   expect check_labels(plan_of("{nine_point_circle}; {standard_methods}")) == []
   for (name, bytes) in examples {
-    if name != "methods.geo" {
+    if not name.ends_with("methods.geo") {
       expect check_labels(plan_of(bytes.utf8_lossy() + standard_methods)) == []
     }
   }

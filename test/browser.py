@@ -92,8 +92,8 @@ if not browser:
     sys.exit(0)
 
 
-def animation_of(script):
-    command = [os.environ["PROGRAM"], "-", "--methods", EXAMPLES / "methods.geo"]
+def animation_of(script, methods="methods.geo"):
+    command = [os.environ["PROGRAM"], "-", "--methods", EXAMPLES / methods]
     svg = subprocess.run(command, input=script.encode(), stdout=subprocess.PIPE, check=True).stdout
     ElementTree.fromstring(svg)
     return svg
@@ -143,6 +143,8 @@ def lettered(rng, letters):
 
 for script in [(EXAMPLES / "pentagon.geo").read_text(), SLIDING]:
     look_at(animation_of(script), CHECK_MOTION)
+
+look_at(animation_of((EXAMPLES / "pentagon.geo").read_text(), "textbook-methods.geo"), CHECK_MOTION)
 
 # Each character is also tried by itself, since narrow neighbors would make up for a wide one.
 rng = random.Random(1)
