@@ -98,7 +98,18 @@ pub fn construct(plan: Plan) -> Figure {
     }
 
     figure.objects.push(object)
-    for shape in step.action.taken_from() { points_on[shape].push(id) }
+    shapes = step.action.taken_from()
+    spec before = points_on
+    for at, shape in shapes {
+      invariant points_on.size == before.size
+      invariant every other, ids in points_on {
+        every point: Id {
+          ids.has(point) == (before[other].has(point) or (point == id and shapes[..at].has(other)))
+        }
+      }
+
+      points_on[shape].push(id)
+    }
   }
 
   figure

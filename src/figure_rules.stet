@@ -210,6 +210,57 @@ pub proof fn a_tie_is_never_broken(plan: Plan, id: Id, p: Point, q: Point) {
   }
 }
 
+// The harm that the rules for widths have to prevent: a circle that a student couldn't get by
+// opening the compass as its caption says.
+pub proof fn a_width_is_what_its_caption_says(plan: Plan, id: Id) {
+  require construct(plan) returns _
+
+  spec objects = construct(plan).objects
+  claim if id < objects.size and plan.steps[id].action is :circle(center, width) {
+    objects[id] is :shape(:circle(circle)) and suits_caption(circle, center, width, objects[..id])
+  }
+
+  if id < objects.size
+      and plan.steps[id].action is :circle(center, width)
+      and objects[id] is :shape(:circle(circle)) {
+    radius_suits_caption(circle, center, width, objects[..id])
+  }
+}
+
+spec fn suits_caption(circle: Circle, center: Id, width: Width, earlier: [Object]) -> Bool {
+  radius = circle.radius
+  match width {
+    :between(a, b) => identical(radius, apart(earlier, a, b))
+    :over_half(a, b) => if is_measurable(earlier, a, b) { radius > apart(earlier, a, b) / 2.0 }
+    :short_of(a, b) => if is_measurable(earlier, center, a)
+        and is_measurable(earlier, center, b else a) {
+      0.0 < radius < apart(earlier, center, a) and radius < apart(earlier, center, b else a)
+    }
+    :across(id) =>
+      earlier.get(id) is some(:shape(shape)) and meet(:circle(circle), shape) is :at([_, _])
+    :like(id, _) => earlier.get(id) is some(:shape(:circle(it))) and identical(radius, it.radius)
+  }
+}
+
+proof fn radius_suits_caption(circle: Circle, center: Id, width: Width, earlier: [Object]) {
+  require identical(circle.center, position(earlier, center))
+  require is_radius_for(circle.radius, center, width, earlier)
+  claim suits_caption(circle, center, width, earlier)
+
+  if width is :short_of(a, b) {
+    half_is_short(circle.radius, apart(earlier, center, nearer(earlier, center, a, b)))
+  }
+}
+
+proof fn half_is_short(half: F64, whole: F64) {
+  claim if identical(half, 0.5 * whole) and not half <= tolerance and whole <= 1e50 {
+    0.0 < half < whole
+  }
+}
+
+// The prover needs a bound to follow rounding. Points within reach are far closer than this.
+spec fn is_measurable(objects: [Object], a: Id, b: Id) -> Bool { apart(objects, a, b) <= 1e50 }
+
 // Whether the lists hold just the points that are already on each shape after `count` steps.
 spec fn lists_points_on(points_on: [List<Id>], steps: [Step], count: Int) -> Bool {
   points_on.size == steps.size and every shape, ids in points_on {

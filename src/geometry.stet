@@ -40,6 +40,12 @@ pub fn Straight.point_at(self, along: F64) -> Point { @start + @direction() * al
 // Returns the point that's a fraction of the way from a straight shape's start to its end, or some
 // degrees counterclockwise from a circle's rightmost point. It's none if it's past an end.
 pub fn point_on(shape: Shape, at: F64) -> Point? {
+  claim (result is none) == match shape {
+    :straight(Straight { extent: :segment, .. }) => at < 0.0 or at > 1.0
+    :straight(Straight { extent: :ray, .. }) => at < 0.0
+    else => false
+  }
+
   match shape {
     :straight(Straight { extent, start, end }) => {
       is_off = (at < 0.0 and not extent.runs_back) or (at > 1.0 and not extent.runs_on)

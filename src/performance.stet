@@ -136,6 +136,24 @@ pub proof fn nothing_is_missing_when_used(
   }
 }
 
+// The compass never takes a width from a circle that isn't on the page, or whose center isn't.
+pub proof fn a_copied_circle_is_there(plan: Plan, figure: Figure, captions: [Text], user: Id) {
+  require user < figure.objects.size <= plan.steps.size
+  claim if drawing.draw(plan, figure) returns marks
+      and perform(plan, marks, captions) returns show
+      and plan.steps[user].action is :circle(_, :like(copied, _)) {
+    copied < user
+      and plan.steps[copied].action is :circle(center, _)
+      and center < user
+      and is_there(show.cues[copied], show.cues[user].span)
+      and is_there(show.cues[center], show.cues[user].span)
+  }
+}
+
+spec fn is_there(cue: Cue, during: Span) -> Bool {
+  cue.drawn_at < during.start and if cue.fade is some(fade) { fade.start >= during.end }
+}
+
 fn reading_time(caption: Str) -> Time { 300 + 38 * caption.char_count() }
 
 fn widest_circle(marks: [Mark]) -> F64 {
