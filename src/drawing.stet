@@ -109,9 +109,6 @@ pub fn draw(plan: Plan, figure: Figure) -> List<Mark> {
   for id, object in figure.objects {
     invariant marks.size == id
     invariant every done in 0..id { shows_all(marks[done].ink, figure, done, taken[done]) }
-    invariant every done in 0..id {
-      marks[done].is_helper == is_helper[done] and marks[done].last_use == last_uses[done]
-    }
 
     ink: Ink = match object {
       :point(point) => :dot(view.place(point))

@@ -91,6 +91,8 @@ pub fn construct(plan: Plan) -> Figure {
   for id, step in plan.steps {
     invariant figure.objects.size == id and figure.stop is none
     invariant every done in 0..id { is_on_both(plan.steps[done].action, figure.objects, done) }
+
+    // This is what lets a step go by the lists, where its rule goes by all the steps before it.
     invariant lists_points_on(points_on, plan.steps, id)
 
     object = carry_out(figure, plan.steps, frame, points_on) catch stop {
@@ -101,7 +103,6 @@ pub fn construct(plan: Plan) -> Figure {
     shapes = step.action.taken_from()
     spec before = points_on
     for at, shape in shapes {
-      invariant points_on.size == before.size
       invariant every other, ids in points_on {
         every point: Id {
           ids.has(point) == (before[other].has(point) or (point == id and shapes[..at].has(other)))

@@ -97,12 +97,7 @@ pub fn perform(plan: Plan, marks: [Mark], captions: [Text]) -> Performance {
   ruler.put_away(clock)
 
   // A helper whose last use comes after a stop is never finished with, so it stays.
-  spec timed = cues
   for id, mark in marks {
-    invariant every at, cue in cues {
-      if at < id { fades_on_time(marks[at], cue.fade, timed) } else { cue.fade is none }
-    }
-
     if mark.is_helper and mark.last_use < cues.size {
       start = cues[mark.last_use].span.end
       cues[id].fade = Span { start, end: start + helper_fade_time }
