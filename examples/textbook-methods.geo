@@ -58,7 +58,7 @@ method parallel(P, A, B) -> l "Draw the parallel to {A}{B} through {P}" {
   S = intersect(d, transversal) farthest from A
   e = circle(S, X, Y)
   T = intersect(d, e) nearest B
-  l = line(P, T)
+  l = line(P, T) "Draw the line through {P} and {T}. It meets {transversal} at the same angle as {base} does."
 }
 
 # The copy has its vertex at W and one arm through X. Its other arm, r, is on the left of WX.
