@@ -55,13 +55,26 @@ test "any construction can be animated, with only real numbers" (recipe: Recipe)
   expect svg.count(`class="card`) == figure.objects.size + 1
 }
 
-const sample: Str = embed "../examples/bisect-angle.geo"
+const bisected_angle: Str = embed "../examples/bisect-angle.geo"
+
+const textbook_steps = """
+  A = point(0, 0)
+  B = point(10, 0)
+  s = segment(A, B)
+  P = point(s) at 0.4
+  c = circle(P) across s
+  Q = point(c) at 100
+  d = circle(Q) over half A P
+  circle(B) like d
+  circle(A) short of P Q
+  """
 
 test "a damaged script is refused or animated, and never panics" (
   position: u16,
   removed: u8,
   added: Char?,
 ) {
+  sample = each(bisected_angle, textbook_steps)
   at = Int(position) % sample.size
   inserted = if added is some(c) { "{c}" } else { "" }
   text = sample[..at] + inserted + sample[min(at + Int(removed) % 4, sample.size)..]

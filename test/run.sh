@@ -29,3 +29,17 @@ code=0
 "$PROGRAM" long.geo -o out.svg 2> err || code=$?
 test "$code" = 1
 grep -q 'stopped at step 24004: P0 and P12000 are at the same place' err
+
+# The same, with each width copied from the copy before it, and a start that's marked anywhere.
+awk 'BEGIN {
+  print "O = point(0, 0)\nA = point(1, 0)\nc0 = circle(O) short of A\nP0 = point(c0) at 17"
+  for (i = 1; i <= 12000; i++) {
+    print "c" i " = circle(P" i - 1 ") like c" i - 1
+    print "P" i " = intersect(c" i ", c0) left of O P" i - 1
+  }
+  print "circle(P0) short of P12000"
+}' > long.geo
+code=0
+"$PROGRAM" long.geo -o out.svg 2> err || code=$?
+test "$code" = 1
+grep -q 'stopped at step 24005: P0 and P12000 are at the same place' err
