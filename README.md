@@ -10,6 +10,7 @@ viewer that can't animate shows the finished picture.
     out/compass examples/bisect-angle.geo -o angle.svg
     out/compass examples/pentagon.geo --methods examples/methods.geo --speed 1.5 --once -o pentagon.svg
     out/compass examples/circumcircle.geo --methods examples/methods.geo --steps
+    out/compass examples/circumcircle.geo --methods examples/textbook-methods.geo -o textbook.svg
     out/compass examples/no-triangle.geo -o stopped.svg
 
 Without `-o` it prints, and a FILE of `-` is standard input. `--methods` reads a file of shared
@@ -44,6 +45,11 @@ M = intersect(l, s) "{M} is halfway from {A} to {B}."
 | `line(A, B)`, `ray(A, B)`, `segment(A, B)` | A straight shape. A ray or a segment meets others only where it runs |
 | `circle(O, P)` | The circle about O through P |
 | `circle(O, A, B)` | The circle about O whose radius is AB |
+| `circle(O) over half A B` | A circle about O that's wider than half of AB. Its radius is two thirds of AB |
+| `circle(O) short of A B` | A circle about O that reaches halfway to the nearer point. B is optional |
+| `circle(O) across s` | A circle about O that crosses the straight shape s twice |
+| `circle(O) like c` | The circle about O that's as wide as circle c |
+| `P = point(s) at 0.3` | The point that's that fraction of the way from a straight shape's first point to its second. On a circle, the number is degrees counterclockwise from the rightmost point |
 | `P = intersect(a, b)` | A point where two shapes meet |
 | `P, Q = intersect(a, b)` | Both such points |
 | `X, Y = name(A, b)` | The results of a method, which can take points and shapes, and use other methods |
@@ -51,7 +57,21 @@ M = intersect(l, s) "{M} is halfway from {A} to {B}."
 A label is a letter followed by letters, digits, `_` or `'`. It can't hold combining marks, which
 rules out most Hindi and Thai words, and an accent that's typed apart from its letter. Shapes and a
 method's results may go without a label. Points that are named inside a method are shown as P₁, P₂ and
-so on.
+so on. Words such as `like` and `at` can be labels too.
+
+**Across.** The circle crosses s equally far on each side of the foot of the perpendicular from O, and O
+may lie on s. That distance is three quarters of O's distance from the foot, or a fifth of the distance
+between the two points that drew s, if that's more. On a ray or a segment, it's at most three quarters
+of the way from the foot to any end. If that gives no circle that meets s twice, the construction stops.
+
+**Any point.** The fraction may be below 0 or above 1, but past the end of a ray or a segment, the
+construction stops. The point counts as taken from its shape, just as an intersection does.
+
+**Shared methods.** examples/methods.geo has bisectors, midpoints, perpendiculars, parallels and
+triangles. examples/textbook-methods.geo has the same names and parameters, done the textbook way, and
+also `copy_angle`. A lesson can use either. Their lines and rays lie in the same places and point the
+same way, but are drawn through different working points, so `at` and `across` give different results
+on them.
 
 **Which intersection.** If the shapes meet twice, and one of the two is already a point on either
 shape, the other is meant. Otherwise follow the step with `upper`, `lower`, `leftmost`, `rightmost`,
@@ -68,7 +88,11 @@ helper, unless that method keeps it.
 **Captions.** Each step gets a caption, and each method a heading. To write your own, end the line with
 it in double quotes, with labels in braces. A helper stays while a caption or a heading names it.
 
-**The compass.** While it's being set to a width or is drawing an arc, its hinge stays in the picture if
+**The compass.** To copy a circle, it's set with its needle on that circle's center and its pencil on
+the circle's ink, so both stay until then. For `over half`, `short of` and `across`, it opens with its
+needle on O, and measures nothing.
+
+While it's being set to a width or is drawing an arc, its hinge stays in the picture if
 holding it one way up or the other allows that. It turns over between strokes, and never during one.
 Where neither way fits, as with a whole circle near the edge or a very wide compass that opens from
 closed, the hinge leaves the picture. The figure isn't shrunk or moved to make room.
@@ -81,15 +105,23 @@ Proved, for every construction that the command gets through without crashing:
   takes a negative time is checked on every call.
 - **Labels.** No two objects have the same label. Letters from different alphabets count as different,
   even if they look alike.
-- **What a step makes.** A line or a circle comes from the points that its step names. An intersection
-  is the only one of the shapes' meeting points that fits the step's rule, or with no rule, the only
-  one there is or that isn't on either shape already. A tie is never broken. `P, Q =` with no rule
-  gives P the first meeting point. "On a shape" means that the point was taken from it or used to draw
-  it, and not that it happens to lie there.
+- **What a step makes.** A line, a circle or a point marked by `at` comes from the objects that its
+  step names. An intersection is the only one of the shapes' meeting points that fits the step's rule,
+  or with no rule, the only one there is or that isn't on either shape already. A tie is never broken.
+  `P, Q =` with no rule gives P the first meeting point. "On a shape" means that the point was taken
+  from it or used to draw it, and not that it happens to lie there. A circle whose width was chosen or
+  copied has only the points that were taken from it.
+- **Widths.** `over half` gives two thirds of AB, and `short of` half the distance to the nearer point.
+  Even after rounding, the first is more than half of AB and the second is short of each point, for
+  any distance up to 10⁵⁰ times the given points' spread. `like` gives exactly its circle's radius.
+  That `across` meets its shape twice is checked on every call, and the width that it tries is only
+  tested.
 - **Stops.** The construction stops at the first step that can't be done, at no other, and for that
-  step's real reason, such as shapes that don't meet.
-- **Arcs.** The arcs that are planned for a circle include the angle of every intersection taken from
-  it.
+  step's real reason, such as shapes that don't meet or a point past the end of a segment.
+- **Arcs.** The arcs that are planned for a circle include the angle of every point that's marked on it,
+  by an intersection or by `at`.
+- **Copying.** In the planned times, a circle that's copied and its center are both finished before the
+  step starts, and neither fades until it ends.
 - **Fading.** In the planned times, a helper starts to fade just as its last use ends, and is gone
   within a second at normal speed. A step uses it by working from it, by naming it in the teacher's
   caption, or by being under a heading that names it, at any depth of methods. It stays if the
@@ -100,16 +132,18 @@ The proofs start from the expanded steps, end at the planned marks and times, an
 floating-point geometry as it comes. So these are only tested:
 - Reading the text, that a name leads to the right object, and which marks a method or `keep` and
   `helper` make helpers. Generated constructions have nested and repeated methods, captions, headings
-  and every way to choose, and their steps are compared with a model's.
-- Scaling the given points, where shapes meet and in what order, distances, sides and angles, and the
-  size of the tolerance.
+  and every way to choose a point or a width, and their steps are compared with a model's.
+- Scaling the given points, where shapes meet and in what order, where a point marked by `at` lies,
+  distances, sides and angles, and the size of the tolerance.
 - The SVG. Tests read it back and play it, for generated constructions. They check that dots, lines and
   arcs are where their steps say, that a trimmed arc crosses each of its points and stays near them,
   that marks come and go with the right steps, that no heading or caption names a faded mark, and
-  that ink is at an instrument's tip. Chromium also plays two animations, to check the tips on the
+  that ink is at an instrument's tip. Chromium also plays three animations, to check the tips on the
   screen.
 - That the hinge is in view whenever either way up allows it, and that the compass doesn't turn over
-  during a stroke. This is played from the SVG too.
+  during a stroke. This is played from the SVG too, and so is where the needle and the pencil are as a
+  width is set, such as on the ink of a circle that's copied.
+- That the methods of both files do what they say.
 - That the middle of a label is nearer to its own mark than to any other dot, and that of a shape's
   label than to any other shape, or else that it has a pointer.
 - That all of a title, a heading or a caption is on the page. Chromium measures Latin, Greek and
