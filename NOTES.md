@@ -41,10 +41,8 @@
   left looking from the first circle's center to the second's. If the shapes meet once, Q's step stops.
 - Its caption is shown for both steps, so it can name Q before Q appears.
 - A point is "already on" a shape if it was taken from it, or is one of the two that gave its direction
-  or its radius. That includes points that have faded. A circle whose width was chosen or copied has
-  only the points that were taken from it.
-- A point marked by `at` counts as taken from its shape in every way that an intersection does.
-  Copying a circle, or opening the compass across a line, takes no point from it.
+  or its radius. That includes points that have faded.
+- Copying a circle, or opening the compass across a line, takes no point from it.
 - A step uses all that it names, and `like` also uses its circle's center, even if the width is kept.
 - If the compass has a chosen width already, it isn't opened again, though the caption stays the same.
 - Letters that only look alike, such as a Latin A and a Cyrillic А, are different labels.
