@@ -1,9 +1,11 @@
 # Notes
 
 ## Open questions about the spec
-- **Should `across s` lengthen the ink of a line or a ray?** It doesn't. The ink runs a little past
-  the shape's own two points and those taken from it, as before, so a crossing that the lesson never
-  marks may lie beyond it. The alternative is to draw s as far as both crossings.
+- **Should a clip leave out an earlier helper that's still to be used?** It doesn't, though the ticket
+  says that earlier helper marks are left out. Rules 1, 6 and 10 would break: a clip could mark a
+  point where two unseen arcs meet, or copy a circle that isn't there. So a clip leaves out just the
+  helpers whose last use is before it. By rule 6, one that's next used after the clip is there too,
+  and doesn't vanish for one slide. The alternative is to show only those that the chosen steps use.
 
 ## Rules that must always hold
 1. No step uses a point, a line or a circle before it has been constructed.
@@ -14,7 +16,7 @@
 4. Shapes that fail to meet stop the construction at that numbered step, and nothing after it is drawn.
 5. The command never guesses between two intersections that fit the step equally well.
 6. A helper mark stays until its last use, and then fades. No heading or caption names a mark that has
-   faded.
+   faded, or that a clip has left out.
 7. Ink appears only at the tip of an instrument, and the compass keeps its width while it draws.
 8. While the compass is set to a width or draws an arc, the middle of its hinge is in the picture,
    whenever either way up allows that. It never turns over during a stroke.
@@ -23,6 +25,8 @@
 10. The compass never takes a width from a mark that isn't on the page. For `like`, its needle is on
     the circle's center and its pencil on ink that the circle really has. For `over half`, `short of`
     and `across`, it opens with its needle on the new center, and measures nothing.
+11. Each mark in a clip has the place and the label that it has in the whole animation.
+12. Choosing every step gives the same output as giving neither `--from` nor `--to`.
 
 ## Other rules that a user would notice
 - Lengths count as equal within about a billionth of the given points' spread, so shapes that come that
@@ -32,10 +36,11 @@
 - So do shapes that overlap, and a line or a radius whose two points are at the same place.
 - So does a width of nothing from `over half` or `short of`, in the same words. They name A and B, or
   the center and the nearer point. From `across`, the words are that no width crosses twice.
+- `across s` doesn't lengthen the ink of s, so a crossing that the lesson never marks may lie beyond it.
 - The number after `at` is taken exactly, so 0 and 1 are on a segment and anything beyond them is off
   it. Degrees may be negative, or more than 360.
 - A construction that stops still writes its animation up to that step, which replaces an older file
-  of the same name.
+  of the same name. If all the chosen steps come after the stop, an older file is left as it is.
 - Steps are numbered after methods are expanded, so a number in a message is the one in the caption.
 - `P, Q = intersect(…)` is two steps. With no rule, P comes first along a straight shape, or is on the
   left looking from the first circle's center to the second's. If the shapes meet once, Q's step stops.
@@ -78,3 +83,9 @@
 - In captions and headings, `--steps` shows a tab as a space, and any other character below U+0020 as
   U+FFFD. It prints DEL and U+0080 to U+009F as they are. The animation shows a form feed as a space.
 - `--speed` runs from 0.01 to 100.
+- The last step, for `--from` and `--to`, is the last that's written, even if the construction stops
+  sooner. A number past it is a bad option even then, but a mistake in the text is reported first.
+- A clip of just the step that stops shows the figure so far and the stop. Its listing is empty.
+- A clip that ends just before a stop says that it's to be continued at that step.
+- A clip opens with no instrument in view. If a step keeps a width from before the clip, the compass
+  arrives with that width. A clip's page and instruments are as large as the whole animation's.
