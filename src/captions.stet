@@ -1,5 +1,6 @@
 // The words that a student or a teacher reads about each step.
 import unicode
+import ./clip { Clip }
 import ./drawing { Mark }
 import ./figure { Figure, Stop }
 import ./geometry { Shape, Straight, meet }
@@ -47,10 +48,12 @@ pub fn plain_heading(plan: Plan, method: Str, arguments: [Id]) -> Note {
   Note { text: heading, mentions: arguments }
 }
 
-// Lists the steps that were drawn, indented under the headings of their methods.
-pub fn listing(plan: Plan, marks: [Mark]) -> Text {
+// Lists the clip's steps that were drawn, indented under the headings of their methods.
+pub fn listing(plan: Plan, marks: [Mark], clip: Clip) -> Text {
   var text = "", previous = List<CallId>()
   for id, sentence in instructions(plan, marks) {
+    if not clip.has(id) { continue }
+
     calls = plan.enclosing_calls(plan.steps[id].call).reversed()
     for depth, call in calls {
       if previous.get(depth) != call {

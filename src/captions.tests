@@ -1,5 +1,6 @@
 import ./figure { construct }
 import ./helpers { plan_of, two_circles, two_points }
+import ./sketch { Recipe, any_clip, generated }
 
 fn last_instruction(text: Str) -> Text {
   plan = plan_of(text)
@@ -75,7 +76,7 @@ test "a teacher's captions use the labels that the picture shows" {
     }
     {two_points}; C = step_out(A, B)
     """)
-  expect listing(plan, drawing.draw(plan, construct(plan))).lines() == [
+  expect listing(plan, drawing.draw(plan, construct(plan)), Clip.whole(plan)).lines() == [
     "1. Start with point A.",
     "2. Start with point B.",
     "Step out (A, B)",
@@ -97,7 +98,7 @@ fn listed_with(words: Str) -> Text {
     method outer() \{; inner(); }
     outer() "{words}"
     """)
-  listing(plan, drawing.draw(plan, construct(plan)))
+  listing(plan, drawing.draw(plan, construct(plan)), Clip.whole(plan))
 }
 
 test "the listing shows a tab as a space, and any other control character as U+FFFD" (codes: [u8]) {
@@ -111,3 +112,28 @@ test "the listing shows a tab as a space, and any other control character as U+F
 
   expect listed_with(written) == "{shown}\n  {shown}\n    1. {shown}\n"
 }
+
+// This goes by the text of the whole listing, where a step is under the nearest line above it at
+// each smaller indent.
+test "a clip lists its own steps, under every heading that they're in" (recipe: Recipe, seed: u32) {
+  plan = generated(recipe)
+  (marks, clip) = (drawing.draw(plan, construct(plan)), any_clip(plan, seed))
+  var expected = "", unlisted = List<Text>()
+  for line in listing(plan, marks, Clip.whole(plan)).lines() {
+    unlisted.retain(heading => indent_of(heading) < indent_of(line))
+    number = line.trim().cut('.').0.to_int() else {
+      unlisted.push(line)
+      continue
+    }
+
+    if clip.first < number <= clip.end {
+      for heading in unlisted { expected.add("{heading}\n") }
+      expected.add("{line}\n")
+      unlisted.clear()
+    }
+  }
+
+  expect listing(plan, marks, clip) == expected
+}
+
+fn indent_of(line: Str) -> Int { line.size - line.trim_start().size }

@@ -6,6 +6,7 @@ import cli
 import io
 import system
 import ./captions
+import ./clip { Clip }
 import ./drawing
 import ./expand
 import ./figure
@@ -78,7 +79,7 @@ fn run(options: Options) {
   marks = drawing.draw(plan, figure)
 
   output = if options.steps {
-    captions.listing(plan, marks)
+    captions.listing(plan, marks, Clip.whole(plan))
   } else {
     svg.animation(plan, figure, marks, svg.Options {
       title: script.title,

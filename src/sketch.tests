@@ -1,6 +1,7 @@
 // Generates constructions. A sketch refers to objects by position and never by name, so it says
 // what a script should mean without sharing the way that the script's names are looked up.
 import random { Rng }
+import ./clip { Clip }
 import ./figure { construct }
 import ./geometry { Extent }
 import ./helpers { plan_of }
@@ -57,6 +58,13 @@ const max_steps = 70
 // A line that would stop the construction is left out, unless it's the last, so that constructions
 // get long and some of them stop.
 pub fn generated(recipe: Recipe) -> Plan { sketched(recipe).plan() }
+
+// Any of a plan's steps, up to one that stops it, can begin a clip.
+pub fn any_clip(plan: Plan, seed: u32) -> Clip {
+  var rng = random.new(u64(seed))
+  first = rng.below(min(construct(plan).objects.size + 1, plan.steps.size))
+  Clip { first, end: rng.between(first + 1, plan.steps.size) }
+}
 
 // With `can_stop`, no line is left out for what the code under test makes of it.
 pub fn sketched(recipe: Recipe, can_stop: Bool = false) -> Sketch {
