@@ -8,7 +8,7 @@ import ./smil { Playback, Property, number }
 
 pub fn compass_of(playback: Playback, compass: Compass) -> Html {
   track = compass.track
-  if track.keys.size == 1 { return "" }
+  if not track.changes_after(playback.span.start) { return "" }
 
   // Each leg is drawn along the x axis. The first runs from the needle up to the hinge, and the
   // second from the hinge down to the pencil.
@@ -42,7 +42,7 @@ pub fn compass_of(playback: Playback, compass: Compass) -> Html {
 // A straightedge has no scale, since a construction never measures with it.
 pub fn ruler_of(playback: Playback, ruler: Ruler) -> Html {
   track = ruler.track
-  if track.keys.size == 1 { return "" }
+  if not track.changes_after(playback.span.start) { return "" }
 
   (left, length) = (number(-ruler.length / 2.0), number(ruler.length))
   body: Html = """

@@ -21,6 +21,8 @@ pub fn Track.new<T>(take value: T) -> Track<T> { Track { keys: [Keyframe { time:
 
 pub fn Track.current<T: Copy>(self) -> T { @keys[@keys.size - 1].value }
 
+pub fn Track.changes_after<T>(self, time: Time) -> Bool { @keys[@keys.size - 1].time > time }
+
 pub fn Track.map<T, U>(self, convert: fn(T) -> U) -> Track<U> {
   Track { keys: @keys.map(key => Keyframe { time: key.time, value: convert(key.value) }) }
 }

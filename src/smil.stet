@@ -1,10 +1,11 @@
 // Writes tracks as SVG's own animation elements, which play even where scripts can't, as in an
 // <img>.
 import markup
-import ./motion { Keyframe, Time, Track }
+import ./motion { Keyframe, Span, Time, Track }
 
-// All elements run for the whole length of the animation, so they stay in step when it repeats.
-pub data Playback { length: Time, speed: F64, repeats: Bool }
+// `span` is the part of the performance that's played. All elements run for the whole of it, so
+// they stay in step when it repeats.
+pub data Playback { span: Span, speed: F64, repeats: Bool }
 
 pub table Property | element: Str       | selector: Str {
   opacity          | "animate"          | `attributeName="opacity"`
@@ -25,17 +26,21 @@ pub fn Playback.animate<T>(
   track: Track<T>,
   numbers: fn(T) -> List<F64>,
 ) -> Html {
+  length = @span.end - @span.start
   var keys = List<Keyframe<Text>>()
   for key in track.keys {
-    add_key(edit keys, key.time, numbers(key.value).map(it => number(it)).join(" "))
+    // Of what comes before the opening, only the value that it leaves is seen.
+    time = max(key.time - @span.start, 0)
+    if time == 0 { keys.clear() }
+    add_key(edit keys, time, numbers(key.value).map(it => number(it)).join(" "))
   }
 
-  if keys[keys.size - 1].time < @length { add_key(edit keys, @length, keys[keys.size - 1].value) }
+  if keys[keys.size - 1].time < length { add_key(edit keys, length, keys[keys.size - 1].value) }
 
   values = keys.map(key => key.value).join(";")
-  times = keys.map(key => (F64(key.time) / F64(@length)).round_to(9).without_exponent()).join(";")
+  times = keys.map(key => (F64(key.time) / F64(length)).round_to(9).without_exponent()).join(";")
   splines = List.filled_by(keys.size - 1, _ => easing).join(";")
-  seconds = (F64(@length) / 1000.0 / @speed).without_exponent()
+  seconds = (F64(length) / 1000.0 / @speed).without_exponent()
   ending = if @repeats { `repeatCount="indefinite"` } else { `fill="freeze"` }
 
   // Html refuses any data in these attributes. Only numbers and constants go in here.

@@ -31,7 +31,8 @@ const appear_time = 200
 pub fn animation(plan: Plan, figure: Figure, marks: [Mark], options: Options) -> Text {
   sentences = captions.instructions(plan, marks)
   show = performance.perform(plan, marks, sentences)
-  playback = Playback { length: show.finale.end, speed: options.speed, repeats: options.repeats }
+  span = Span { start: 0, end: show.finale.end }
+  playback = Playback { span, speed: options.speed, repeats: options.repeats }
   cards = cards_for(plan, figure, sentences, show.cues, show.finale)
 
   title_lines = title_column.wrap(options.title else "")
@@ -238,7 +239,7 @@ fn Card.height(self) -> Int {
 fn card_of(playback: Playback, card: Card, step_count: Int) -> Html {
   var opacity = Track.new(0.0), texts = List<Html>()
   opacity.change(Span { start: card.span.start, end: card.span.start + 60 }, 1.0)
-  if card.span.end < playback.length {
+  if card.span.end < playback.span.end {
     opacity.change(Span { start: card.span.end - 60, end: card.span.end }, 0.0)
   }
 
