@@ -85,6 +85,7 @@ fn run(options: Options) {
       title: script.title,
       speed: options.speed,
       repeats: not options.once,
+      clip: Clip.whole(plan),
     })
   }
 

@@ -1,18 +1,19 @@
 // Checks the rules of NOTES.md on the SVG that's written, as a viewer plays it.
 import math { tau }
 import vectors { vec2 }
+import ./clip { Clip }
 import ./drawing
 import ./figure { construct }
 import ./geometry { Point, distance }
 import ./helpers { plan_of, standard_methods, textbook_methods, two_circles }
 import ./lookahead
-import ./plan { Id, Plan, Width }
-import ./sketch { Recipe, generated }
+import ./plan { Action, Id, Plan, Width }
+import ./sketch { Recipe, any_clip, generated }
 import ./svg
 import ./viewer { Animation, Document }
 
-// When something starts to appear, is fully there, starts to fade and is gone. The last two are
-// infinite if it stays.
+// When something starts to appear, is fully there, starts to fade and is gone. The first two are
+// minus infinity if it's there from the start, and the last two are infinite if it stays.
 data Showing { appears: F64, whole: F64, fades: F64, gone: F64 }
 
 data Card { showing: Showing, number: Text?, words: List<Text> }
@@ -25,9 +26,17 @@ data Drawn { dot: Point?, strokes: List<Stroke>, showing: Showing, label: Label?
 // There's a card for each step that was drawn, and then one for the end.
 data Page { document: Document, cards: List<Card>, drawn: List<Drawn> }
 
+// A clip has cards for just its own steps, and may leave out any step's mark.
+data Slide { document: Document, cards: List<Card>, drawn: List<Drawn?> }
+
 fn page_of(plan: Plan) -> Page {
+  Slide { document, cards, drawn } = slide_of(plan, Clip.whole(plan))
+  Page { document, cards, drawn: drawn.map(it => it else panic("a step's mark is missing")) }
+}
+
+fn slide_of(plan: Plan, clip: Clip) -> Slide {
   figure = construct(plan)
-  options = svg.Options { title: "A title", speed: 1.0, repeats: false }
+  options = svg.Options { title: "A title", speed: 1.0, repeats: false, clip }
   document = viewer.load(svg.animation(plan, figure, drawing.draw(plan, figure), options))
   labels = document.find_all(it => it.has_class("label")).map(at => label_at(document, at))
   drawn = List.filled_by(
@@ -36,18 +45,19 @@ fn page_of(plan: Plan) -> Page {
   )
 
   // The page has no dot, ink or label but those of the steps that were carried out.
-  expect document.find_all(it => it.has_class("dot")).size == drawn.count(it => it.dot is not none)
-  expect document.find_all(it => it.has_class("ink")).size == drawn.sum(it => it.strokes.size)
-  expect labels.size == drawn.count(it => it.label is not none)
+  shown = drawn.filter_map(it => it)
+  expect document.find_all(it => it.has_class("dot")).size == shown.count(it => it.dot is not none)
+  expect document.find_all(it => it.has_class("ink")).size == shown.sum(it => it.strokes.size)
+  expect labels.size == shown.count(it => it.label is not none)
 
   cards = document.find_all(it => it.has_class("card")).map(at => card_at(document, at))
-  Page { document, cards, drawn }
+  Slide { document, cards, drawn }
 }
 
-fn drawn_by(document: Document, id: Id, labels: [Label]) -> Drawn {
+fn drawn_by(document: Document, id: Id, labels: [Label]) -> Drawn? {
   dot = document.find_all(it => it.attributes.get("id") == "point-{id + 1}").first()
   paths = document.find_all(it => it.has_class("step-{id + 1}"))
-  showing = showing_of(document, dot else paths[0])
+  showing = showing_of(document, try (dot else paths.first()))
   expect paths.all(at => showing_of(document, at) == showing) and labels.size <= 1
   Drawn {
     dot: dot.map(
@@ -78,7 +88,15 @@ fn showing_of(document: Document, element: Size) -> Showing {
 
   gone = times.get(last + 1) else F64.infinity()
   fades = if gone == F64.infinity() { gone } else { times[last] }
-  Showing { appears: times[first - 1], whole: times[first], fades, gone }
+  (appears, whole) = change_to(first, times)
+  Showing { appears, whole, fades, gone }
+}
+
+const already = -F64.infinity()
+
+// Returns when the change to a keyframe starts and ends.
+fn change_to(key: Int, times: [F64]) -> (F64, F64) {
+  if key == 0 { (already, already) } else { (times[key - 1], times[key]) }
 }
 
 // A stroke is one dash as long as its path, which is out of sight while its offset is 1 or more.
@@ -89,12 +107,8 @@ fn stroke_at(document: Document, element: Size) -> Stroke {
   done = values.find([0.0]) else panic("the stroke is never finished")
   expect property == "stroke-dashoffset"
   expect values[..done].all(it => 1.0 <= it[0] < 2.0) and values[done..].all(it => it == [0.0])
-  Stroke {
-    points: viewer.traced(path.attributes["d"]),
-    start: times[done - 1],
-    end: times[done],
-    element,
-  }
+  (start, end) = change_to(done, times)
+  Stroke { points: viewer.traced(path.attributes["d"]), start, end, element }
 }
 
 // The middle of a letter is about 6 pixels above its baseline.
@@ -338,20 +352,17 @@ fn turned(point: Point, center: Point, radians: F64) -> Point {
   center + (point - center).rotate(vec2(radians.cos(), radians.sin()))
 }
 
-// Follows each stroke, and the joints of the instrument that draws it.
-fn check_tips(plan: Plan, page: Page) {
-  document = page.document
-  for id, drawn in page.drawn {
-    name = if plan.steps[id].action is :circle(_, _) { "compass-tip" } else { "pencil-tip" }
-    for stroke in drawn.strokes {
-      tip = document.find_all(it => it.attributes.get("id") == name)[0]
-      for share in [0.01, 0.3, 0.8, 0.99] {
-        time = stroke.start + (stroke.end - stroke.start) * share
-        done = max(0.0, 1.0 - document.elements[stroke.element].animations[0].at(time)[0])
-        end = document.on_screen(stroke.element, stroke.point_at(done), time)
-        expect distance(document.on_screen(tip, vec2(0.0, 0.0), time), end) < 2.0
-        expect document.opacity(tip).at(time) == [1.0]
-      }
+// Follows each stroke of a step, and the joints of the instrument that draws it.
+fn check_tips(document: Document, action: Action, drawn: Drawn) {
+  name = if action is :circle(_, _) { "compass-tip" } else { "pencil-tip" }
+  for stroke in drawn.strokes {
+    tip = document.find_all(it => it.attributes.get("id") == name)[0]
+    for share in [0.01, 0.3, 0.8, 0.99] {
+      time = stroke.start + (stroke.end - stroke.start) * share
+      done = max(0.0, 1.0 - document.elements[stroke.element].animations[0].at(time)[0])
+      end = document.on_screen(stroke.element, stroke.point_at(done), time)
+      expect distance(document.on_screen(tip, vec2(0.0, 0.0), time), end) < 2.0
+      expect document.opacity(tip).at(time) == [1.0]
     }
   }
 }
@@ -367,7 +378,7 @@ fn check_picture(plan: Plan) {
   check_given_points(plan, page)
   check_shapes(plan, page)
   check_arcs(plan, page)
-  check_tips(plan, page)
+  for id, drawn in page.drawn { check_tips(page.document, plan.steps[id].action, drawn) }
 }
 
 test "the dots, lines and arcs are where their steps say, and are drawn by a tip" (recipe: Recipe) {
@@ -688,4 +699,70 @@ test "no label seems to name another mark, in a triangle's medians or its incirc
   corners = "A = point(0, 0); B = point({base}, 0); C = point({x}, {height})"
   lesson = if has_medians { medians } else { incircle }
   _ = check_labels(plan_of("{corners}; {lesson}; {standard_methods}"))
+}
+
+// These compare a clip with the whole animation, which the tests above have checked.
+fn check_clip(plan: Plan, clip: Clip) {
+  (page, slide) = (page_of(plan), slide_of(plan, clip))
+  check_clip_marks(page, slide, clip)
+  check_clip_cards(plan, page, slide, clip)
+}
+
+// Returns all that says where a mark and its label are.
+fn Drawn.layout(self) -> (Point?, List<Point>, (Text, Point, List<Point>)?) {
+  (@dot, @ink(), @label.map(it => (it.text, it.middle, it.pointer)))
+}
+
+fn check_clip_marks(page: Page, slide: Slide, clip: Clip) {
+  // The page is as large, and so are the bands that place the picture on it.
+  frames = [page.document, slide.document].map(document => {
+    document.elements
+      .filter(it => it.tag == "svg" or it.has_class("band") or it.parent == 0)
+      .map(it => it.attributes)
+  })
+
+  expect frames[0] == frames[1]
+
+  for id, whole in page.drawn {
+    has_faded = whole.showing.fades <= page.cards[clip.first].showing.appears
+    expect (slide.drawn[id] is none) == (id >= clip.end or has_faded)
+    drawn = slide.drawn[id] else continue
+    expect drawn.layout() == whole.layout()
+    if id < clip.first {
+      expect drawn.showing.whole == already and drawn.strokes.all(it => it.end == already)
+      if drawn.label is some(label) { expect label.showing.whole == already }
+    } else {
+      card = slide.cards[id - clip.first].showing
+      expect card.appears <= drawn.showing.appears and drawn.finished_at() < card.gone
+    }
+
+    // It fades after the same step, if the clip gets that far.
+    last_use = page.cards.find_where(card => card.showing.gone == whole.showing.fades)
+      else panic("a mark fades with a caption, or stays with the last")
+    expect drawn.showing.fades == slide.cards[min(last_use, clip.end) - clip.first].showing.gone
+    if drawn.label is some(label) { expect label.showing.fades == drawn.showing.fades }
+  }
+}
+
+fn check_clip_cards(plan: Plan, page: Page, slide: Slide, clip: Clip) {
+  var expected = page.cards.first_items(clip.end)[clip.first..].map(it => (it.number, it.words))
+  if clip.end == plan.steps.size == page.drawn.size {
+    expected.push((none, page.cards[clip.end].words))
+  } else if clip.end <= page.drawn.size {
+    expected.push((none, ["To", "be", "continued", "at", "step", "{clip.end + 1}"]))
+  }
+
+  expect slide.cards.map(it => (it.number, it.words)) == expected
+  expect slide.cards[0].showing.appears == 0.0
+  for at, card in slide.cards {
+    expect card.showing.gone == (slide.cards.get(at + 1)?.showing.appears else F64.infinity())
+  }
+}
+
+test "a clip plays its own steps on the figure so far, each where it is in the whole" (
+  recipe: Recipe,
+  seed: u32,
+) {
+  plan = generated(recipe)
+  check_clip(plan, any_clip(plan, seed))
 }

@@ -1,18 +1,26 @@
 // Sets the steps in time: when each is shown, which instrument moves, and when helpers fade.
+import ./clip { Clip }
 import ./compass { Compass }
 import ./drawing { Mark }
 import ./figure { Figure }
 import ./lookahead
 import ./geometry { distance }
-import ./motion { Span, Stroke, Time, spend }
+import ./motion { Span, Stroke, Time, fade_time, spend }
 import ./plan { Id, Plan }
 import ./ruler { Ruler }
 
 // A step's caption is shown for its span, and its mark is complete at `drawn_at`.
 pub data Cue { span: Span, strokes: List<Stroke>, drawn_at: Time, fade: Span? = none }
 
-// During the finale the instruments are away, and the picture rests.
-pub data Performance { cues: List<Cue>, compass: Compass, ruler: Ruler, finale: Span }
+// What comes before the opening isn't played. During the finale the instruments are away, and the
+// picture rests.
+pub data Performance {
+  cues: List<Cue>,
+  compass: Compass,
+  ruler: Ruler,
+  opening: Time,
+  finale: Span,
+}
 
 const helper_fade_time = 900
 const finale_time = 5000
@@ -36,10 +44,12 @@ spec fn fades_on_time(mark: Mark, fade: Span?, cues: [Cue]) -> Bool {
   }
 }
 
-// `captions` has the words for each mark, which need time to be read.
-pub fn perform(plan: Plan, marks: [Mark], captions: [Text]) -> Performance {
-  claim result.cues.size == marks.size and take_turns(result.cues, result.finale.start)
-  claim every id, mark in marks { fades_on_time(mark, result.cues[id].fade, result.cues) }
+// `captions` has the words for each mark, which need time to be read. The steps before the clip are
+// performed too, so that the compass has the width and the way up that they leave it with.
+pub fn perform(plan: Plan, marks: [Mark], captions: [Text], clip: Clip) -> Performance {
+  claim result.cues.size == min(marks.size, clip.end)
+  claim take_turns(result.cues, result.finale.start)
+  claim every id, cue in result.cues { fades_on_time(marks[id], cue.fade, result.cues) }
 
   // The finished picture is seen without its helpers.
   claim every cue in result.cues {
@@ -47,9 +57,10 @@ pub fn perform(plan: Plan, marks: [Mark], captions: [Text]) -> Performance {
   }
 
   var compass = Compass.new(widest_circle(marks)), ruler = Ruler.new(widest_pair(plan, marks))
-  var cues = List<Cue>(), clock = 0
+  var cues = List<Cue>(), clock = 0, opening = 0
   keeps_width = drawing.keeps_width(marks)
-  for id, mark in marks {
+  performed = marks.first_items(clip.end)
+  for id, mark in performed {
     invariant cues.size == id and clock >= 0 and take_turns(cues, clock)
     invariant every cue in cues { cue.fade is none }
 
@@ -91,20 +102,29 @@ pub fn perform(plan: Plan, marks: [Mark], captions: [Text]) -> Performance {
     drawn_at = clock
     clock = max(clock + 450, start + reading_time(captions[id]))
     cues.push(Cue { span: Span { start, end: clock }, strokes, drawn_at })
+
+    // A clip opens with no instrument in view.
+    if cues.size == clip.first {
+      compass.put_away(clock)
+      ruler.put_away(clock)
+      clock += fade_time
+      opening = clock
+    }
   }
 
   compass.put_away(clock)
   ruler.put_away(clock)
 
-  // A helper whose last use comes after a stop is never finished with, so it stays.
-  for id, mark in marks {
+  // A helper whose last use comes after a stop, or after the clip, isn't finished with, so it
+  // stays.
+  for id, mark in performed {
     if mark.is_helper and mark.last_use < cues.size {
       start = cues[mark.last_use].span.end
       cues[id].fade = Span { start, end: start + helper_fade_time }
     }
   }
 
-  Performance { cues, compass, ruler, finale: spend(edit clock, finale_time) }
+  Performance { cues, compass, ruler, opening, finale: spend(edit clock, finale_time) }
 }
 
 // From the plan to the times: whatever a step works from is complete before the step starts, and
@@ -113,14 +133,15 @@ pub proof fn nothing_is_missing_when_used(
   plan: Plan,
   figure: Figure,
   captions: [Text],
+  clip: Clip,
   id: Id,
   user: Id,
 ) {
   require figure.objects.size <= plan.steps.size,
-    id < figure.objects.size,
-    user < figure.objects.size
+    id < min(figure.objects.size, clip.end),
+    user < min(figure.objects.size, clip.end)
   claim if drawing.draw(plan, figure) returns marks
-      and perform(plan, marks, captions) returns show {
+      and perform(plan, marks, captions, clip) returns show {
     (if plan.steps[user].action.points_used().has(id)
         or plan.steps[user].action.shapes_used().has(id) {
       show.cues[id].drawn_at < show.cues[user].span.start
@@ -132,10 +153,16 @@ pub proof fn nothing_is_missing_when_used(
 }
 
 // The compass never takes a width from a circle that isn't on the page, or whose center isn't.
-pub proof fn a_copied_circle_is_there(plan: Plan, figure: Figure, captions: [Text], user: Id) {
-  require user < figure.objects.size <= plan.steps.size
+pub proof fn a_copied_circle_is_there(
+  plan: Plan,
+  figure: Figure,
+  captions: [Text],
+  clip: Clip,
+  user: Id,
+) {
+  require user < figure.objects.size <= plan.steps.size, user < clip.end
   claim if drawing.draw(plan, figure) returns marks
-      and perform(plan, marks, captions) returns show
+      and perform(plan, marks, captions, clip) returns show
       and plan.steps[user].action is :circle(_, :like(copied, _)) {
     copied < user
       and plan.steps[copied].action is :circle(center, _)

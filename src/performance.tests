@@ -9,7 +9,7 @@ import ./arcs
 
 fn staged(plan: Plan) -> (List<Mark>, Performance) {
   marks = drawing.draw(plan, construct(plan))
-  (marks, perform(plan, marks, marks.map(_ => "")))
+  (marks, perform(plan, marks, marks.map(_ => ""), Clip.whole(plan)))
 }
 
 // Returns the poses at a span's ends, which have to be neighbors for the move to be a single one.

@@ -2,6 +2,7 @@
 import markup
 import math { pi }
 import ./captions
+import ./clip { Clip }
 import ./drawing { Mark, on_circle, page_height, page_width }
 import ./figure { Figure }
 import ./geometry { Point }
@@ -13,10 +14,10 @@ import ./performance { Cue }
 import ./plan { Id, Plan }
 import ./smil { Playback, number }
 
-pub data Options { title: Text?, speed: F64, repeats: Bool }
+pub data Options { title: Text?, speed: F64, repeats: Bool, clip: Clip }
 
 // What the band below the picture says for a while.
-data Card { span: Span, step: Int?, heading: List<Text>, lines: List<Text>, is_fault: Bool = false }
+data Card { step: Int?, heading: List<Text>, lines: List<Text>, is_fault: Bool = false }
 
 const style: Html = embed "style.html"
 
@@ -30,13 +31,16 @@ const appear_time = 200
 
 pub fn animation(plan: Plan, figure: Figure, marks: [Mark], options: Options) -> Text {
   sentences = captions.instructions(plan, marks)
-  show = performance.perform(plan, marks, sentences)
-  span = Span { start: 0, end: show.finale.end }
+  clip = options.clip
+  show = performance.perform(plan, marks, sentences, clip)
+  span = Span { start: show.opening, end: show.finale.end }
   playback = Playback { span, speed: options.speed, repeats: options.repeats }
-  cards = cards_for(plan, figure, sentences, show.cues, show.finale)
+  cards = cards_for(plan, figure, sentences)
 
   title_lines = title_column.wrap(options.title else "")
   top = if title_lines.is_empty() { 0 } else { 22 + 30 * title_lines.size }
+
+  // The band has room for cards outside the clip too, so that all clips are one size.
   band = cards.map(card => card.height()).max() else panic("the ending has a card")
   (width, height) = (number(page_width), number(F64(top + band) + page_height))
 
@@ -46,10 +50,11 @@ pub fn animation(plan: Plan, figure: Figure, marks: [Mark], options: Options) ->
       """
   })
 
-  picture = picture_of(playback, plan, marks, show.cues, show.finale)
+  picture = picture_of(playback, plan, marks, clip, show.cues, show.finale)
   ruler = instruments.ruler_of(playback, show.ruler)
   compass = instruments.compass_of(playback, show.compass)
-  captions = cards.map(card => card_of(playback, card, plan.steps.size))
+  captions = cards_in(clip, plan, cards, show.cues, show.finale)
+    .map(((card, during)) => card_of(playback, card, during, plan.steps.size))
   document: Html = """
     <svg xmlns="http://www.w3.org/2000/svg" viewBox="0 0 {width} {height}" width="{width}" height="{height}">
     <title>{options.title else "A construction with compass and straightedge"}</title>
@@ -67,11 +72,20 @@ pub fn animation(plan: Plan, figure: Figure, marks: [Mark], options: Options) ->
 }
 
 // The layers are, from the bottom: highlights, lines and arcs, and then points and labels.
-fn picture_of(playback: Playback, plan: Plan, marks: [Mark], cues: [Cue], finale: Span) -> Html {
-  glows = glow_tracks(plan, cues, finale)
+fn picture_of(
+  playback: Playback,
+  plan: Plan,
+  marks: [Mark],
+  clip: Clip,
+  cues: [Cue],
+  finale: Span,
+) -> Html {
+  glows = glow_tracks(plan, clip, cues, finale)
   places = labels.place(plan, marks)
   var below = List<Html>(), middle = List<Html>(), above = List<Html>()
   for id, mark in marks {
+    if not clip.shows(id, mark) { continue }
+
     cue = cues[id]
     if glows[id].keys.size > 1 { below.push(glow_of(playback, mark, cue, glows[id])) }
 
@@ -155,11 +169,11 @@ fn path_of(trace: Trace) -> Text {
 
 fn coordinates(point: Point) -> Text { "{number(point.x)} {number(point.y)}" }
 
-// For each mark, a track that lights it up during each step that needs it. Those of a step that
-// stopped the construction stay lit.
-fn glow_tracks(plan: Plan, cues: [Cue], finale: Span) -> List<Track<F64>> {
+// For each mark, a track that lights it up during each of the clip's steps that needs it. Those of
+// a step that stopped the construction stay lit.
+fn glow_tracks(plan: Plan, clip: Clip, cues: [Cue], finale: Span) -> List<Track<F64>> {
   var tracks = List.filled(cues.size, Track.new(0.0))
-  for id in 0..min(cues.size + 1, plan.steps.size) {
+  for id in clip.first..min(cues.size + 1, clip.end) {
     span = cues.get(id)?.span else finale
     action = plan.steps[id].action
     for used in Set.of(action.points_used() + action.shapes_used()) {
@@ -190,39 +204,46 @@ fn glow_of(playback: Playback, mark: Mark, cue: Cue, opacity: Track<F64>) -> Htm
     """
 }
 
-fn cards_for(
-  plan: Plan,
-  figure: Figure,
-  sentences: [Text],
-  cues: [Cue],
-  finale: Span,
-) -> List<Card> {
-  var cards = List.filled_by(cues.size, id => {
-    Card {
-      span: cues[id].span,
-      step: id + 1,
-      heading: heading_of(plan, id),
-      lines: caption_column.wrap(sentences[id]),
-    }
+// Returns the whole animation's cards: one for each step that was drawn, and one for the ending.
+fn cards_for(plan: Plan, figure: Figure, sentences: [Text]) -> List<Card> {
+  count = sentences.size
+  var cards = List.filled_by(count, id => {
+    Card { step: id + 1, heading: heading_of(plan, id), lines: caption_column.wrap(sentences[id]) }
   })
 
   if figure.stop is some(stop) {
     lines = caption_column.wrap(
       "The construction stops here: {captions.explanation(plan, figure, stop)}."
     )
-    cards.push(Card {
-      span: finale,
-      step: cues.size + 1,
-      heading: heading_of(plan, cues.size),
-      lines,
-      is_fault: true,
-    })
+    cards.push(Card { step: count + 1, heading: heading_of(plan, count), lines, is_fault: true })
   } else {
-    lines: List<Text> = ["The construction is complete, in {cues.size.with_noun("step", "steps")}."]
-    cards.push(Card { span: finale, step: none, heading: [], lines })
+    lines: List<Text> = ["The construction is complete, in {count.with_noun("step", "steps")}."]
+    cards.push(Card { step: none, heading: [], lines })
   }
 
   cards
+}
+
+// Returns the cards that a clip shows, and when.
+fn cards_in(
+  clip: Clip,
+  plan: Plan,
+  cards: [Card],
+  cues: [Cue],
+  finale: Span,
+) -> List<(Card, Span)> {
+  var timed = List<(Card, Span)>()
+  for id in clip.first..cues.size { timed.push((cards[id], cues[id].span)) }
+
+  // A clip that has fewer cues than steps has come to a stop.
+  ending = if cues.size == clip.end < plan.steps.size {
+    Card { step: none, heading: [], lines: ["To be continued at step {clip.end + 1}."] }
+  } else {
+    cards[cues.size]
+  }
+
+  timed.push((ending, finale))
+  timed
 }
 
 // Names the methods that a step is inside, from the outermost.
@@ -236,11 +257,11 @@ fn Card.height(self) -> Int {
   32 + heading_line_height * max(1, @heading.size) + line_height * max(1, @lines.size)
 }
 
-fn card_of(playback: Playback, card: Card, step_count: Int) -> Html {
+fn card_of(playback: Playback, card: Card, span: Span, step_count: Int) -> Html {
   var opacity = Track.new(0.0), texts = List<Html>()
-  opacity.change(Span { start: card.span.start, end: card.span.start + 60 }, 1.0)
-  if card.span.end < playback.span.end {
-    opacity.change(Span { start: card.span.end - 60, end: card.span.end }, 0.0)
+  opacity.change(Span { start: span.start, end: span.start + 60 }, 1.0)
+  if span.end < playback.span.end {
+    opacity.change(Span { start: span.end - 60, end: span.end }, 0.0)
   }
 
   if card.step is some(step) {

@@ -8,7 +8,12 @@ import ./syntax { Mistake }
 fn svg_of(text: Str, title: Text? = none) -> Text {
   plan = plan_of(text)
   figure = construct(plan)
-  animation(plan, figure, drawing.draw(plan, figure), Options { title, speed: 1.0, repeats: true })
+  animation(plan, figure, drawing.draw(plan, figure), Options {
+    title,
+    speed: 1.0,
+    repeats: true,
+    clip: Clip.whole(plan),
+  })
 }
 
 test "an arc is written in pieces, in the direction that it's drawn" {
@@ -49,6 +54,7 @@ test "any construction can be animated, with only real numbers" (recipe: Recipe)
     title: none,
     speed: 1.0,
     repeats: false,
+    clip: Clip.whole(plan),
   })
 
   expect not svg.lower_ascii().contains("nan") and not svg.contains("inf")
