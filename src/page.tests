@@ -134,7 +134,7 @@ fn card_at(document: Document, at: Size) -> Card {
 const punctuation = ascii_set(".,:()")
 
 fn Drawn.finished_at(self) -> F64 {
-  var time = max(@showing.whole, @label?.showing.whole else 0.0)
+  var time = max(@showing.whole, @label?.showing.whole else already)
   for stroke in @strokes { time = max(time, stroke.end) }
   time
 }
@@ -706,6 +706,9 @@ fn check_clip(plan: Plan, clip: Clip) {
   (page, slide) = (page_of(plan), slide_of(plan, clip))
   check_clip_marks(page, slide, clip)
   check_clip_cards(plan, page, slide, clip)
+  check_clip_instruments(plan, page, slide, clip)
+  check_clip_glows(page, slide, clip)
+  check_nothing_is_missing(plan, slide, clip)
 }
 
 // Returns all that says where a mark and its label are.
@@ -759,10 +762,108 @@ fn check_clip_cards(plan: Plan, page: Page, slide: Slide, clip: Clip) {
   }
 }
 
+fn check_clip_instruments(plan: Plan, page: Page, slide: Slide, clip: Clip) {
+  document = slide.document
+  for tool in document.find_all(it => it.attributes.get("id") is some("compass" | "ruler")) {
+    values = document.opacity(tool).values
+    expect values.first() == [0.0] and values.has([1.0]) and values.last() == [0.0]
+  }
+
+  var has_compass = false
+  for id in clip.first..min(clip.end, page.drawn.size) {
+    drawn = slide.drawn[id] else panic("a chosen step's mark is missing")
+    check_tips(document, plan.steps[id].action, drawn)
+    if plan.steps[id].action is not :circle(_, _) { continue }
+
+    // The compass is set in the same way, if at all, and held in the same way for each stroke.
+    has_compass = true
+    in_whole = compass_poses(page.document, page.cards[id], page.drawn[id])
+    in_clip = compass_poses(document, slide.cards[id - clip.first], drawn)
+    expect in_clip.size == in_whole.size
+    for at, point in in_clip { expect distance(point, in_whole[at]) < 0.01 }
+  }
+
+  expect document.elements.any(it => it.attributes.get("id") == "compass") == has_compass
+}
+
+// Returns where the needle, the hinge and the pencil are, through a step's setting and its strokes.
+fn compass_poses(document: Document, card: Card, drawn: Drawn) -> List<Point> {
+  watch = watch_compass(document)
+  settings = watch.settings(document)
+    .filter(((start, _)) => card.showing.appears <= start < card.showing.gone)
+  (settings + drawn.strokes.map(it => (it.start, it.end)))
+    .flat_map(((start, end)) => [start, (start + end) / 2.0, end])
+    .flat_map(
+      time => [watch.needle, watch.hinge, watch.pencil].map(it => document.origin_of(it, time))
+    )
+}
+
+// The same marks light up under each step's caption, and none under the closing words.
+fn check_clip_glows(page: Page, slide: Slide, clip: Clip) {
+  for at, card in slide.cards {
+    expect lit_under(slide.document, card)
+      == if card.number is none {
+        []
+      } else {
+        lit_under(page.document, page.cards[clip.first + at])
+      }
+  }
+}
+
+fn lit_under(document: Document, card: Card) -> List<Map<Text, Text>> {
+  document
+    .find_all(it => it.has_class("glow"))
+    .filter(at => document.opacity(at).at(card.showing.appears + 0.3) != [0.0])
+    .map(at => document.elements[at].attributes)
+}
+
+// This goes by the clip alone. A class has to see all that a step works from, and any earlier mark
+// that its words name.
+fn check_nothing_is_missing(plan: Plan, slide: Slide, clip: Clip) {
+  labels = Set.of(plan.steps.filter_map(step => step.label))
+  for at, card in slide.cards {
+    if card.number is none { continue }
+    id = clip.first + at
+    used = plan.steps[id].action.points_used() + plan.steps[id].action.shapes_used()
+    for earlier, step in plan.steps[..id] {
+      is_named = step.label is some(label) and card.words.any(word => names(word, label, labels))
+      if is_named or used.has(earlier) {
+        expect slide.drawn[earlier] is some(drawn)
+          and drawn.finished_at() < card.showing.appears
+          and drawn.showing.fades >= card.showing.gone
+      }
+    }
+  }
+}
+
 test "a clip plays its own steps on the figure so far, each where it is in the whole" (
   recipe: Recipe,
   seed: u32,
 ) {
   plan = generated(recipe)
   check_clip(plan, any_clip(plan, seed))
+}
+
+// Step 4 keeps a width, step 8 copies an arc from long before, and step 10 stops under a caption
+// that needs a taller band than any other.
+test "so does every clip of a construction that stops" {
+  plan = plan_of("""
+    {two_circles}; P = intersect(c, d) upper; helper line(A, P); circle(B) short of A
+    circle(P) like d; s = segment(A, P); fall_off(s); line(A, B)
+    method fall_off(s) "{"Go on and on. ".repeat(20)}" \{; X = point(s) at 2; }
+    """)
+  first = each(0..10)
+  check_clip(plan, Clip { first, end: each(first + 1..12) })
+}
+
+test "a clip leaves out an earlier helper, unless that's still to be used" {
+  plan = plan_of("""
+    {two_circles}; P = intersect(c, d) upper; helper l = line(A, P); segment(A, B)
+    Q = intersect(l, d) lower; segment(B, P)
+    """)
+  (number, shown) =
+    each((5, "A B c d P"), (6, "A B d P l"), (7, "A B d P l"), (8, "A B d P l Q"), (9, "A B P Q"))
+
+  slide = slide_of(plan, Clip { first: number - 1, end: number })
+  expect slide.drawn.filter_map(it => it?.label?.text).join(" ") == shown
 }
