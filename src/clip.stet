@@ -5,7 +5,14 @@ import ./plan { Id, Plan }
 // The steps from `first` up to `end`, which isn't included. They may run past a stop.
 pub data Clip { first: Id, end: Size }
 
-pub fn Clip.whole(plan: Plan) -> Clip { Clip { first: 0, end: plan.steps.size } }
+// As a caption gives it.
+pub type StepNumber = Int where it >= 1, "has to be a whole number from 1 up"
+
+// Includes both `from` and `to`. Returns none if either is past the last step.
+pub fn Clip.of(plan: Plan, from: StepNumber?, to: StepNumber?) -> Clip? {
+  (first, last) = (from else 1, to else plan.steps.size)
+  if max(first, last) > plan.steps.size { none } else { Clip { first: first - 1, end: last } }
+}
 
 pub fn Clip.has(self, id: Id) -> Bool { @first <= id < @end }
 

@@ -6,7 +6,7 @@ import cli
 import io
 import system
 import ./captions
-import ./clip { Clip }
+import ./clip { Clip, StepNumber }
 import ./drawing
 import ./expand
 import ./figure
@@ -23,10 +23,18 @@ data Options {
   steps: Bool,              // list the numbered steps as text, in place of the animation
   speed: Speed = 1.0,       // play this many times as fast
   once: Bool,               // stop at the finished picture, and don't repeat
+  from: StepNumber?,        // start at this step, with the figure so far in place
+  to: StepNumber?,          // end after this step
 }
+  where not (from is some(first) and to is some(last) and first > last),
+    "--from is greater than --to"
 
 Options is cli.Cli {
-  file as "FILE", out as "-o --out FILE", methods as "-m --methods FILE"
+  file as "FILE",
+  out as "-o --out FILE",
+  methods as "-m --methods FILE",
+  from as "--from N",
+  to as "--to N"
 }
 
 type Failure = stopped(Text) | bad_input(Text) | output_lost(Text)
@@ -75,22 +83,29 @@ fn run(options: Options) {
     fail Failure.stopped("{options.file.text()} has no steps to draw")
   }
 
+  clip = Clip.of(plan, options.from, options.to) else fail Failure.bad_input(
+    "the construction has only {plan.steps.size.with_noun("step", "steps")}"
+  )
+
   figure = figure.construct(plan)
-  marks = drawing.draw(plan, figure)
 
-  output = if options.steps {
-    captions.listing(plan, marks, Clip.whole(plan))
-  } else {
-    svg.animation(plan, figure, marks, svg.Options {
-      title: script.title,
-      speed: options.speed,
-      repeats: not options.once,
-      clip: Clip.whole(plan),
-    })
-  }
+  // There's nothing to show of steps that all come after a stop.
+  if clip.first <= figure.objects.size {
+    marks = drawing.draw(plan, figure)
+    output = if options.steps {
+      captions.listing(plan, marks, clip)
+    } else {
+      svg.animation(plan, figure, marks, svg.Options {
+        title: script.title,
+        speed: options.speed,
+        repeats: not options.once,
+        clip,
+      })
+    }
 
-  io.save_or_print(options.out?.path(), add => add(output)) catch e {
-    fail Failure.output_lost("the output was lost: {e}")
+    io.save_or_print(options.out?.path(), add => add(output)) catch e {
+      fail Failure.output_lost("the output was lost: {e}")
+    }
   }
 
   if figure.stop is some(stop) {

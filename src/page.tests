@@ -5,7 +5,7 @@ import ./clip { Clip }
 import ./drawing
 import ./figure { construct }
 import ./geometry { Point, distance }
-import ./helpers { plan_of, standard_methods, textbook_methods, two_circles }
+import ./helpers { every_step, plan_of, standard_methods, textbook_methods, two_circles }
 import ./lookahead
 import ./plan { Action, Id, Plan, Width }
 import ./sketch { Recipe, any_clip, generated }
@@ -30,7 +30,7 @@ data Page { document: Document, cards: List<Card>, drawn: List<Drawn> }
 data Slide { document: Document, cards: List<Card>, drawn: List<Drawn?> }
 
 fn page_of(plan: Plan) -> Page {
-  Slide { document, cards, drawn } = slide_of(plan, Clip.whole(plan))
+  Slide { document, cards, drawn } = slide_of(plan, every_step(plan))
   Page { document, cards, drawn: drawn.map(it => it else panic("a step's mark is missing")) }
 }
 

@@ -2,14 +2,14 @@ import vectors { vec2 }
 import ./drawing { on_circle }
 import ./figure { construct }
 import ./geometry { Point }
-import ./helpers { midpoint, plan_of, two_circles, two_points }
+import ./helpers { every_step, midpoint, plan_of, two_circles, two_points }
 import ./sketch { Recipe, generated }
 import ./motion { Track }
 import ./arcs
 
 fn staged(plan: Plan) -> (List<Mark>, Performance) {
   marks = drawing.draw(plan, construct(plan))
-  (marks, perform(plan, marks, marks.map(_ => ""), Clip.whole(plan)))
+  (marks, perform(plan, marks, marks.map(_ => ""), every_step(plan)))
 }
 
 // Returns the poses at a span's ends, which have to be neighbors for the move to be a single one.

@@ -1,7 +1,7 @@
 import vectors { vec2 }
 import ./figure { construct }
 import ./geometry { Circle }
-import ./helpers { midpoint, plan_of, two_points }
+import ./helpers { every_step, midpoint, plan_of, two_points }
 import ./sketch { Recipe, generated }
 import ./syntax { Mistake }
 
@@ -12,7 +12,7 @@ fn svg_of(text: Str, title: Text? = none) -> Text {
     title,
     speed: 1.0,
     repeats: true,
-    clip: Clip.whole(plan),
+    clip: every_step(plan),
   })
 }
 
@@ -54,7 +54,7 @@ test "any construction can be animated, with only real numbers" (recipe: Recipe)
     title: none,
     speed: 1.0,
     repeats: false,
-    clip: Clip.whole(plan),
+    clip: every_step(plan),
   })
 
   expect not svg.lower_ascii().contains("nan") and not svg.contains("inf")
