@@ -1,5 +1,7 @@
 // The steps that a teacher has chosen to show.
 import ./drawing { Mark }
+import ./figure { Figure }
+import ./lookahead
 import ./plan { Id, Plan }
 
 // The steps from `first` up to `end`, which isn't included. They may run past a stop.
@@ -10,6 +12,13 @@ pub type StepNumber = Int where it >= 1, "has to be a whole number from 1 up"
 
 // Includes both `from` and `to`. Returns none if either is past the last step.
 pub fn Clip.of(plan: Plan, from: StepNumber?, to: StepNumber?) -> Clip? {
+  claim (result is none) == ((from else 1) > plan.steps.size or (to else 1) > plan.steps.size)
+  claim if result is some(clip) {
+    every id: Id {
+      clip.has(id) == ((from else 1) <= id + 1 <= (to else plan.steps.size))
+    }
+  }
+
   (first, last) = (from else 1, to else plan.steps.size)
   if max(first, last) > plan.steps.size { none } else { Clip { first: first - 1, end: last } }
 }
@@ -20,4 +29,26 @@ pub fn Clip.has(self, id: Id) -> Bool { @first <= id < @end }
 // unless it's still to be used.
 pub fn Clip.shows(self, id: Id, mark: Mark) -> Bool {
   id < @end and not (mark.is_helper and mark.last_use < @first)
+}
+
+// A clip never leaves out a mark that's used or named by one of its steps, or by a later one.
+pub proof fn nothing_needed_is_left_out(plan: Plan, figure: Figure, clip: Clip, id: Id, user: Id) {
+  require id < figure.objects.size <= plan.steps.size, id < clip.end
+  require clip.first <= user < plan.steps.size
+  claim if drawing.draw(plan, figure) returns marks
+      and (id == user or lookahead.is_used_by(plan, id, user)) {
+    clip.shows(id, marks[id])
+  }
+}
+
+// A clip has every kept mark up to its end, no later mark, and no helper that's finished with.
+pub proof fn the_figure_is_clean(plan: Plan, figure: Figure, clip: Clip, id: Id) {
+  require id < figure.objects.size <= plan.steps.size
+  claim if drawing.draw(plan, figure) returns marks {
+    clip.shows(id, marks[id])
+      == (id < clip.end
+        and (id >= clip.first
+          or not lookahead.only_helps(plan, id)
+          or any user in clip.first..plan.steps.size { lookahead.is_used_by(plan, id, user) }))
+  }
 }

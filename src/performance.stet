@@ -33,6 +33,12 @@ spec fn take_turns(cues: [Cue], end: Time) -> Bool {
     }
 }
 
+spec fn opens_on(first: Id, opening: Time, cues: [Cue]) -> Bool {
+  every id, cue in cues {
+    if id < first { cue.span.end <= opening } else { opening <= cue.span.start }
+  }
+}
+
 // Whether a mark starts to fade just as its last use ends, if it's a helper, and otherwise stays.
 spec fn fades_on_time(mark: Mark, fade: Span?, cues: [Cue]) -> Bool {
   if mark.is_helper and mark.last_use < cues.size {
@@ -51,6 +57,10 @@ pub fn perform(plan: Plan, marks: [Mark], captions: [Text], clip: Clip) -> Perfo
   claim take_turns(result.cues, result.finale.start)
   claim every id, cue in result.cues { fades_on_time(marks[id], cue.fade, result.cues) }
 
+  // A clip opens once the earlier steps are over, and before any of its own has started.
+  claim if clip.first <= result.cues.size { opens_on(clip.first, result.opening, result.cues) }
+  claim result.opening <= result.finale.start
+
   // The finished picture is seen without its helpers.
   claim every cue in result.cues {
     if cue.fade is some(fade) { fade.end < result.finale.end }
@@ -63,6 +73,7 @@ pub fn perform(plan: Plan, marks: [Mark], captions: [Text], clip: Clip) -> Perfo
   for id, mark in performed {
     invariant cues.size == id and clock >= 0 and take_turns(cues, clock)
     invariant every cue in cues { cue.fade is none }
+    invariant opening <= clock and if clip.first <= id { opens_on(clip.first, opening, cues) }
 
     start = clock
     if mark.ink is not :swung(_, _) { compass.put_away(start) }
