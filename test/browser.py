@@ -52,6 +52,31 @@ if (all('.helper, #compass, #ruler').some(it => opacity(it) != 0)) problems.push
 if (all('.kept').some(it => opacity(it) != 1)) problems.push('a kept mark is missing');
 """
 
+# Steps 13 to 20 of the pentagon. They use the helpers h and X and the arcs of step 12, and leave the
+# helper G for step 21.
+CHECK_CLIP = """
+const svg = document.querySelector('svg'), problems = [];
+const all = selector => [...svg.querySelectorAll(selector)];
+const isShown = element => element == svg || (getComputedStyle(element).opacity == 1 && isShown(element.parentNode));
+const isDrawn = path => !parseFloat(getComputedStyle(path).strokeDashoffset);
+const look = (when, expected) => {
+  const words = all('.label, .caption').filter(isShown).map(it => it.textContent);
+  const ink = all('.ink').filter(it => isShown(it) && isDrawn(it)).map(it => it.classList[1]);
+  const seen = [...words, ...new Set(ink), ...all('#compass, #ruler').filter(isShown).map(it => it.id)].join(' ');
+  if (seen != expected) problems.push(`${when} shows ${seen}`);
+};
+const opening = 'O A k h X step-3 step-10 step-12';
+const ending = 'O A k G To be continued at step 21. step-3';
+const length = parseFloat(svg.querySelector('animate').getAttribute('dur'));
+svg.pauseAnimations();
+for (const [time, expected] of [[0, opening], [length - 0.5, ending], [length + 0.01, opening]]) {
+  svg.setCurrentTime(time);
+  look(`the clip at ${time}`, expected);
+}
+for (const animation of all('animate, animateTransform')) animation.remove();
+look('the still picture', ending);
+"""
+
 CAPITALS = """
 title "CONSTRUCTION NUMBER ONE: HOW TO DRAW A RHOMBUS FROM TWO GIVEN POINTS"
 A = point(0, 0) "WARNING: DO NOT CHANGE THE COMPASS WIDTH BETWEEN NOW AND WHEN YOU DRAW THE SECOND ARC."
@@ -92,8 +117,8 @@ if not browser:
     sys.exit(0)
 
 
-def animation_of(script, methods="methods.geo"):
-    command = [os.environ["PROGRAM"], "-", "--methods", EXAMPLES / methods]
+def animation_of(script, methods="methods.geo", options=()):
+    command = [os.environ["PROGRAM"], "-", "--methods", EXAMPLES / methods, *options]
     svg = subprocess.run(command, input=script.encode(), stdout=subprocess.PIPE, check=True).stdout
     ElementTree.fromstring(svg)
     return svg
@@ -145,6 +170,7 @@ for script in [(EXAMPLES / "pentagon.geo").read_text(), SLIDING]:
     look_at(animation_of(script), CHECK_MOTION)
 
 look_at(animation_of((EXAMPLES / "pentagon.geo").read_text(), "textbook-methods.geo"), CHECK_MOTION)
+look_at(animation_of((EXAMPLES / "pentagon.geo").read_text(), options=["--from", "13", "--to", "20"]), CHECK_CLIP)
 
 # Each character is also tried by itself, since narrow neighbors would make up for a wide one.
 rng = random.Random(1)

@@ -30,6 +30,15 @@ code=0
 test "$code" = 1
 grep -q 'stopped at step 24004: P0 and P12000 are at the same place' err
 
+# A clip near the end has all the kept points so far, and just the helpers that it still needs.
+code=0
+"$PROGRAM" --from 24001 --to 24002 long.geo -o out.svg 2> err || code=$?
+test "$code" = 1
+grep -q 'stopped at step 24004' err
+grep -q 'To be continued at step 24003' out.svg
+test "$(grep -c 'class="dot"' out.svg)" = 12001
+test "$(grep -o 'class="ink step-[0-9]*' out.svg | sed 's/.*-//' | uniq | tr '\n' ' ')" = '3 24000 24002 '
+
 # The same, with each width copied from the copy before it, and a start that's marked anywhere.
 awk 'BEGIN {
   print "O = point(0, 0)\nA = point(1, 0)\nc0 = circle(O) short of A\nP0 = point(c0) at 17"
