@@ -3,7 +3,7 @@
 `compass` turns a written construction into a captioned SVG animation, in which a compass and a ruler
 do each step. It expands your methods into basic steps, draws only the useful parts of each arc, and
 fades helper marks after their last use. The SVG plays in a browser, even inside an `<img>`, and a
-viewer that can't animate shows the finished picture.
+viewer that can't animate shows the picture as it ends.
 
     stet release -o out/compass
 
@@ -11,6 +11,7 @@ viewer that can't animate shows the finished picture.
     out/compass examples/pentagon.geo --methods examples/methods.geo --speed 1.5 --once -o pentagon.svg
     out/compass examples/circumcircle.geo --methods examples/methods.geo --steps
     out/compass examples/circumcircle.geo --methods examples/textbook-methods.geo -o textbook.svg
+    out/compass examples/pentagon.geo --methods examples/methods.geo --from 12 --to 18 -o slide.svg
     out/compass examples/no-triangle.geo -o stopped.svg
 
 Without `-o` it prints, and a FILE of `-` is standard input. `--methods` reads a file of shared
@@ -19,6 +20,20 @@ methods, `--steps` lists the numbered steps as text, and `--once` stops the anim
 The last example stops, with `stopped at step 8: circle c and circle d don't meet`, and its animation
 ends on those two circles. The exit code is 1 for a stop or a mistake in the text, 2 for a bad option
 or a file that can't be read, and 3 if the output couldn't be written.
+
+## Playing just some of the steps
+
+`--from N` and `--to N` make a clip of those steps, both included, by the numbers in the captions. If
+one is left out, it's the first step or the last. With `--steps`, just those steps are listed, under
+every heading that they're in. A number past the last step is a bad option.
+
+A clip opens on the figure so far: the kept marks of earlier steps, and any helper that's still to be
+used. Other helpers are left out. The page, the marks, the labels and the captions are those of the
+whole animation, so slides line up. A clip that ends before the last step rests on its picture, with
+words such as "To be continued at step 19."
+
+A construction that stops gives its message and exit code whichever steps are chosen. A clip shows the
+stop only if that step is in it, and if all of its steps come after the stop, nothing is written.
 
 ## Writing a construction
 
@@ -125,8 +140,12 @@ Proved, for every construction that the command gets through without crashing:
 - **Fading.** In the planned times, a helper starts to fade just as its last use ends, and is gone
   within a second at normal speed. A step uses it by working from it, by naming it in the teacher's
   caption, or by being under a heading that names it, at any depth of methods. It stays if the
-  construction stops first, and no other mark fades. Finding what a caption or a heading names, and
-  which method a step is in, is only tested.
+  construction stops or the clip ends first, and no other mark fades. Finding what a caption or a
+  heading names, and which method a step is in, is only tested.
+- **Clips.** The steps that are chosen are just those from `--from` to `--to`, and a number past the
+  last step is refused. The marks that are chosen for a clip are its own steps' marks, the earlier kept
+  ones, and just those earlier helpers that are still to be used, in the sense above. In the planned
+  times, a clip opens after the earlier steps are over, and before any of its own is under way.
 
 The proofs start from the expanded steps, end at the planned marks and times, and take the
 floating-point geometry as it comes. So these are only tested:
@@ -140,6 +159,10 @@ floating-point geometry as it comes. So these are only tested:
   that marks come and go with the right steps, that no heading or caption names a faded mark, and
   that ink is at an instrument's tip. Chromium also plays three animations, to check the tips on the
   screen.
+- A clip's SVG and listing. For generated constructions, they're compared with the whole one's: the
+  size of the page, each mark's place and label, when it comes and goes, the captions and headings, and
+  how the compass is held. Chromium plays one clip too. That choosing every step changes nothing is
+  tested on two constructions, one of which stops.
 - That the hinge is in view whenever either way up allows it, and that the compass doesn't turn over
   during a stroke. This is played from the SVG too, and so is where the needle and the pencil are as a
   width is set, such as on the ink of a circle that's copied.
