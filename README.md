@@ -114,46 +114,49 @@ closed, the hinge leaves the picture. The figure isn't shrunk or moved to make r
 
 ## What's proved, and what's tested
 
-Proved, for every construction that the command gets through without crashing:
-- **Order.** Once methods are expanded, each step works only from points and shapes that earlier steps
-  made. In the planned times, those are finished before the step starts. That no move of an instrument
-  takes a negative time is checked on every call.
+The command reads the text, expands its methods into basic steps, plans each step's marks and times,
+and writes the SVG. The proofs cover the middle of that: from the basic steps to the planned marks and
+times. These rules are proved for every construction that it gets through without crashing:
+- **Order.** Each step works only from points and shapes that earlier steps made, and those are
+  finished before it starts. This relies on time never running backward as an instrument moves, which
+  is checked on every call.
 - **Labels.** No two objects have the same label. Letters from different alphabets count as different,
-  even if they look alike.
+  even if they look alike. Shapes with no label can share a description, such as "the circle about A".
 - **What a step makes.** A line, a circle or a point marked by `at` comes from the objects that its
-  step names. An intersection is the only one of the shapes' meeting points that fits the step's rule,
-  or with no rule, the only one there is or that isn't on either shape already. A tie is never broken.
-  `P, Q =` with no rule gives P the first meeting point. "On a shape" means that the point was taken
-  from it or used to draw it, and not that it happens to lie there. A circle whose width was chosen or
-  copied has only the points that were taken from it.
+  step names. An intersection is the one meeting point that fits the step's rule, and a tie is never
+  broken. With no rule, it's the only meeting point, or the only one that isn't on either shape
+  already, except that `P, Q =` gives P the first. "On a shape" means that the point was taken from it
+  or used to draw it, and not that it happens to lie there. A circle whose width was chosen or copied
+  has only the points that were taken from it.
 - **Widths.** `over half` gives two thirds of AB, and `short of` half the distance to the nearer point.
   Even after rounding, the first is more than half of AB and the second is short of each point, for
   any distance up to 10⁵⁰ times the given points' spread. `like` gives exactly its circle's radius.
-  That `across` meets its shape twice is checked on every call, and the width that it tries is only
-  tested.
+  That an `across` circle meets its shape twice is checked on every call.
 - **Stops.** The construction stops at the first step that can't be done, at no other, and for that
-  step's real reason, such as shapes that don't meet or a point past the end of a segment.
+  step's real reason, such as shapes that don't meet or a point past the end of a segment. For
+  `across`, "can't be done" means just that the one width that it tries doesn't cross twice. Choosing
+  that width is only tested, and very near an end it can fail where another would do.
 - **Arcs.** The arcs that are planned for a circle include the angle of every point that's marked on it,
   by an intersection or by `at`.
-- **Copying.** In the planned times, a circle that's copied and its center are both finished before the
-  step starts, and neither fades until it ends.
-- **Fading.** In the planned times, a helper starts to fade just as its last use ends, and is gone
-  within a second at normal speed. A step uses it by working from it, by naming it in the teacher's
-  caption, or by being under a heading that names it, at any depth of methods. It stays if the
-  construction stops or the clip ends first, and no other mark fades. Finding what a caption or a
-  heading names, and which method a step is in, is only tested.
-- **Clips.** The steps that are chosen are just those from `--from` to `--to`, and a number past the
-  last step is refused. The marks that are chosen for a clip are its own steps' marks, the earlier kept
-  ones, and just those earlier helpers that are still to be used, in the sense above. In the planned
-  times, a clip opens after the earlier steps are over, and before any of its own is under way.
+- **Copying.** A circle that's copied and its center are both finished before the step starts, and
+  neither fades until it ends.
+- **Fading.** Only helpers fade. Each starts to fade just as its last use ends, and is gone within a
+  second at normal speed. It stays if the construction stops or the clip ends first. A step uses a mark
+  by working from it, by naming it in the teacher's caption, or by being under a heading that names it,
+  at any depth of methods. Using a shape with no label also uses the points that it's called by.
+  Finding what a caption or a heading names, and which method a step is in, is only tested.
+- **Clips.** A clip has just the steps from `--from` to `--to`, and a number past the last step is
+  refused. It opens after the earlier steps are over, and before any of its own is under way. Its marks
+  are those of its own steps, the earlier kept ones, and the earlier helpers that are still to be used,
+  even if that use comes after the clip or after a stop. It has no others.
 
-The proofs start from the expanded steps, end at the planned marks and times, and take the
-floating-point geometry as it comes. So these are only tested:
+The proofs don't cover reading the text, expanding methods or writing the SVG, and they trust the
+arithmetic that says where things lie. So these are only tested:
 - Reading the text, that a name leads to the right object, and which marks a method or `keep` and
   `helper` make helpers. Generated constructions have nested and repeated methods, captions, headings
   and every way to choose a point or a width, and their steps are compared with a model's.
 - Scaling the given points, where shapes meet and in what order, where a point marked by `at` lies,
-  distances, sides and angles, and the size of the tolerance.
+  distances, sides and angles, how close counts as the same place, and how far is too far to draw.
 - The SVG. Tests read it back and play it, for generated constructions. They check that dots, lines and
   arcs are where their steps say, that a trimmed arc crosses each of its points and stays near them,
   that marks come and go with the right steps, that no heading or caption names a faded mark, and
@@ -172,5 +175,7 @@ floating-point geometry as it comes. So these are only tested:
 - That all of a title, a heading or a caption is on the page. Chromium measures Latin, Greek and
   Cyrillic text in Liberation Serif and DejaVu Serif, and a wider font could still be cut off.
 - The wording of captions and messages, and the instruments' moves between strokes.
+- When the compass keeps its width. It does so whenever a circle is as wide as the one before, even by
+  chance. So after a freely chosen width, "Keep the width" may be wrong for a student's own compass.
 
 Labels avoid ink and each other where they can, but in a crowd they may overlap.
