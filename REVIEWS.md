@@ -79,3 +79,89 @@ I saw each of these. The first may be the bug again, and most of the rest are wr
   disk.
 - Size: 3,600 circles or chords, a Sierpinski triangle seven deep and methods nested 5,000 deep each
   took under 2 seconds.
+
+## 2027-01-09, at c5b3924 (a second look)
+
+The code hasn't changed since the review above, so its findings stand and aren't repeated here.
+
+### Bug 1: a lesson can't always use either file of methods
+
+The first lesson draws the chord through P that's perpendicular to a radius. The second draws a
+parallelogram, and doesn't say which way C lies from D.
+
+```
+O = point(0, 0)
+A = point(5, 0)
+keep k = circle(O, A)
+P = point(k) at 50
+l = drop_perpendicular(P, O, A)
+Q = intersect(l, k)
+```
+
+```
+A = point(0, 0)
+B = point(5, 0)
+D = point(1, 3)
+l = parallel(D, A, B)
+k = circle(D, A, B)
+C = intersect(l, k)
+segment(B, C)
+```
+
+**The right answer.** Each lesson ends the same way with both files. README.md says "A lesson can use
+either", as the ticket for widths asked, and warns only that `at` and `across` differ on a method's
+lines. Neither lesson uses those on such a line. Q should be the chord's other end. The second lesson
+should stop and ask which point is meant, since the teacher has marked neither.
+
+**What it did.**
+
+| Lesson | With textbook-methods.geo | With methods.geo |
+|-|-|-|
+| The chord | Marks Q, and exits with 0 | Exits with 1: "stopped at step 9: line l and circle k meet twice, and the step doesn't settle which point is meant" |
+| The parallelogram | Stops at step 15 with those words | Exits with 0 and no warning. C is at (-4, 3), not (6, 3), so BC crosses AD |
+
+The chord's trouble also comes with `bisect_angle(A, V, B)` and `circle(A, V)`, as in a rhombus. Of
+2,000 random lessons that finish with the textbook's file, 46 stopped like this with the other. Adding
+`other than P` gets the chord through.
+
+Each run by itself obeys NOTES.md, where a faded point still counts as "already on" a shape. So the
+owner may have to choose between that rule and README.md's promise.
+
+### Bug 2 (small): a viewer that can't animate draws the ink dotted
+
+Run `pentagon.geo --methods methods.geo --to 16`, and open the SVG with librsvg 2.54.7.
+
+**The right answer.** The picture that the animation ends on, as README.md and the ticket for clips
+say. In Chromium, its lines and its circle are solid.
+
+**What it did.** Line h and line P₁Q₁ are dotted, with a gap every 3 pixels, and circle k is a string
+of beads. So it was for all the ink in each picture that I looked at. A helper line then looks much like
+a label's dotted pointer. The right marks, labels and words are there, in the right places.
+
+### For the owner to decide
+
+- **A Hebrew or Arabic caption is scrambled if it names a Latin label.** In Chromium,
+  `ray(A, B) "שרטטו קרן מ {A} דרך {B}."` means "Draw a ray from A through B", but read from the right it
+  says ". B through A Draw a ray from". A title is scrambled too. README.md neither promises such text
+  nor warns of it.
+- **"Left of AB" can be on the right of the page.** With A (0, 3), B (0, 0) and methods.geo,
+  `raise_perpendicular(A, B)` says "Mark O₁ where the circles about A and B meet, left of AB", and marks
+  it on the right. README.md says to look from A toward B, but the class sees only the caption.
+- **A method's P₁ can stand beside the teacher's `P_1`,** though it's skipped beside `P1`.
+  `midpoint(P_1, P_2)` says "Mark P₁ where the circles about P_1 and P_2 meet".
+- **An SVG that's pasted into a web page restyles the page.** Its own `<h1 class="title">` went from 32
+  to 25 pixels, and the classes `caption` and `heading` changed too.
+
+### What I tried, and found sound
+
+- Whole lessons with both files: Richmond's 17-gon, Feuerbach's touching circles and a segment in
+  thirds. The 17-gon closes, and the circles touch at one point.
+- 4,000 random lessons with both files, half with long labels and extreme numbers after `at`. None
+  panicked, no label was off the page, and no point's label without a pointer was nearer to another
+  dot. Of the 2,000 without `at`, those that finished with both files gave the same points.
+- Chromium, on the 17-gon at speeds 0.01, 1 and 100, on a clip of it, and on a 50-minute animation. The
+  tip was within 1.2 pixels of its ink wherever I looked, and `--once` stayed on the last picture.
+- `-o` to a named pipe, a link, a dangling link, a private file, a folder, /dev/stdout and odd
+  spellings of the input's name. Methods from a pipe, odd speeds, `#` in captions, and numbers like `5.`.
+- Size: 5,000 midpoints, chords, circles or points of an ellipse, and 10,000 crowded labels. The
+  slowest took 3.1 seconds, and none needed over 180 MB.
