@@ -1,5 +1,6 @@
 // These tests run the real main on a simulated machine.
 import server/scenarios { CommandResult, read_file, run_command, write_file }
+import ./helpers { textbook_methods }
 
 const triangle = """
   A = point(0, 0)
@@ -613,4 +614,99 @@ test "a clip shows a stop only if it's chosen, and nothing is written after one"
     at_stop = read_file("out") else panic("the clip is saved")
     expect at_stop.contains("stops here") and not at_stop.contains("continued")
   })
+}
+
+test "a width that the student chose isn't kept for one that has to be exact" with scenarios {
+  input = """
+    A = point(0, 0)
+    B = point(6, 0)
+    P = point(2.3, 3.1)
+    s = line(A, B)
+    l = drop_perpendicular(P, A, B)
+    F = intersect(l, s)
+    k = circle(P, F)
+    """
+  listing = """
+    1. Start with point A.
+    2. Start with point B.
+    3. Start with point P.
+    4. Draw line s through A and B.
+    Drop a perpendicular from P to AB
+      5. Draw the line through A and B.
+      6. Open the compass wide enough to cross line AB twice, put the needle on P and draw 2 arcs.
+      7. Mark X₁ where the circle about P and line AB meet.
+      8. Mark Y₁ where the circle about P and line AB meet, other than X₁.
+      9. Open the compass to more than half of X₁Y₁, put the needle on X₁ and draw an arc.
+      10. Keep the width of the circle about X₁, put the needle on Y₁ and draw an arc.
+      11. Mark R₁ where the circles about X₁ and Y₁ meet, farthest from P.
+      12. Draw line l through P and R₁.
+    13. Mark F where line l and line s meet.
+    14. Put the needle on P, open the compass to F and draw circle k.
+
+    """
+  with_tool(() => {
+    write_file("shared", textbook_methods)
+    expect steps_of(input, "--methods shared") == listing
+  })
+}
+
+test "a width is kept through copies and points of a circle, and not through a new choice"
+    with scenarios {
+  input = """
+    A = point(0, 0)
+    B = point(6, 0)
+    C = point(0, 8)
+    s = segment(A, B)
+    keep c = circle(A) over half A B
+    d = circle(C) short of A
+    e = circle(B) like c
+    f = circle(C) like c
+    P = intersect(c, s)
+    g = circle(P, A)
+    h = circle(P) like e
+    """
+  listing = """
+    1. Start with point A.
+    2. Start with point B.
+    3. Start with point C.
+    4. Draw segment s from A to B.
+    5. Open the compass to more than half of AB, put the needle on A and draw circle c.
+    6. Open the compass to any width short of A, put the needle on C and draw circle d.
+    7. Open the compass to the width of circle c, put the needle on B and draw circle e.
+    8. Keep the width of circle c, put the needle on C and draw circle f.
+    9. Mark P where circle c and segment s meet.
+    10. Keep the width PA, put the needle on P and draw circle g.
+    11. Keep the width of circle e, put the needle on P and draw circle h.
+
+    """
+  with_tool(() => { expect steps_of(input) == listing })
+}
+
+test "a width that matches by chance is taken afresh, even between given points" with scenarios {
+  input = """
+    A = point(0, 0)
+    B = point(6, 0)
+    C = point(0, 6)
+    s = segment(A, B)
+    P = point(s) at 0.5
+    c = circle(A, P)
+    d = circle(B, P)
+    e = circle(P, B)
+    f = circle(B, A)
+    g = circle(C, A)
+    """
+  listing = """
+    1. Start with point A.
+    2. Start with point B.
+    3. Start with point C.
+    4. Draw segment s from A to B.
+    5. Mark any point P on segment s.
+    6. Put the needle on A, open the compass to P and draw circle c.
+    7. Put the needle on B, open the compass to P and draw circle d.
+    8. Keep the width PB, put the needle on P and draw circle e.
+    9. Put the needle on B, open the compass to A and draw circle f.
+    10. Put the needle on C, open the compass to A and draw circle g.
+
+    """
+  with_tool(() => { expect steps_of(input) == listing })
 }
