@@ -1,11 +1,7 @@
 # Notes
 
 ## Open questions about the spec
-- **Should a clip leave out an earlier helper that's still to be used?** It doesn't, though the ticket
-  says that earlier helper marks are left out. Rules 1, 6 and 10 would break: a clip could mark a
-  point where two unseen arcs meet, or copy a circle that isn't there. So a clip leaves out just the
-  helpers whose last use is before it. By rule 6, one that's next used after the clip is there too,
-  and doesn't vanish for one slide. The alternative is to show only those that the chosen steps use.
+None.
 
 ## Rules that must always hold
 1. No step uses a point, a line or a circle before it has been constructed.
@@ -27,6 +23,7 @@
     and `across`, it opens with its needle on the new center, and measures nothing.
 11. Each mark in a clip has the place and the label that it has in the whole animation.
 12. Choosing every step gives the same output as giving neither `--from` nor `--to`.
+13. "Keep the width" is right for every student, whatever widths and points they chose.
 
 ## Other rules that a user would notice
 - Lengths count as equal within about a billionth of the given points' spread, so shapes that come that
@@ -49,7 +46,8 @@
   or its radius. That includes points that have faded.
 - Copying a circle, or opening the compass across a line, takes no point from it.
 - A step uses all that it names, and `like` also uses its circle's center, even if the width is kept.
-- If the compass has a chosen width already, it isn't opened again, though the caption stays the same.
+- A width that isn't kept is set in the usual way, even if the compass has it already. So is each
+  chosen width.
 - Letters that only look alike, such as a Latin A and a Cyrillic А, are different labels.
 - Two labels may name points that lie at the same place. Dots within 2 pixels can count as one spot,
   and then either's label may be nearer to the other.

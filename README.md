@@ -107,7 +107,15 @@ it in double quotes, with labels in braces. A helper stays while a caption or a 
 the circle's ink, so both stay until then. For `over half`, `short of` and `across`, it opens with its
 needle on O, and measures nothing.
 
-While it's being set to a width or is drawing an arc, its hinge stays in the picture if
+It keeps its width, and the caption says so, just when the steps make that equal to the last circle's:
+- both widths are between the same two points, or
+- one is copied from the other by `like`, or
+- one runs from a circle's center to a point taken from that circle, and the other is that circle's.
+
+These carry through any chain. Any other match is chance, even between given points, so the width is
+taken afresh. Each `over half`, `short of` and `across` is a new choice.
+
+While the compass is being set to a width or is drawing an arc, its hinge stays in the picture if
 holding it one way up or the other allows that. It turns over between strokes, and never during one.
 Where neither way fits, as with a whole circle near the edge or a very wide compass that opens from
 closed, the hinge leaves the picture. The figure isn't shrunk or moved to make room.
@@ -175,7 +183,7 @@ arithmetic that says where things lie. So these are only tested:
 - That all of a title, a heading or a caption is on the page. Chromium measures Latin, Greek and
   Cyrillic text in Liberation Serif and DejaVu Serif, and a wider font could still be cut off.
 - The wording of captions and messages, and the instruments' moves between strokes.
-- When the compass keeps its width. It does so whenever a circle is as wide as the one before, even by
-  chance. So after a freely chosen width, "Keep the width" may be wrong for a student's own compass.
+- That the compass keeps its width whenever the steps allow it, and that the captions and its movement
+  agree on that. Generated constructions are also redone as by a student who chose differently.
 
 Labels avoid ink and each other where they can, but in a crowd they may overlap.

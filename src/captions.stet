@@ -6,6 +6,7 @@ import ./figure { Figure, Stop }
 import ./geometry { Shape, Straight, meet }
 import ./plan { CallId, Id, Note, Plan, Width }
 import ./syntax { Choice }
+import ./widths
 
 // Returns an object's label, or describes a shape that has none by its points.
 pub fn name_of(plan: Plan, id: Id) -> Text { plan.steps[id].label else noun_phrase(plan, id) }
@@ -84,7 +85,7 @@ fn printable(words: Str) -> Text {
 
 // Tells a student how to do each step that was drawn.
 pub fn instructions(plan: Plan, marks: [Mark]) -> List<Text> {
-  keeps_width = drawing.keeps_width(marks)
+  keeps_width = widths.kept(plan)
   List.filled_by(marks.size, id => instruction(plan, id, marks[id], keeps_width[id]))
 }
 

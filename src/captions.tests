@@ -41,7 +41,7 @@ test "a chosen width has the same words, whether or not the compass has it alrea
     == "Open the compass {opening}, put the needle on A and draw circle c."
 }
 
-test "a copy keeps the width if the compass has it, from whichever circle" {
+test "a copy keeps the width if the steps make it the last, from whichever circle" {
   rest = "of circle c, put the needle on B and draw the circle."
   expect last_instruction("{two_circles}; line(A, B); circle(B) like c") == "Keep the width {rest}"
   expect last_instruction("{two_circles}; circle(A) short of B; circle(B) like c")

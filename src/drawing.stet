@@ -130,22 +130,6 @@ pub fn draw(plan: Plan, figure: Figure) -> List<Mark> {
   marks
 }
 
-// Says which steps draw a circle as wide as the circle before, so that the compass is set already.
-pub fn keeps_width(marks: [Mark]) -> List<Bool> {
-  var width: F64? = none, answers = List<Bool>()
-  for mark in marks {
-    :swung(circle, _) = mark.ink else {
-      answers.push(false)
-      continue
-    }
-
-    answers.push(width is some(before) and before.is_near(circle.radius, 1e-8 * before))
-    width = circle.radius
-  }
-
-  answers
-}
-
 // All other ink stays close to the points or between them, so only they and whole circles count.
 fn fit(figure: Figure, is_trimmed: [Bool]) -> View {
   var corners = List<Point>()

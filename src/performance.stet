@@ -8,6 +8,7 @@ import ./geometry { distance }
 import ./motion { Span, Stroke, Time, fade_time, spend }
 import ./plan { Id, Plan }
 import ./ruler { Ruler }
+import ./widths
 
 // A step's caption is shown for its span, and its mark is complete at `drawn_at`.
 pub data Cue { span: Span, strokes: List<Stroke>, drawn_at: Time, fade: Span? = none }
@@ -68,7 +69,7 @@ pub fn perform(plan: Plan, marks: [Mark], captions: [Text], clip: Clip) -> Perfo
 
   var compass = Compass.new(widest_circle(marks)), ruler = Ruler.new(widest_pair(plan, marks))
   var cues = List<Cue>(), clock = 0, opening = 0
-  keeps_width = drawing.keeps_width(marks)
+  keeps_width = widths.kept(plan)
   performed = marks.first_items(clip.end)
   for id, mark in performed {
     invariant cues.size == id and clock >= 0 and take_turns(cues, clock)

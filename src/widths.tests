@@ -1,4 +1,3 @@
-// Checks when the compass keeps its width, in the captions and in its movement.
 import random
 import vectors { vec2 }
 import ./captions
@@ -8,7 +7,7 @@ import ./figure { Figure, construct }
 import ./geometry { Circle, Straight, distance, meet, point_on }
 import ./helpers { every_step, plan_of }
 import ./performance
-import ./plan { Id, Plan }
+import ./plan { Step }
 import ./sketch { Recipe, generated }
 
 // Says which steps begin "Keep the width", once the teacher's own captions are taken away.
@@ -61,16 +60,16 @@ type Length = of_circle(Id) | apart(Id, Id)
 fn apart(a: Id, b: Id) -> Length { :apart(min(a, b), max(a, b)) }
 
 // Returns the pairs of widths that README.md says are equal, one link of a chain at a time.
-fn links(plan: Plan) -> List<(Length, Length)> {
+fn links(steps: [Step]) -> List<(Length, Length)> {
   var pairs = List<(Length, Length)>()
-  for id, step in plan.steps {
+  for id, step in steps {
     if step.action is :circle(_, :between(a, b)) { pairs.push((:of_circle(id), apart(a, b))) }
     if step.action is :circle(_, :like(other, _)) {
       pairs.push((:of_circle(id), :of_circle(other)))
     }
 
     for shape in step.action.taken_from() {
-      if plan.steps[shape].action is :circle(center, _) {
+      if steps[shape].action is :circle(center, _) {
         pairs.push((:of_circle(shape), apart(center, id)))
       }
     }
@@ -96,7 +95,8 @@ fn check_with_chains(plan: Plan) {
   var last: Id? = none
   for id, cue in show.cues {
     :circle(center, width) = plan.steps[id].action else continue
-    keeps = last is some(before) and are_chained(links(plan), :of_circle(before), :of_circle(id))
+    pairs = links(plan.steps[..id + 1])
+    keeps = last is some(before) and are_chained(pairs, :of_circle(before), :of_circle(id))
     last = id
     expect told[id] == keeps
 
