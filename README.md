@@ -140,6 +140,8 @@ times. These rules are proved for every construction that it gets through withou
   Even after rounding, the first is more than half of AB and the second is short of each point, for
   any distance up to 10⁵⁰ times the given points' spread. `like` gives exactly its circle's radius.
   That an `across` circle meets its shape twice is checked on every call.
+- **Kept widths.** Where a width is kept, it equals the last circle's for every student who has done
+  the steps so far, whatever given points, widths and other points they chose.
 - **Stops.** The construction stops at the first step that can't be done, at no other, and for that
   step's real reason, such as shapes that don't meet or a point past the end of a segment. For
   `across`, "can't be done" means just that the one width that it tries doesn't cross twice. Choosing
