@@ -1,6 +1,8 @@
 import vectors { vec2 }
+import ./figure { construct }
+import ./geometry { coincide, meet }
 import ./helpers { midpoint, plan_of, two_circles, two_points }
-import ./sketch { Block, Line, Recipe, Sketch, sketched }
+import ./sketch { Block, Line, Recipe, Sketch, Slot, sketched }
 
 fn complaint(text: Str) -> Text {
   _ = plan_of(text) catch e { return "{e.location.line}: {e.message}" }
@@ -121,6 +123,8 @@ data Expected {
   wish: Wish,
   // A word that a result brought out of its method, which overrules the wish.
   carried: Role? = none,
+  // Whether a method that made this has ended without giving it as a result.
+  is_forgotten: Bool = false,
 }
 
 data Wish { name: Text?, is_teachers: Bool, role: Role }
@@ -179,6 +183,9 @@ fn model(
       }
 
       for edit step in steps[start..] { step.headings.push(heading) }
+      for id in start..steps.size {
+        if not method.results.any(slot => inner[slot] == id) { steps[id].is_forgotten = true }
+      }
 
       // An unnamed result is one of this block's marks, so it goes if the whole call is a helper.
       if line.gives.is_empty() and (line.role != :unstated or call_role == :helper) {
@@ -265,4 +272,43 @@ test "a name leads to the right object, through nested and repeated methods" (
 fn is_numbered(label: Str, name: Str) -> Bool {
   number = label.strip_prefix(name) else return false
   not number.is_empty() and number.char_list().all(c => c is '₀'..='₉')
+}
+
+// Each construction ends by asking, with no rule, where each two of the teacher's shapes meet.
+test "no working point of a method that has ended decides an intersection" (recipe: Recipe) {
+  var sketch = sketched(recipe)
+  slots = sketch.main.slots
+  shapes = List.filled_by(slots.size, at => at).filter(at => slots[at].kind != :point)
+  sketch.main.slots.push(Slot { name: "Z", kind: :point })
+  for at, first in shapes {
+    for second in shapes[..at] {
+      var longer = copy sketch
+      longer.main.lines.push(Line { gives: [slots.size], move: :cross(first, second, none) })
+      check_last_intersection(longer)
+    }
+  }
+}
+
+fn check_last_intersection(sketch: Sketch) {
+  var steps = List<Expected>()
+  _ = model(sketch, sketch.main, [], none, [], edit steps)
+  (figure, last) = (construct(sketch.plan()), steps.size - 1)
+  if figure.objects.size < last { return }
+  :intersect(first, second, :new) = steps[last].action else panic("expected no rule")
+  :at(points) = meet(figure.shape(first), figure.shape(second)) else return
+  if points.size < 2 { return }
+
+  known = List.filled_by(last, id => Id(id)).filter(id => {
+    not steps[id].is_forgotten and [first, second].any(shape => {
+      steps[id].action.taken_from().has(shape)
+        or (steps[shape].action is :straight(_, a, b) | :circle(_, :between(a, b))
+          and (id == a or id == b))
+    })
+  })
+
+  if points.filter(point => known.all(id => not coincide(figure.point(id), point))) is [only] {
+    expect figure.stop is none and figure.point(last) == only
+  } else {
+    expect figure.stop == :both_fit
+  }
 }

@@ -36,6 +36,34 @@ test "with no rule, a step takes the point that isn't known yet" {
   expect outcome("{crossing}; r = ray(A, R); P = intersect(r, c)") == "(0, 5)"
 }
 
+// X is made three methods deep, at one of the two places where l and k meet. It's a result of the
+// innermost `passes` methods, and Z is marked once `ended` of them have ended.
+test "a method's point is known just where it's a result of every method that has ended" {
+  (passes, ended, is_named) = (each(0..4), each(0..4), each(true, false))
+  word = each("", "keep ", "helper ")
+  var text = "O = point(0, 0); A = point(5, 0); T = point(0, 1); k = circle(O, A); l = line(O, T)"
+  var body = "{word}X = {each("intersect(l, k) upper", "point(k) at 90", "point(l) at 5")}"
+  for level in 0..3 {
+    if level == ended { body.add("; Z = intersect(l, k)") }
+    text.add("; method m{level}(l, k) {if level < passes { "-> X" } else { "" }} \{; {body}; }")
+    takes_it = level + 1 < passes or (level + 1 == passes and is_named)
+    body = "{word}{if takes_it { "X = " } else { "" }}m{level}(l, k)"
+  }
+
+  if ended == 3 { body.add("; Z = intersect(l, k)") }
+  expect outcome("{text}; {body}") == if ended <= passes { "(0, -5)" } else { "step 7: both_fit" }
+}
+
+test "a working point that gave a shape its direction or its radius isn't known afterward" {
+  (shape, other) = each(("line(O, X)", "circle(O, A)"), ("circle(O, X)", "line(O, T)"))
+  start = "O = point(0, 0); A = point(5, 0); T = point(0, 1); t = {other}"
+  body = "{each("", "keep ")}X = point(0, 5); s = {shape}"
+  ask = "Z = intersect(s, t)"
+  expect outcome("{start}; s = f(O); {ask}; method f(O) -> s \{; {body}; }") == "step 7: both_fit"
+  expect outcome("{start}; s, X = f(O); {ask}; method f(O) -> s, X \{; {body}; }") == "(0, -5)"
+  expect outcome("{start}; helper {body.trim_prefix("keep ")}; {ask}") == "(0, -5)"
+}
+
 test "the command never guesses between two points" {
   rule = each("", "leftmost", "nearest A", "farthest from B", "other than R", "right of A R")
   expect outcome("{crossing}; P = intersect(c, d) {rule}") == "step 6: both_fit"
