@@ -24,6 +24,7 @@ None.
 11. Each mark in a clip has the place and the label that it has in the whole animation.
 12. Choosing every step gives the same output as giving neither `--from` nor `--to`.
 13. "Keep the width" is right for every student, whatever widths and points they chose.
+14. After a method ends, its working points never decide which intersection is meant.
 
 ## Other rules that a user would notice
 - Lengths count as equal within about a billionth of the given points' spread, so shapes that come that
@@ -43,7 +44,7 @@ None.
   left looking from the first circle's center to the second's. If the shapes meet once, Q's step stops.
 - Its caption is shown for both steps, so it can name Q before Q appears.
 - A point is "already on" a shape if it was taken from it, or is one of the two that gave its direction
-  or its radius. That includes points that have faded.
+  or its radius. A method's result counts even if the caller gives it no label, until the caller ends.
 - Copying a circle, or opening the compass across a line, takes no point from it.
 - A step uses all that it names, and `like` also uses its circle's center, even if the width is kept.
 - A width that isn't kept is set in the usual way, even if the compass has it already. So is each

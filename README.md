@@ -93,6 +93,9 @@ shape, the other is meant. Otherwise follow the step with `upper`, `lower`, `lef
 `nearest A`, `farthest from A`, `other than A`, `left of A B` or `right of A B`. The last two look from
 A toward B. If both points fit, or neither does, the construction stops.
 
+Your own points always count as already on a shape, even when they've faded. A method's points count
+while it runs, and after that only its results do. That goes for `keep` points too, and at every depth.
+
 **Helpers.** A method's named marks are helpers, apart from its results, and so is any circle that a
 point is taken from. Helpers fade, and their circles are trimmed to arcs. Begin a line with `keep` or
 `helper` to decide for yourself. On the line that makes a method's result, the word holds for that
@@ -135,7 +138,8 @@ times. These rules are proved for every construction that it gets through withou
   broken. With no rule, it's the only meeting point, or the only one that isn't on either shape
   already, except that `P, Q =` gives P the first. "On a shape" means that the point was taken from it
   or used to draw it, and not that it happens to lie there. A circle whose width was chosen or copied
-  has only the points that were taken from it.
+  has only the points that were taken from it. A method's working points count only for the steps
+  inside it. Finding which method a point is a working point of is only tested.
 - **Widths.** `over half` gives two thirds of AB, and `short of` half the distance to the nearer point.
   Even after rounding, the first is more than half of AB and the second is short of each point, for
   any distance up to 10⁵⁰ times the given points' spread. `like` gives exactly its circle's radius.

@@ -17,6 +17,7 @@ type Scope {
 data Purpose {
   name: Text,
   is_inner: Bool,
+  owner: CallId?,
   role: Role,  // What the outermost line makes it, which also decides whether a call is a helper.
   word: Role,  // What overrules that for this object alone, unless it's unstated.
 }
@@ -104,6 +105,7 @@ fn Expander.open_call(
     method.results.map(result => Purpose {
       name: result,
       is_inner: true,
+      owner: scope.call,
       role: scope.unnamed_role(role),
       word: if scope.role == :helper { :helper } else { role },
     })
@@ -193,14 +195,23 @@ fn Expander.add_step(
 ) -> Id {
   proved require can_follow(action, @plan.steps, @plan.steps.size)
 
-  var label: Text? = none, role = scope.unnamed_role(statement.role)
+  var label: Text? = none, role = scope.unnamed_role(statement.role), owner = scope.call
   if name is some(local) {
     purpose = scope.purpose(local, statement.role)
     role = purpose.word.or_else(purpose.role)
+    owner = purpose.owner
     if action.makes_point() or not purpose.is_inner { label = @unused_label(purpose) }
   }
 
-  id = @plan.add(Step { action, label, role, location: statement.location, call: scope.call })
+  id = @plan.add(Step {
+    action,
+    label,
+    role,
+    location: statement.location,
+    call: scope.call,
+    owner,
+  })
+
   if name is some(local) { scope.ids[local] = id }
   id
 }
@@ -252,7 +263,7 @@ fn Scope.purpose(self, name: Str, stated: Role) -> Purpose {
 
   is_inner = @call is not none
   role = if is_inner and stated == :unstated { Role.helper } else { @unnamed_role(stated) }
-  Purpose { name, is_inner, role, word: role }
+  Purpose { name, is_inner, owner: @call, role, word: role }
 }
 
 // Nothing can use a mark that has no name, so it's there to be seen, as the call's results are.

@@ -5,7 +5,7 @@ import vectors { vec2 }
 import ./geometry {
   Circle, Extent, Meeting, Point, Shape, Straight, coincide, distance, meet, point_on, tolerance,
 }
-import ./plan { Action, Id, Pick, Plan, Step, Width }
+import ./plan { Action, Id, Pick, Plan, Step, Width, encloses }
 import ./syntax { Choice }
 
 pub type Object = point(Point) | shape(Shape)
@@ -78,10 +78,10 @@ pub fn construct(plan: Plan) -> Figure {
 
   // Each step makes just what it asks for, and only a step that can't be done is a stop.
   claim every id, object in result.objects {
-    is_asked_for(object, plan.steps, result.objects[..id], frame_for(plan))
+    is_asked_for(object, plan, result.objects[..id], frame_for(plan))
   }
 
-  claim if result.stop is some(stop) { is_stopped_by(stop, plan.steps, result.objects) }
+  claim if result.stop is some(stop) { is_stopped_by(stop, plan, result.objects) }
 
   frame = frame_for(plan)
   var figure = Figure {}
@@ -95,7 +95,7 @@ pub fn construct(plan: Plan) -> Figure {
     // This is what lets a step go by the lists, where its rule goes by all the steps before it.
     invariant lists_points_on(points_on, plan.steps, id)
 
-    object = carry_out(figure, plan.steps, frame, points_on) catch stop {
+    object = carry_out(figure, plan, frame, points_on) catch stop {
       return Figure { objects: figure.objects, stop }
     }
 
@@ -141,15 +141,13 @@ fn half_offset(from: Point, to: Point) -> Point { to / 2.0 - from / 2.0 }
 fn Frame.place(self, given: Point) -> Point { half_offset(@origin, given) / @unit }
 
 // Carries out the step after the figure's last object.
-fn carry_out(figure: Figure, steps: [Step], frame: Frame, points_on: [List<Id>]) -> Object {
-  proved require figure.objects.size < steps.size
-  proved require plan.can_follow(steps[figure.objects.size].action, steps, figure.objects.size)
-  proved require every at in 0..figure.objects.size { plan.can_follow(steps[at].action, steps, at) }
-  proved require lists_points_on(points_on, steps, figure.objects.size)
-  claim if succeeds { is_asked_for(result, steps, figure.objects, frame) }
-  claim if fails stop { is_stopped_by(stop, steps, figure.objects) }
+fn carry_out(figure: Figure, plan: Plan, frame: Frame, points_on: [List<Id>]) -> Object {
+  proved require figure.objects.size < plan.steps.size
+  proved require lists_points_on(points_on, plan.steps, figure.objects.size)
+  claim if succeeds { is_asked_for(result, plan, figure.objects, frame) }
+  claim if fails stop { is_stopped_by(stop, plan, figure.objects) }
 
-  match steps[figure.objects.size].action {
+  match plan.steps[figure.objects.size].action {
     :point(given) => :point(frame.place(given))
     :point_on(shape, at) => {
       point = point_on(figure.shape(shape), at) else fail Stop.off_shape
@@ -163,10 +161,10 @@ fn carry_out(figure: Figure, steps: [Step], frame: Frame, points_on: [List<Id>])
     :intersect(first, second, pick) => {
       :at(points) = meet(figure.shape(first), figure.shape(second)) else fail Stop.overlap
       if points.is_empty() { fail Stop.miss }
-      candidates = figure.candidates(points, pick, points_on[first], points_on[second])
-      prove identical(candidates, meant(points, steps, figure.objects, first, second, pick)) by {
-        lists_known_points(points_on, first, steps, figure.objects)
-        lists_known_points(points_on, second, steps, figure.objects)
+      candidates = figure.candidates(plan, points, pick, points_on[first], points_on[second])
+      prove identical(candidates, meant(points, plan, figure.objects, first, second, pick)) by {
+        lists_known_points(points_on, first, plan, figure.objects)
+        lists_known_points(points_on, second, plan, figure.objects)
       }
 
       if candidates.is_empty() and pick is :chosen(choice) { fail Stop.none_fits(choice) }
@@ -235,6 +233,7 @@ fn Figure.share_of_distance(self, share: F64, a: Id, b: Id) -> F64 {
 // Returns the points that a step could mean, of those where its shapes meet.
 fn Figure.candidates(
   self,
+  plan: Plan,
   points: [Point],
   pick: Pick,
   on_first: [Id],
@@ -243,10 +242,22 @@ fn Figure.candidates(
   match pick {
     :first => [points[0]]
     :new if points.size == 1 => [points[0]]
-    :new =>
-      points.filter(point => not @is_among(point, on_first) and not @is_among(point, on_second))
+    :new => points.filter(point => {
+      not @is_known_among(plan, point, on_first) and not @is_known_among(plan, point, on_second)
+    })
     :chosen(choice) => @fitting(points, choice)
   }
+}
+
+// A method's working points are known only while it runs.
+fn Figure.is_known_among(self, plan: Plan, point: Point, ids: [Id]) -> Bool {
+  claim result == is_known_at_any(point, ids, plan, @objects)
+
+  running = Set.of(plan.enclosing_calls(plan.steps[@objects.size].call))
+  ids.any(id => {
+    coincide(@point(id), point)
+      and not (plan.steps[id].owner is some(call) and not running.has(call))
+  })
 }
 
 fn Figure.is_among(self, point: Point, ids: [Id]) -> Bool {

@@ -4,8 +4,8 @@
 part of figure
 
 // Whether an object is the one that the next step asks for.
-spec fn is_asked_for(object: Object, steps: [Step], earlier: [Object], frame: Frame) -> Bool {
-  step = steps.get(earlier.size) else return false
+spec fn is_asked_for(object: Object, plan: Plan, earlier: [Object], frame: Frame) -> Bool {
+  step = plan.steps.get(earlier.size) else return false
   match step.action {
     :point(given) => object is :point(point) and identical(point, frame.place(given))
     :point_on(shape, at) => place_on(earlier, shape, at) is some(place)
@@ -22,7 +22,7 @@ spec fn is_asked_for(object: Object, steps: [Step], earlier: [Object], frame: Fr
       and is_radius_for(circle.radius, center, width, earlier)
     :intersect(first, second, pick) => meeting(earlier, first, second) is :at(points)
       and not lacks_a_side(pick, earlier)
-      and meant(points, steps, earlier, first, second, pick) is [only]
+      and meant(points, plan, earlier, first, second, pick) is [only]
       and object is :point(point)
       and identical(point, only)
       and point.length() <= reach
@@ -30,8 +30,8 @@ spec fn is_asked_for(object: Object, steps: [Step], earlier: [Object], frame: Fr
 }
 
 // Whether the next step can't be done, for the reason that's given.
-spec fn is_stopped_by(stop: Stop, steps: [Step], earlier: [Object]) -> Bool {
-  step = steps.get(earlier.size) else return false
+spec fn is_stopped_by(stop: Stop, plan: Plan, earlier: [Object]) -> Bool {
+  step = plan.steps.get(earlier.size) else return false
   match step.action {
     :point(_) => false
     :point_on(shape, at) => {
@@ -47,7 +47,7 @@ spec fn is_stopped_by(stop: Stop, steps: [Step], earlier: [Object]) -> Bool {
         return pick is :chosen(Choice { points: [a, b, ..], .. }) and stop == :same_point(a, b)
       }
 
-      match (meant(points, steps, earlier, first, second, pick), pick) {
+      match (meant(points, plan, earlier, first, second, pick), pick) {
         ([only], _) => stop is :out_of_reach and not only.length() <= reach
         ([], :chosen(choice)) => stop == :none_fits(choice)
 
@@ -110,7 +110,7 @@ spec fn nearer(earlier: [Object], center: Id, a: Id, b: Id?) -> Id {
 // Of the points where two shapes meet, those that a step could mean.
 spec fn meant(
   points: [Point],
-  steps: [Step],
+  plan: Plan,
   earlier: [Object],
   first: Id,
   second: Id,
@@ -120,7 +120,7 @@ spec fn meant(
     :first => points.first_items(1)
     :new if points.size == 1 => points
     :new => points.filter(point => {
-      not is_known(point, first, steps, earlier) and not is_known(point, second, steps, earlier)
+      not is_known(point, first, plan, earlier) and not is_known(point, second, plan, earlier)
     })
     :chosen(choice) => points.filter(point => fits(point, points, choice, earlier))
   }
@@ -150,10 +150,19 @@ spec fn lacks_a_side(pick: Pick, earlier: [Object]) -> Bool {
 }
 
 // Whether a point that's already on a shape lies at this place.
-spec fn is_known(place: Point, shape: Id, steps: [Step], earlier: [Object]) -> Bool {
+spec fn is_known(place: Point, shape: Id, plan: Plan, earlier: [Object]) -> Bool {
   any id in 0..earlier.size {
-    is_already_on(id, shape, steps) and coincide(position(earlier, id), place)
+    is_already_on(id, shape, plan.steps)
+      and counts_for(id, earlier.size, plan)
+      and coincide(position(earlier, id), place)
   }
+}
+
+// The teacher's points count for every step, and a method's working points just for those inside
+// it.
+spec fn counts_for(point: Id, user: Id, plan: Plan) -> Bool {
+  method = plan.steps.get(point)?.owner else return true
+  encloses(plan.calls, method, plan.steps.get(user)?.call)
 }
 
 // Whether a point gave a shape its direction or its radius, or was taken from it.
@@ -275,11 +284,16 @@ spec fn is_at_any(place: Point, ids: [Id], earlier: [Object]) -> Bool {
   any id in ids { coincide(position(earlier, id), place) }
 }
 
-proof fn lists_known_points(points_on: [List<Id>], shape: Id, steps: [Step], earlier: [Object]) {
-  require shape < earlier.size <= steps.size
-  require plan.can_follow(steps[shape].action, steps, shape)
-  require lists_points_on(points_on, steps, earlier.size)
+spec fn is_known_at_any(place: Point, ids: [Id], plan: Plan, earlier: [Object]) -> Bool {
+  any id in ids {
+    counts_for(id, earlier.size, plan) and coincide(position(earlier, id), place)
+  }
+}
+
+proof fn lists_known_points(points_on: [List<Id>], shape: Id, plan: Plan, earlier: [Object]) {
+  require shape < earlier.size <= plan.steps.size
+  require lists_points_on(points_on, plan.steps, earlier.size)
   claim every place: Point {
-    is_at_any(place, points_on[shape], earlier) == is_known(place, shape, steps, earlier)
+    is_known_at_any(place, points_on[shape], plan, earlier) == is_known(place, shape, plan, earlier)
   }
 }

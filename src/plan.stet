@@ -24,7 +24,15 @@ pub type Width =
 pub type Pick = new | first | chosen(Choice<Id>)
 
 // Every point has a label. A shape has one only if the teacher named it outside any method.
-pub data Step { action: Action, label: Text?, role: Role, location: Location, call: CallId? }
+pub data Step {
+  action: Action,
+  label: Text?,
+  role: Role,
+  location: Location,
+  call: CallId?,
+  // The method whose working mark this is: the innermost call that it's in and isn't a result of.
+  owner: CallId?,
+}
 
 // One use of a method, which may be inside another.
 pub data Call { method: Text, location: Location, parent: CallId?, heading: Note = Note {} }
