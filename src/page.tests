@@ -867,3 +867,29 @@ test "a clip leaves out an earlier helper, unless that's still to be used" {
   slide = slide_of(plan, Clip { first: number - 1, end: number })
   expect slide.drawn.filter_map(it => it?.label?.text).join(" ") == shown
 }
+
+// A viewer that can't animate goes by the attributes alone, and may take dashes to be in pixels
+// whatever `pathLength` says.
+fn check_still(slide: Slide) {
+  document = slide.document
+  for element in document.elements {
+    for Animation { property, values, .. } in element.animations {
+      if property == "opacity" { expect values.last() == [element.number("opacity")] }
+    }
+  }
+
+  for stroke in slide.drawn.filter_map(it => it).flat_map(drawn => drawn.strokes) {
+    length = distance(stroke.points[0], stroke.points[1]) * F64(stroke.points.size - 1)
+    for element in document.lineage(stroke.element).map(at => document.elements[at]) {
+      expect not element.attributes.has("stroke-dashoffset")
+      if element.attributes.has("stroke-dasharray") {
+        expect element.number("stroke-dasharray") >= length
+      }
+    }
+  }
+}
+
+test "a still viewer shows the ink that the animation ends on" (recipe: Recipe, seed: u32) {
+  plan = generated(recipe)
+  for clip in [every_step(plan), any_clip(plan, seed)] { check_still(slide_of(plan, clip)) }
+}

@@ -111,7 +111,7 @@ fn bezier(first: F64, second: F64, t: F64) -> F64 {
 }
 
 // Returns an element and those that it's inside, innermost first.
-fn Document.lineage(self, element: Size) -> List<Size> {
+pub fn Document.lineage(self, element: Size) -> List<Size> {
   var chain: List<Size> = [element]
   while @elements[chain[chain.size - 1]].parent is some(parent) { chain.push(parent) }
   chain

@@ -9,6 +9,17 @@ from xml.etree import ElementTree
 
 EXAMPLES = Path(__file__).resolve().parent.parent / "examples"
 
+# The label O has no room beside its point.
+HEMMED_IN = """
+A = point(0, 0)
+B = point(100, 0)
+N = point(50, 1)
+S = point(50, -1)
+W = point(49, 0)
+E = point(51, 0)
+O = point(50, 0)
+"""
+
 try:
     rsvg, cairo = ctypes.CDLL("librsvg-2.so.2"), ctypes.CDLL("libcairo.so.2")
 except OSError:
@@ -38,14 +49,26 @@ def looks_the_same_with(svg, style):
     return pixels_of(svg) == pixels_of(svg.replace(b"</style>", style + b"</style>"))
 
 
-def animation_of(name, *options):
-    command = [os.environ["PROGRAM"], EXAMPLES / name, "--methods", EXAMPLES / "methods.geo", *options]
-    return subprocess.run(command, capture_output=True).stdout
+def animation_of(script, options):
+    command = [os.environ["PROGRAM"], "-", "--methods", EXAMPLES / "methods.geo", *options]
+    return subprocess.run(command, input=script.encode(), capture_output=True).stdout
 
 
-for lesson in [["pentagon.geo", "--to", "16"]]:
-    svg = animation_of(*lesson)
+# no-triangle.geo stops at step 8.
+for name, *options in [
+    ["pentagon.geo"],
+    ["pentagon.geo", "--to", "16"],
+    ["pentagon.geo", "--from", "13", "--to", "20", "--once"],
+    ["bisect-angle.geo"],
+    ["circumcircle.geo", "--once"],
+    ["no-triangle.geo"],
+    ["no-triangle.geo", "--from", "8"],
+]:
+    svg = animation_of((EXAMPLES / name).read_text(), options)
     if looks_the_same_with(svg, b".ink { display: none }"):
-        sys.exit(f"{lesson} has no ink")
-    if not looks_the_same_with(svg, b".ink { stroke-dasharray: none }"):
-        sys.exit(f"{lesson} has dotted ink")
+        sys.exit(f"{name} has no ink with {options}")
+    if not looks_the_same_with(svg, b".ink, .glow { stroke-dasharray: none }"):
+        sys.exit(f"{name} has dotted ink with {options}")
+
+if looks_the_same_with(animation_of(HEMMED_IN, []), b".pointer { stroke-dasharray: none }"):
+    sys.exit("a label's pointer isn't dotted")
