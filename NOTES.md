@@ -25,6 +25,7 @@ None.
 12. Choosing every step gives the same output as giving neither `--from` nor `--to`.
 13. "Keep the width" is right for every student, whatever widths and points they chose.
 14. After a method ends, its working points never decide which intersection is meant.
+15. A still viewer shows the ink that the animation ends on.
 
 ## Other rules that a user would notice
 - Lengths count as equal within about a billionth of the given points' spread, so shapes that come that

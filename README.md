@@ -176,6 +176,8 @@ arithmetic that says where things lie. So these are only tested:
   that marks come and go with the right steps, that no heading or caption names a faded mark, and
   that ink is at an instrument's tip. Chromium also plays three animations, to check the tips on the
   screen.
+- That a viewer that can't animate shows the ink that the animation ends on. librsvg draws some whole
+  animations, clips and stops, to check that their ink is solid.
 - A clip's SVG and listing. For generated constructions, they're compared with the whole one's: the
   size of the page, each mark's place and label, when it comes and goes, the captions and headings, and
   how the compass is held. Chromium plays one clip too. That choosing every step changes nothing is

@@ -102,7 +102,7 @@ fn change_to(key: Int, times: [F64]) -> (F64, F64) {
 // A stroke is one dash as long as its path, which is out of sight while its offset is 1 or more.
 fn stroke_at(document: Document, element: Size) -> Stroke {
   path = document.elements[element]
-  expect path.attributes["pathLength"] == "1" and path.attributes["stroke-dasharray"] == "1 2"
+  expect path.attributes["pathLength"] == "1" and path.while_playing["stroke-dasharray"] == "1 2"
   [Animation { property, times, values, .. }] = path.animations else panic("expected one animation")
   done = values.find([0.0]) else panic("the stroke is never finished")
   expect property == "stroke-dashoffset"

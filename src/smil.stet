@@ -19,6 +19,14 @@ const easing = ".4 0 .6 1"
 
 pub fn number(value: F64) -> Text { (value.round_to(3) + 0.0).without_exponent() }
 
+// Makes the parent a single dash, as long as its `pathLength` of 1. This isn't an attribute, since
+// some viewers that can't animate ignore `pathLength` too, and would draw dashes of one pixel.
+pub fn one_dash() -> Html {
+  """
+    <set attributeName="stroke-dasharray" to="1 2"/>
+    """
+}
+
 // Animates a property of the parent element. `numbers` gives the property's value at a keyframe.
 pub fn Playback.animate<T>(
   self,

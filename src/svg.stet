@@ -142,7 +142,7 @@ fn strokes_of(playback: Playback, id: Id, cue: Cue) -> List<Html> {
     offset.change(stroke.span, 0.0)
     sliding = playback.animate(:dash_offset, offset, it => [it])
     paths.push("""
-      <path class="ink step-{id + 1}" d="{path_of(stroke.trace)}" pathLength="1" stroke-dasharray="1 2">{sliding}</path>
+      <path class="ink step-{id + 1}" d="{path_of(stroke.trace)}" pathLength="1">{smil.one_dash()}{sliding}</path>
       """)
   }
 

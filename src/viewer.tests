@@ -14,6 +14,7 @@ pub data Element {
   text: Text,
   parent: Size?,
   animations: List<Animation> = [],
+  while_playing: Map<Text, Text> = Map(),  // The attributes that a <set> gives it.
 }
 
 // `property` is the name of an attribute, or a kind of transform.
@@ -50,6 +51,11 @@ pub fn load(svg: Str) -> Document {
 
     if element.tag.starts_with("animate") {
       document.elements[open[open.size - 1]].animations.push(animation_of(element))
+    } else if element.tag == "set" {
+      // With no times of its own, it holds from the start and for ever.
+      expect element.attributes.size == 2
+      edit parent = document.elements[open[open.size - 1]]
+      parent.while_playing[element.attributes["attributeName"]] = element.attributes["to"]
     } else {
       if not head.ends_with("/") { open.push(document.elements.size) }
       document.elements.push(element)

@@ -35,6 +35,7 @@ for (let time = 0; time < length; time += 0.1) {
   svg.setCurrentTime(time);
   if (all('.card').filter(card => opacity(card) > 0.01).length > 1) problems.push(`two captions at ${time}`);
   for (const path of all('.ink')) {
+    if (getComputedStyle(path).strokeDasharray != '1px, 2px') problems.push(`a stroke isn't one dash at ${time}`);
     const left = parseFloat(getComputedStyle(path).strokeDashoffset);
     if (left < 0.01 || left > 0.99) continue;
     watched.add(path);
@@ -73,7 +74,7 @@ for (const [time, expected] of [[0, opening], [length - 0.5, ending], [length + 
   svg.setCurrentTime(time);
   look(`the clip at ${time}`, expected);
 }
-for (const animation of all('animate, animateTransform')) animation.remove();
+for (const animation of all('animate, animateTransform, set')) animation.remove();
 look('the still picture', ending);
 """
 
