@@ -803,3 +803,18 @@ test "a method's points count while it runs, and its results count afterward" wi
     """
   with_tool(() => { expect steps_of(input) == listing })
 }
+
+test "given points that are too far from the origin are a mistake in the text" with scenarios {
+  input = """
+    A = point(1000000000.1, 0)
+    B = point(1000000000.2, 0)
+    C = point(1000000000.3, 0)
+    {each("c = circle(A, B)\nd = circle(C, A, B)", "c = circle(A, B, C)\nd = circle(C, B)")}
+    P = intersect(c, d)
+    """
+  with_tool(() => {
+    result = run_command("- {each("--steps", "--to 1", "--to 99", "-o out")}", input: input)
+    expect result.exit_code == 1 and result.stdout == "" and read_file("out") is none
+    expect result.stderr.starts_with("compass: -:1: A is too far from (0, 0)")
+  })
+}
