@@ -28,6 +28,10 @@ None.
 15. A still viewer shows the ink that the animation ends on.
 
 ## Other rules that a user would notice
+- The given points' spread is how far any of them is from the first, across or up. It takes in those
+  inside methods that are used, and those after a stop.
+- Of the given points that are too far from (0, 0), the message names the first. Points are all at one
+  place only if their numbers are exactly equal.
 - Lengths count as equal within about a billionth of the given points' spread, so shapes that come that
   close touch at one point.
 - An intersection or a point marked by `at` that's more than about a million times that spread away

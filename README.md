@@ -123,6 +123,12 @@ holding it one way up or the other allows that. It turns over between strokes, a
 Where neither way fits, as with a whole circle near the edge or a very wide compass that opens from
 closed, the hinge leaves the picture. The figure isn't shrunk or moved to make room.
 
+## Limits
+
+- A given point that's more than about a million times the given points' spread from (0, 0) is a
+  mistake in the text, since rounding there could spoil a touch. Move the figure nearer to (0, 0). This
+  doesn't apply if the given points are all at one place.
+
 ## What's proved, and what's tested
 
 The command reads the text, expands its methods into basic steps, plans each step's marks and times,
@@ -170,7 +176,8 @@ arithmetic that says where things lie. So these are only tested:
   `helper` make helpers. Generated constructions have nested and repeated methods, captions, headings
   and every way to choose a point or a width, and their steps are compared with a model's.
 - Scaling the given points, where shapes meet and in what order, where a point marked by `at` lies,
-  distances, sides and angles, how close counts as the same place, and how far is too far to draw.
+  distances, sides and angles, how close counts as the same place, and how far is too far to draw
+  or to be given.
 - The SVG. Tests read it back and play it, for generated constructions. They check that dots, lines and
   arcs are where their steps say, that a trimmed arc crosses each of its points and stays near them,
   that marks come and go with the right steps, that no heading or caption names a faded mark, and

@@ -1,6 +1,7 @@
 // Turns a script into a plan, by expanding its methods and looking up what each label names.
 import unicode
 import ./captions
+import ./figure
 import ./plan { Action, Call, CallId, Id, Note, Pick, Plan, Step, Width, can_follow, makes }
 import ./syntax { Choice, Location, Method, Mistake, Role, Script, Statement, Template }
 
@@ -27,6 +28,7 @@ type Expander {
   top_level_names: Set<Text>,
   last_numbers: Map<Text, Int> = Map(),
   open_methods: Set<Text> = Set(),
+  given_places: Set<Text> = Set(),  // The digits of each given point.
 }
 
 pub fn expand(script: Script) -> Plan {
@@ -42,7 +44,17 @@ pub fn expand(script: Script) -> Plan {
   top_level_names = Set.of(script.statements.flat_map(statement => statement.names))
   var expander = Expander { plan: Plan.new(), top_level_names }, scope = Scope {}
   for statement in script.statements { expander.add_statement(methods, edit scope, statement) }
+  if expander.given_places.size > 1 { check_in_reach(expander.plan) }
   expander.plan
+}
+
+fn check_in_reach(plan: Plan) {
+  id = figure.first_too_far(plan) else return
+  Step { location, call, .. } = plan.steps[id]
+  reason = "more than a million times the spread of the given points"
+  fail location.mistake(
+    "{captions.name_of(plan, id)} is too far from (0, 0), at {reason}{plan.trail(call)}"
+  )
 }
 
 fn Expander.add_statement(
@@ -159,7 +171,7 @@ fn Expander.add_basic_steps(edit self, edit scope: Scope, statement: Statement) 
   Statement { location, names, operation, caption, .. } = statement
   check_unused(scope, names, location)
   match operation {
-    :point(_) | :point_on(_, _) if names.size != 1 => {
+    :point(_, _) | :point_on(_, _) if names.size != 1 => {
       fail location.mistake("a point needs one label")
     }
     :intersect(_, _, _) if names.size is not 1..=2 => {
@@ -171,6 +183,7 @@ fn Expander.add_basic_steps(edit self, edit scope: Scope, statement: Statement) 
     else => {}
   }
 
+  if operation is :point(_, digits) { @given_places.add(digits) }
   action = resolve(@plan, scope, statement)
   id = @add_step(edit scope, action, names.first(), statement)
 
@@ -284,7 +297,7 @@ fn check_unused(scope: Scope, names: [Text], location: Location) {
 fn resolve(plan: Plan, scope: Scope, statement: Statement) -> Action {
   here = statement.location
   match statement.operation {
-    :point(position) => :point(position)
+    :point(position, _) => :point(position)
     :point_on(shape, at) => :point_on(scope.shape(plan, shape, here), at)
     :straight(extent, start, end) => {
       :straight(extent, scope.point(plan, start, here), scope.point(plan, end, here))

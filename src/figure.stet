@@ -125,6 +125,21 @@ fn points_drawn_through(action: Action) -> List<Id> {
 }
 
 fn frame_for(plan: Plan) -> Frame {
+  Frame { origin, unit } = spread_of(plan)
+  Frame { origin, unit: if unit > 0.0 { unit } else { 1.0 } }
+}
+
+// Returns the first given point that's so far from (0, 0), for the spread of them all, that reading
+// its numbers may have rounded it by about the tolerance.
+pub fn first_too_far(plan: Plan) -> Id? {
+  unit = spread_of(plan).unit
+  plan.steps.find_where(step => {
+    step.action is :point(at) and (at.x / 2.0).hypot(at.y / 2.0) > reach * unit
+  })
+}
+
+// The unit is half of the given points' spread, which may be nothing.
+fn spread_of(plan: Plan) -> Frame {
   given = plan.steps.filter_map(step => if step.action is :point(at) { some(at) } else { none })
   origin = given.first() else vec2(0.0, 0.0)
   var unit = 0.0
@@ -132,7 +147,7 @@ fn frame_for(plan: Plan) -> Frame {
     unit = max(unit, half_offset(origin, point).max_abs_component())
   }
 
-  Frame { origin, unit: if unit > 0.0 { unit } else { 1.0 } }
+  Frame { origin, unit }
 }
 
 // Halving first means that the difference of two huge coordinates can't overflow.

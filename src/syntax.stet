@@ -42,7 +42,7 @@ pub type Template = List<Piece>
 pub type Piece = words(Text) | label(Text)
 
 pub type Operation =
-  | point(Point)
+  | point(Point, digits: Text)  // The digits tell apart two places that round to one Point.
   | point_on(shape: Text, at: F64)
   | straight(Extent, Text, Text)
   | circle(center: Text, Width)
@@ -206,14 +206,14 @@ fn parse_point(edit input: Scanner) -> Operation {
       fail input.error("a point on a shape needs a place. Follow it with `at` and a number")
     }
 
-    return :point_on(shape, parse_number(edit input))
+    return :point_on(shape, parse_number(edit input).value)
   }
 
   x = parse_number(edit input)
   input.expect_token(",")
   y = parse_number(edit input)
   input.expect_token(")")
-  :point(vec2(x, y))
+  :point(vec2(x.value, y.value), "{x.digits} {y.digits}")
 }
 
 // Reads the words after `circle(O)`.
@@ -300,7 +300,10 @@ fn eat_phrase(edit input: Scanner, phrase: Str) -> Bool {
   true
 }
 
-fn parse_number(edit input: Scanner) -> F64 {
+// `digits` is exact, and is the same however the number is written, as with 1.5 and 01.50.
+data Number { value: F64, digits: Text }
+
+fn parse_number(edit input: Scanner) -> Number {
   _ = input.skip_to_token()
   start = input.offset()
   _ = input.eat("-")
@@ -308,7 +311,10 @@ fn parse_number(edit input: Scanner) -> F64 {
   if input.eat(".") { input.skip_while(digits) }
   written = input.text_since(start)
   if written.find_in(digits) is none { fail input.error("expected a number, such as -2.5") }
-  written.to_float() else fail input.error("this number is too large")
+  value = written.to_float() else fail input.error("this number is too large")
+  (whole, fraction) = written.trim_prefix("-").cut('.')
+  size: Text = "{whole}.{fraction else ""}".trim_chars("0")
+  Number { value, digits: if written.starts_with("-") and size != "." { "-{size}" } else { size } }
 }
 
 fn parse_caption(edit input: Scanner) -> Template? {
