@@ -818,3 +818,19 @@ test "given points that are too far from the origin are a mistake in the text" w
     expect result.stderr.starts_with("compass: -:1: A is too far from (0, 0)")
   })
 }
+
+test "thirty methods that each use the next twice are too long, whichever steps are chosen"
+    with scenarios {
+  var input = "A = point(0, 0)\nB = point(1, 0)\nm30(A, B)\n"
+  input.add("method m0(A, B) \{\n{each("segment(A, B)", "")}\n}\n")
+  for level in 0..30 {
+    input.add("method m{level + 1}(A, B) \{\nm{level}(A, B)\nm{level}(A, B)\n}\n")
+  }
+
+  with_tool(() => {
+    expect run_command("- {each("--steps", "--to 1")}", input: input) == CommandResult {
+      exit_code: 1,
+      stderr: "compass: -:3: the construction is too long: the limit is 100,000 uses of methods\n",
+    }
+  })
+}
