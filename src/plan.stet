@@ -41,6 +41,10 @@ pub type CallId = Size
 // A call's heading, or the teacher's own caption for a step, and the objects that it names.
 pub data Note { text: Text = "", mentions: List<Id> = [] }
 
+// Methods that use methods multiply, so a few lines can ask for more than any machine holds.
+const max_steps = 100_000
+const max_calls = 100_000
+
 pub type Plan {
   pub readonly steps: List<Step> = [],
   pub readonly calls: List<Call> = [],
@@ -57,6 +61,8 @@ pub type Plan {
   claim every id, call in @calls {
     if call.parent is some(parent) { parent < id }
   }
+  // However its methods are written, a plan never grows past the limits.
+  claim @steps.size <= max_steps and @calls.size <= max_calls
 
 pub fn Action.makes_point(self) -> Bool {
   self is :point(_) | :point_on(_, _) | :intersect(_, _, _)
