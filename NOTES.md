@@ -32,6 +32,8 @@ None.
   inside methods that are used, and those after a stop.
 - Of the given points that are too far from (0, 0), the message names the first. Points are all at one
   place only if their numbers are exactly equal.
+- A construction that's too long is reported at the teacher's own line that takes it past the limit,
+  even if it would have stopped sooner.
 - Lengths count as equal within about a billionth of the given points' spread, so shapes that come that
   close touch at one point.
 - An intersection or a point marked by `at` that's more than about a million times that spread away

@@ -128,6 +128,8 @@ closed, the hinge leaves the picture. The figure isn't shrunk or moved to make r
 - A given point that's more than about a million times the given points' spread from (0, 0) is a
   mistake in the text, since rounding there could spoil a touch. Move the figure nearer to (0, 0). This
   doesn't apply if the given points are all at one place.
+- More than 100,000 steps, or more than 100,000 uses of methods, once they're expanded, is a mistake in
+  the text, whichever steps are chosen.
 
 ## What's proved, and what's tested
 
@@ -139,6 +141,8 @@ times. These rules are proved for every construction that it gets through withou
   is checked on every call.
 - **Labels.** No two objects have the same label. Letters from different alphabets count as different,
   even if they look alike. Shapes with no label can share a description, such as "the circle about A".
+- **Length.** There are at most 100,000 steps and 100,000 uses of methods. That a longer construction
+  is refused quickly, and in the right words, is only tested.
 - **What a step makes.** A line, a circle or a point marked by `at` comes from the objects that its
   step names. An intersection is the one meeting point that fits the step's rule, and a tie is never
   broken. With no rule, it's the only meeting point, or the only one that isn't on either shape

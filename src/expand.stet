@@ -2,7 +2,9 @@
 import unicode
 import ./captions
 import ./figure
-import ./plan { Action, Call, CallId, Id, Note, Pick, Plan, Step, Width, can_follow, makes }
+import ./plan {
+  Action, Call, CallId, Id, Note, Pick, Plan, Step, TooLong, Width, can_follow, makes,
+}
 import ./syntax { Choice, Location, Method, Mistake, Role, Script, Statement, Template }
 
 // The top level of the script, or the inside of one call.
@@ -43,7 +45,15 @@ pub fn expand(script: Script) -> Plan {
 
   top_level_names = Set.of(script.statements.flat_map(statement => statement.names))
   var expander = Expander { plan: Plan.new(), top_level_names }, scope = Scope {}
-  for statement in script.statements { expander.add_statement(methods, edit scope, statement) }
+  for statement in script.statements {
+    // No one line of a method is to blame for this, so it's reported at the teacher's own.
+    expander.add_statement(methods, edit scope, statement) catch TooLong { limit, what } {
+      fail statement.location.mistake(
+        "the construction is too long: the limit is {limit.with_commas()} {what}"
+      )
+    }
+  }
+
   if expander.given_places.size > 1 { check_in_reach(expander.plan) }
   expander.plan
 }
@@ -62,10 +72,10 @@ fn Expander.add_statement(
   methods: Map<Text, Method>,
   edit scope: Scope,
   statement: Statement,
-) fails Mistake {
+) fails Mistake | TooLong {
   if statement.operation is :call(name, arguments) {
     call = @plan.calls.size
-    (method, inner) = @open_call(methods, scope, statement, name, arguments) catch e {
+    (method, inner) = @open_call(methods, scope, statement, name, arguments) catch Mistake(e) {
       fail @with_trail(e, scope)
     }
 
@@ -81,7 +91,7 @@ fn Expander.add_statement(
       @plan.set_heading(call, heading)
     }
   } else {
-    @add_basic_steps(edit scope, statement) catch e { fail @with_trail(e, scope) }
+    @add_basic_steps(edit scope, statement) catch Mistake(e) { fail @with_trail(e, scope) }
   }
 }
 
@@ -149,7 +159,7 @@ fn Expander.add_body(
   method: Method,
   call: CallId,
   take scope: Scope,
-) -> List<Id> fails Mistake {
+) -> List<Id> fails Mistake | TooLong {
   @open_methods.add(method.name)
   for statement in method.body { @add_statement(methods, edit scope, statement) }
   _ = @open_methods.swap_remove(method.name)

@@ -112,6 +112,32 @@ test "a faulty method is refused" {
     == "5: f uses itself, so it would never end (in g, used at f:2; in f, used at f:7)"
 }
 
+// Each use of `thousand` is that many of the line, and makes 11 uses of methods itself.
+fn thousands(count: Int, line: Str) -> Text {
+  """
+    {"thousand(A, B); ".repeat(count)}
+    method thousand(A, B) \{; {"hundred(A, B); ".repeat(10)} }
+    method hundred(A, B) \{; {"{line}; ".repeat(100)} }
+    method nothing() \{; }
+    """
+}
+
+test "a construction can have 100,000 steps, and no more" {
+  start = "{two_circles}; {"line(A, B); ".repeat(995)}"
+  rest = thousands(99, "line(A, B)")
+  too_long = "the construction is too long: the limit is 100,000 steps"
+  expect complaint("{start}P = intersect(c, d); {rest}") == "accepted"
+  expect complaint("{start}P, Q = intersect(c, d); {rest}") == "1099: {too_long}"
+}
+
+test "it can have 100,000 uses of methods, and no more" {
+  start = "{two_points}; {"nothing(); ".repeat(100_000 - 98 * 1011)}"
+  rest = thousands(98, "nothing()")
+  too_long = "the construction is too long: the limit is 100,000 uses of methods"
+  expect complaint("{start}{rest}") == "accepted"
+  expect complaint("{start}nothing(); {rest}") == "1023: {too_long}"
+}
+
 test "a caption can name only what exists by the end of its line" {
   expect complaint("A = point(0, 0) \"\{A} and \{B}\"; B = point(1, 0)")
     == "1: B hasn't been constructed yet"

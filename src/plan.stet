@@ -45,6 +45,8 @@ pub data Note { text: Text = "", mentions: List<Id> = [] }
 const max_steps = 100_000
 const max_calls = 100_000
 
+pub data TooLong { limit: Int, what: Text }
+
 pub type Plan {
   pub readonly steps: List<Step> = [],
   pub readonly calls: List<Call> = [],
@@ -137,8 +139,12 @@ pub fn Plan.has_label(self, label: Str) -> Bool { @labeled.has(label) }
 pub fn Plan.add(edit self, take step: Step) -> Id {
   proved require can_follow(step.action, @steps, @steps.size)
   proved require not (step.label is some(label) and @has_label(label))
-  claim result == (old @steps).size and identical(@steps, old @steps + [old step])
+  claim fails == ((old @steps).size == max_steps)
+  claim if succeeds {
+    result == (old @steps).size and identical(@steps, old @steps + [old step])
+  }
 
+  if @steps.size == max_steps { fail TooLong { limit: max_steps, what: "steps" } }
   id = @steps.size
   if step.label is some(label) { @labeled[label] = id }
   @steps.push(step)
@@ -147,7 +153,9 @@ pub fn Plan.add(edit self, take step: Step) -> Id {
 
 pub fn Plan.add_call(edit self, take call: Call) {
   require not (call.parent is some(parent) and parent >= @calls.size)
+  claim fails == ((old @calls).size == max_calls)
 
+  if @calls.size == max_calls { fail TooLong { limit: max_calls, what: "uses of methods" } }
   @calls.push(call)
 }
 
