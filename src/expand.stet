@@ -25,6 +25,9 @@ data Purpose {
   word: Role,  // What overrules that for this object alone, unless it's unstated.
 }
 
+// A call whose method is being expanded, and the scope to go back to.
+type OpenCall { method: Text, statement: Statement, caller: Scope, lines_done: Size = 0 }
+
 type Expander {
   plan: Plan,
   top_level_names: Set<Text>,
@@ -47,7 +50,7 @@ pub fn expand(script: Script) -> Plan {
   var expander = Expander { plan: Plan.new(), top_level_names }, scope = Scope {}
   for statement in script.statements {
     // No one line of a method is to blame for this, so it's reported at the teacher's own.
-    expander.add_statement(methods, edit scope, statement) catch TooLong { limit, what } {
+    expander.add_line(methods, edit scope, statement) catch TooLong { limit, what } {
       fail statement.location.mistake(
         "the construction is too long: the limit is {limit.with_commas()} {what}"
       )
@@ -67,29 +70,37 @@ fn check_in_reach(plan: Plan) {
   )
 }
 
-fn Expander.add_statement(
+// Adds one of the teacher's lines. Methods can be nested more deeply than a recursion has stack
+// for, so the calls that are under way are kept in a list, and `scope` is that of the innermost.
+fn Expander.add_line(edit self, methods: Map<Text, Method>, edit scope: Scope, line: Statement) {
+  var open = List<OpenCall>()
+  @start_statement(methods, edit scope, edit open, line)
+  while open.pop() is some(call) {
+    method = methods[call.method]
+    if method.body.get(call.lines_done) is some(statement) {
+      open.push(OpenCall { ..call, lines_done: call.lines_done + 1 })
+      @start_statement(methods, edit scope, edit open, statement)
+    } else {
+      inner = replace(edit scope, call.caller)
+      @close_call(method, inner, edit scope, call.statement)
+    }
+  }
+}
+
+// Adds a statement's basic steps, or enters the method that it uses.
+fn Expander.start_statement(
   edit self,
   methods: Map<Text, Method>,
   edit scope: Scope,
+  edit open: List<OpenCall>,
   statement: Statement,
-) fails Mistake | TooLong {
+) {
   if statement.operation is :call(name, arguments) {
-    call = @plan.calls.size
-    (method, inner) = @open_call(methods, scope, statement, name, arguments) catch Mistake(e) {
+    inner = @open_call(methods, scope, statement, name, arguments) catch Mistake(e) {
       fail @with_trail(e, scope)
     }
 
-    ids = @add_body(methods, method, call, inner)
-    for at, label in statement.names { scope.ids[label] = ids[at] }
-
-    // The caller's caption takes the place of the method's own.
-    if statement.caption is some(template) {
-      heading = fill(@plan, scope, template, statement.location) catch e {
-        fail @with_trail(e, scope)
-      }
-
-      @plan.set_heading(call, heading)
-    }
+    open.push(OpenCall { method: name, statement, caller: replace(edit scope, inner) })
   } else {
     @add_basic_steps(edit scope, statement) catch Mistake(e) { fail @with_trail(e, scope) }
   }
@@ -99,7 +110,7 @@ fn Expander.with_trail(self, mistake: Mistake, scope: Scope) -> Mistake {
   mistake.location.mistake(mistake.message + @plan.trail(scope.call))
 }
 
-// Checks a call, and returns the method with the scope that its body starts in.
+// Checks a call, and returns the scope that the method's body starts in.
 fn Expander.open_call(
   edit self,
   methods: Map<Text, Method>,
@@ -107,7 +118,7 @@ fn Expander.open_call(
   statement: Statement,
   name: Str,
   arguments: [Text],
-) -> (Method, Scope) {
+) -> Scope {
   Statement { location, role, names, .. } = statement
   check_unused(scope, names, location)
   method = methods.get(name) else fail location.mistake("there's no step or method called {name}")
@@ -149,32 +160,39 @@ fn Expander.open_call(
 
   for at, purpose in purposes { inner.results[method.results[at]] = purpose }
   @plan.add_call(Call { method: name, location, parent: scope.call })
-  (method, inner)
+  @open_methods.add(name)
+  inner
 }
 
-// Returns the method's results.
-fn Expander.add_body(
+// Gives the caller a method's results, and the call its heading.
+fn Expander.close_call(
   edit self,
-  methods: Map<Text, Method>,
   method: Method,
-  call: CallId,
-  take scope: Scope,
-) -> List<Id> fails Mistake | TooLong {
-  @open_methods.add(method.name)
-  for statement in method.body { @add_statement(methods, edit scope, statement) }
+  inner: Scope,
+  edit caller: Scope,
+  statement: Statement,
+) {
   _ = @open_methods.swap_remove(method.name)
   results = method.results.map(name => {
-    scope.ids.get(name) else fail method.location.mistake("{method.name} never constructs {name}")
+    inner.ids.get(name) else fail method.location.mistake("{method.name} never constructs {name}")
   })
 
-  heading = if method.caption is some(template) {
-    fill(@plan, scope, template, method.location)
+  for at, label in statement.names { caller.ids[label] = results[at] }
+
+  var heading = if method.caption is some(template) {
+    fill(@plan, inner, template, method.location)
   } else {
-    captions.plain_heading(@plan, method.name, method.parameters.map(name => scope.ids[name]))
+    captions.plain_heading(@plan, method.name, method.parameters.map(name => inner.ids[name]))
   }
 
-  @plan.set_heading(call, heading)
-  results
+  // The caller's caption takes the place of the method's own.
+  if statement.caption is some(template) {
+    heading = fill(@plan, caller, template, statement.location) catch e {
+      fail @with_trail(e, caller)
+    }
+  }
+
+  @plan.set_heading(inner.call else panic("a method's scope has its call"), heading)
 }
 
 fn Expander.add_basic_steps(edit self, edit scope: Scope, statement: Statement) {
