@@ -130,6 +130,11 @@ closed, the hinge leaves the picture. The figure isn't shrunk or moved to make r
   doesn't apply if the given points are all at one place.
 - More than 100,000 steps, or more than 100,000 uses of methods, once they're expanded, is a mistake in
   the text, whichever steps are chosen.
+- Don't paste the SVG into a page's own markup, where its styles would change the rest of the page. Show
+  it with an `<img>`.
+- Right-to-left captions, such as Hebrew or Arabic, aren't supported. Nor are such titles and headings.
+- Bisecting a straight angle stops the construction, with either file of methods. Use
+  `raise_perpendicular` there.
 
 ## What's proved, and what's tested
 
