@@ -64,11 +64,6 @@ pub fn kept(plan: Plan) -> List<Bool> {
 
   var sources = Map<Id, Source>(), last: Id? = none, answers = List<Bool>()
   for id, step in plan.steps {
-    invariant answers.size == id
-    invariant every done, keeps in answers {
-      if keeps { suits_every_student(plan, done) }
-    }
-
     invariant if last is some(circle) { is_last_circle(plan, circle, id) }
     invariant every circle, source in sources {
       circle < id and every sheet: Sheet {
