@@ -1,10 +1,10 @@
 import ./figure { construct }
-import ./helpers { every_step, plan_of, two_circles, two_points }
+import ./helpers { every_step, marks_of, plan_of, two_circles, two_points }
 import ./sketch { Recipe, any_clip, generated }
 
 fn last_instruction(text: Str) -> Text {
   plan = plan_of(text)
-  instructions(plan, drawing.draw(plan, construct(plan)))[plan.steps.size - 1]
+  instructions(plan, marks_of(plan))[plan.steps.size - 1]
 }
 
 fn why_stopped(text: Str) -> Text {
@@ -76,7 +76,7 @@ test "a teacher's captions use the labels that the picture shows" {
     }
     {two_points}; C = step_out(A, B)
     """)
-  expect listing(plan, drawing.draw(plan, construct(plan)), every_step(plan)).lines() == [
+  expect listing(plan, marks_of(plan), every_step(plan)).lines() == [
     "1. Start with point A.",
     "2. Start with point B.",
     "Step out (A, B)",
@@ -98,7 +98,7 @@ fn listed_with(words: Str) -> Text {
     method outer() \{; inner(); }
     outer() "{words}"
     """)
-  listing(plan, drawing.draw(plan, construct(plan)), every_step(plan))
+  listing(plan, marks_of(plan), every_step(plan))
 }
 
 test "the listing shows a tab as a space, and any other control character as U+FFFD" (codes: [u8]) {
@@ -117,7 +117,7 @@ test "the listing shows a tab as a space, and any other control character as U+F
 // each smaller indent.
 test "a clip lists its own steps, under every heading that they're in" (recipe: Recipe, seed: u32) {
   plan = generated(recipe)
-  (marks, clip) = (drawing.draw(plan, construct(plan)), any_clip(plan, seed))
+  (marks, clip) = (marks_of(plan), any_clip(plan, seed))
   var expected = "", unlisted = List<Text>()
   for line in listing(plan, marks, every_step(plan)).lines() {
     unlisted.retain(heading => indent_of(heading) < indent_of(line))

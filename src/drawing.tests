@@ -1,12 +1,6 @@
-import ./figure { construct }
 import ./geometry { distance }
-import ./helpers { plan_of, two_circles, two_points }
+import ./helpers { marks_of, plan_of, two_circles, two_points }
 import ./sketch { Recipe, generated }
-
-fn marks_of(text: Str) -> List<Mark> {
-  plan = plan_of(text)
-  draw(plan, construct(plan))
-}
 
 // Returns the length of each stroke in whole pixels, or -1 for a whole circle.
 fn lengths(ink: Ink) -> List<F64> {
@@ -24,25 +18,26 @@ fn lengths(ink: Ink) -> List<F64> {
 }
 
 test "a helper circle gets a short arc for each point that's taken from it" {
-  expect lengths(marks_of("{two_circles}; P = intersect(c, d) upper")[2].ink) == [60.0]
-  expect lengths(marks_of("{two_circles}; P, Q = intersect(c, d)")[2].ink) == [60.0, 60.0]
+  expect lengths(marks_of(plan_of("{two_circles}; P = intersect(c, d) upper"))[2].ink) == [60.0]
+  expect lengths(marks_of(plan_of("{two_circles}; P, Q = intersect(c, d)"))[2].ink) == [60.0, 60.0]
 }
 
 test "a circle is whole if it's kept, gives no point or stops the construction" {
   rest = "d = circle(B, A); P = intersect(c, d) upper"
-  expect lengths(marks_of("{two_points}; keep c = circle(A, B); {rest}")[2].ink) == [-1.0]
-  expect lengths(marks_of("{two_points}; helper circle(A, B)")[2].ink) == [-1.0]
-  expect lengths(marks_of("{two_points}; c = circle(A, B); {rest}; Q = intersect(c, c)")[2].ink)
-    == [-1.0]
+  expect lengths(marks_of(plan_of("{two_points}; keep c = circle(A, B); {rest}"))[2].ink) == [-1.0]
+  expect lengths(marks_of(plan_of("{two_points}; helper circle(A, B)"))[2].ink) == [-1.0]
+  expect lengths(
+    marks_of(plan_of("{two_points}; c = circle(A, B); {rest}; Q = intersect(c, c)"))[2].ink
+  ) == [-1.0]
 }
 
 test "a segment ends at its points, and a ray and a line run past them" {
-  marks = marks_of("{two_points}; segment(A, B); ray(A, B); line(A, B); helper line(A, B)")
+  marks = marks_of(plan_of("{two_points}; segment(A, B); ray(A, B); line(A, B); helper line(A, B)"))
   expect marks[2..].flat_map(mark => lengths(mark.ink)) == [808.0, 862.0, 916.0, 860.0]
 }
 
 test "a lone point is in the middle of the page" {
-  expect marks_of("A = point(7, 7)")[0].ink == :dot(page_middle())
+  expect marks_of(plan_of("A = point(7, 7)"))[0].ink == :dot(page_middle())
 }
 
 // Returns points along the ink, no more than a pixel apart.
@@ -65,7 +60,7 @@ test "all ink is on the page, and each intersection's dot is on the ink of both 
   recipe: Recipe,
 ) {
   plan = generated(recipe)
-  marks = draw(plan, construct(plan))
+  marks = marks_of(plan)
   for id, mark in marks {
     expect traced(mark.ink)
       .all(at => -0.01 <= at.x <= page_width + 0.01 and -0.01 <= at.y <= page_height + 0.01)

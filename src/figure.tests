@@ -5,14 +5,21 @@ import ./sketch { Block, Recipe, Sketch, sketched }
 const crossing =
   "A = point(0, 0); B = point(8, 0); R = point(0, 5); c = circle(A, R); d = circle(B, A, R)"
 
-// Returns the last point in the script's own coordinates, or the step that stopped and why.
+// Returns the last point or the last circle's radius, in the script's own units, or else the step
+// that stopped and why.
 fn outcome(text: Str) -> Text {
   plan = plan_of(text)
   figure = construct(plan)
   if figure.stop is some(stop) { return "step {figure.objects.size + 1}: {stop}" }
   frame = frame_for(plan)
-  point = frame.origin + figure.point(figure.objects.size - 1) * frame.unit * 2.0
-  "({point.x.round_to(6) + 0.0}, {point.y.round_to(6) + 0.0})"
+  match figure.objects[figure.objects.size - 1] {
+    :point(placed) => {
+      point = frame.origin + placed * frame.unit * 2.0
+      "({point.x.round_to(6) + 0.0}, {point.y.round_to(6) + 0.0})"
+    }
+    :shape(:circle(circle)) => "{(circle.radius * frame.unit * 2.0).round_to(6)}"
+    :shape(:straight(_)) => panic("expected a point or a circle")
+  }
 }
 
 test "each rule takes the intersection that it describes" {
@@ -81,26 +88,17 @@ test "a step that can't be done stops the construction there" {
   expect outcome("{crossing}; P = intersect(c, d) left of A A") == "step 6: same_point(0, 0)"
 }
 
-// Returns the last circle's radius in the script's own units, or the step that stopped and why.
-fn width_of(text: Str) -> Text {
-  plan = plan_of(text)
-  figure = construct(plan)
-  if figure.stop is some(stop) { return "step {figure.objects.size + 1}: {stop}" }
-  :circle(circle) = figure.shape(figure.objects.size - 1) else panic("expected a circle")
-  "{(circle.radius * frame_for(plan).unit * 2.0).round_to(6)}"
-}
-
 const corner = "O = point(0, 0); A = point(6, 0); B = point(0, 8)"
 
 test "over half is two thirds, and short of is halfway to the nearer point" {
-  expect width_of("{corner}; circle({each("O", "A", "B")}) over half O A") == "4"
-  expect width_of("{corner}; circle(O) short of {each("A", "A B", "B A", "A A")}") == "3"
-  expect width_of("{corner}; circle(O) short of B") == "4"
+  expect outcome("{corner}; circle({each("O", "A", "B")}) over half O A") == "4"
+  expect outcome("{corner}; circle(O) short of {each("A", "A B", "B A", "A A")}") == "3"
+  expect outcome("{corner}; circle(O) short of B") == "4"
 }
 
 // The shape runs from (0, 0) through (20, 0), so a fifth of it is 4.
 fn width_across(extent: Str, center: Str) -> Text {
-  width_of("""
+  outcome("""
     A = point(0, 0); B = point(20, 0); s = {extent}(A, B); O = point({center}); circle(O) across s
     """)
 }
@@ -130,8 +128,8 @@ test "across stops if the foot is at an end, past it or so near that the circle 
 
 test "a width of nothing stops the construction" {
   twin = "{corner}; T = point({each("0", "0.00000001")}, 0)"
-  expect width_of("{twin}; circle(A) over half T O") == "step 5: same_point(3, 0)"
-  expect width_of("{twin}; circle(O) short of {each("T", "T A", "A T")}")
+  expect outcome("{twin}; circle(A) over half T O") == "step 5: same_point(3, 0)"
+  expect outcome("{twin}; circle(O) short of {each("T", "T A", "A T")}")
     == "step 5: same_point(0, 3)"
 }
 
@@ -144,7 +142,7 @@ test "no point is already on a circle whose width was chosen, until it's taken f
 }
 
 test "a copy has its circle's width, and none of its points" {
-  expect width_of("{corner}; c = circle(O, B); d = circle(A) like c; circle(B) like d") == "8"
+  expect outcome("{corner}; c = circle(O, B); d = circle(A) like c; circle(B) like d") == "8"
 
   // B gave c its radius, and lies on d too.
   copied = "{corner}; c = circle(O, B); d = circle(O) like c; T = point(0, 1); l = line(O, T)"

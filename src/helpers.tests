@@ -1,12 +1,30 @@
+// What the tests share: a short way from a script to each later stage, and some sample scripts.
 import ./clip { Clip }
+import ./drawing { Mark }
 import ./expand
+import ./figure { construct }
+import ./performance { Performance }
 import ./plan { Plan }
+import ./svg
 import ./syntax
 
 // Tests write `; ` between lines, to keep a construction short.
 pub fn plan_of(text: Str) -> Plan { expand.expand(syntax.parse("f", text.replace("; ", "\n"))) }
 
 pub fn every_step(plan: Plan) -> Clip { Clip { first: 0, end: plan.steps.size } }
+
+pub fn marks_of(plan: Plan) -> List<Mark> { drawing.draw(plan, construct(plan)) }
+
+// The captions are empty, so that only the instruments set the pace.
+pub fn performance_of(plan: Plan) -> Performance {
+  marks = marks_of(plan)
+  performance.perform(plan, marks, marks.map(_ => ""), every_step(plan))
+}
+
+pub fn svg_of(plan: Plan, clip: Clip? = none, title: Text? = none, repeats: Bool = false) -> Text {
+  options = svg.Options { title, speed: 1.0, repeats, clip: clip else every_step(plan) }
+  svg.animation(plan, construct(plan), marks_of(plan), options)
+}
 
 pub const two_points = "A = point(0, 0); B = point(4, 0)"
 pub const two_circles = "{two_points}; c = circle(A, B); d = circle(B, A)"

@@ -1,10 +1,9 @@
-import ./figure { construct }
-import ./helpers { plan_of, two_points }
+import ./helpers { marks_of, plan_of, two_points }
 
 // Returns where each point's label is, relative to the point.
 fn offsets(text: Str) -> List<Point> {
   plan = plan_of(text)
-  marks = drawing.draw(plan, construct(plan))
+  marks = marks_of(plan)
   var found = List<Point>()
   for id, spot in place(plan, marks) {
     expect (spot is none) == (plan.steps[id].label is none)

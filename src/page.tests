@@ -5,11 +5,10 @@ import ./clip { Clip }
 import ./drawing
 import ./figure { construct }
 import ./geometry { Point, distance }
-import ./helpers { every_step, plan_of, standard_methods, textbook_methods, two_circles }
+import ./helpers { every_step, plan_of, standard_methods, svg_of, textbook_methods, two_circles }
 import ./lookahead
 import ./plan { Action, Id, Plan, Width }
 import ./sketch { Recipe, any_clip, generated }
-import ./svg
 import ./viewer { Animation, Document }
 
 // When something starts to appear, is fully there, starts to fade and is gone. The first two are
@@ -35,12 +34,10 @@ fn page_of(plan: Plan) -> Page {
 }
 
 fn slide_of(plan: Plan, clip: Clip) -> Slide {
-  figure = construct(plan)
-  options = svg.Options { title: "A title", speed: 1.0, repeats: false, clip }
-  document = viewer.load(svg.animation(plan, figure, drawing.draw(plan, figure), options))
+  document = viewer.load(svg_of(plan, clip, "A title"))
   labels = document.find_all(it => it.has_class("label")).map(at => label_at(document, at))
   drawn = List.filled_by(
-    figure.objects.size,
+    construct(plan).objects.size,
     id => drawn_by(document, id, labels.filter(it => plan.steps[id].label == it.text)),
   )
 

@@ -1,16 +1,10 @@
 import vectors { vec2 }
 import ./drawing { on_circle }
-import ./figure { construct }
 import ./geometry { Point }
-import ./helpers { every_step, midpoint, plan_of, two_circles, two_points }
+import ./helpers { marks_of, midpoint, performance_of, plan_of, two_circles, two_points }
 import ./sketch { Recipe, generated }
 import ./motion { Track }
 import ./arcs
-
-fn staged(plan: Plan) -> (List<Mark>, Performance) {
-  marks = drawing.draw(plan, construct(plan))
-  (marks, perform(plan, marks, marks.map(_ => ""), every_step(plan)))
-}
 
 // Returns the poses at a span's ends, which have to be neighbors for the move to be a single one.
 fn poses<T: Copy>(track: Track<T>, span: Span) -> (T, T) {
@@ -25,7 +19,7 @@ fn is_near(a: Point, b: Point) -> Bool { distance(a, b) < 1e-4 }
 test "ink appears only at an instrument's tip, and the compass keeps its width as it draws" (
   recipe: Recipe,
 ) {
-  (_, show) = staged(generated(recipe))
+  show = performance_of(generated(recipe))
   for stroke in show.cues.flat_map(cue => cue.strokes) {
     match stroke.trace {
       :arc(circle, from, to) => {
@@ -53,7 +47,7 @@ test "the strokes draw all of each mark, and a line's first stroke joins its two
   recipe: Recipe,
 ) {
   plan = generated(recipe)
-  (marks, show) = staged(plan)
+  (marks, show) = (marks_of(plan), performance_of(plan))
   for id, cue in show.cues {
     var drawn = 0.0
     for stroke in cue.strokes {
@@ -88,7 +82,7 @@ test "the strokes draw all of each mark, and a line's first stroke joins its two
 
 test "all that a step uses is on the page throughout it, and only helpers fade" (recipe: Recipe) {
   plan = generated(recipe)
-  (marks, show) = staged(plan)
+  (marks, show) = (marks_of(plan), performance_of(plan))
   for id, cue in show.cues {
     action = plan.steps[id].action
     for used in action.points_used() + action.shapes_used() {
@@ -101,13 +95,13 @@ test "all that a step uses is on the page throughout it, and only helpers fade" 
 }
 
 test "a helper starts to fade as its last use ends" {
-  (_, show) = staged(plan_of("{two_points}; M = midpoint(A, B); segment(A, M); {midpoint}"))
+  show = performance_of(plan_of("{two_points}; M = midpoint(A, B); segment(A, M); {midpoint}"))
   expect show.cues[2].fade?.start == show.cues[5].span.end
   expect show.cues[6].fade?.start == show.cues[8].span.end
 }
 
 test "the compass is opened once for two circles of one width" {
-  (_, show) = staged(plan_of(two_circles))
+  show = performance_of(plan_of(two_circles))
   expect show.compass.track.keys.all(
     key => key.time < show.cues[3].span.start
       or key.value.width.is_near(show.compass.track.current().width, 1e-6)

@@ -1,19 +1,12 @@
 import vectors { vec2 }
 import ./figure { construct }
 import ./geometry { Circle }
-import ./helpers { every_step, midpoint, plan_of, two_points }
+import ./helpers { midpoint, plan_of, svg_of, two_points }
 import ./sketch { Recipe, generated }
 import ./syntax { Mistake }
 
-fn svg_of(text: Str, title: Text? = none) -> Text {
-  plan = plan_of(text)
-  figure = construct(plan)
-  animation(plan, figure, drawing.draw(plan, figure), Options {
-    title,
-    speed: 1.0,
-    repeats: true,
-    clip: every_step(plan),
-  })
+fn repeating_svg(text: Str, title: Text? = none) -> Text {
+  svg_of(plan_of(text), title: title, repeats: true)
 }
 
 test "an arc is written in pieces, in the direction that it's drawn" {
@@ -23,7 +16,7 @@ test "an arc is written in pieces, in the direction that it's drawn" {
 }
 
 test "a still viewer sees the kept marks and the last caption" {
-  svg = svg_of("{two_points}; M = midpoint(A, B); {midpoint}")
+  svg = repeating_svg("{two_points}; M = midpoint(A, B); {midpoint}")
   expect svg.count(`class="kept" opacity="1"`) == 3
     and not svg.contains(`class="helper" opacity="1"`)
   expect svg.count(`class="card" opacity="0"`) == 9 and svg.count(`class="card" opacity="1"`) == 1
@@ -31,34 +24,27 @@ test "a still viewer sees the kept marks and the last caption" {
 }
 
 test "only the instruments that are used are drawn" {
-  svg = svg_of("{two_points}; line(A, B)")
+  svg = repeating_svg("{two_points}; line(A, B)")
   expect svg.contains(`id="ruler"`) and not svg.contains(`id="compass"`)
 }
 
 test "a teacher's words can't become markup" {
-  svg = svg_of("A = point(0, 0) \"<script> & \u{1}\"", "</title>")
+  svg = repeating_svg("A = point(0, 0) \"<script> & \u{1}\"", "</title>")
   expect svg.contains("&lt;script&gt; &amp; \u{fffd}") and svg.count("</title>") == 1
 }
 
 test "a long heading is shown to its end" {
   words = "Now find the middle of the base, just as we did last week, but this time take care that"
     + " the two arcs have exactly equal radii"
-  svg = svg_of("{two_points}; M = midpoint(A, B) \"{words}\"; {midpoint}")
+  svg = repeating_svg("{two_points}; M = midpoint(A, B) \"{words}\"; {midpoint}")
   expect svg.count("radii") == 7
 }
 
 test "any construction can be animated, with only real numbers" (recipe: Recipe) {
   plan = generated(recipe)
-  figure = construct(plan)
-  svg = animation(plan, figure, drawing.draw(plan, figure), Options {
-    title: none,
-    speed: 1.0,
-    repeats: false,
-    clip: every_step(plan),
-  })
-
+  svg = svg_of(plan)
   expect not svg.lower_ascii().contains("nan") and not svg.contains("inf")
-  expect svg.count(`class="card`) == figure.objects.size + 1
+  expect svg.count(`class="card`) == construct(plan).objects.size + 1
 }
 
 const bisected_angle: Str = embed "../examples/bisect-angle.geo"
@@ -84,7 +70,7 @@ test "a damaged script is refused or animated, and never panics" (
   at = Int(position) % sample.size
   inserted = if added is some(c) { "{c}" } else { "" }
   text = sample[..at] + inserted + sample[min(at + Int(removed) % 4, sample.size)..]
-  _ = svg_of(text) catch Mistake(mistake) {
+  _ = repeating_svg(text) catch Mistake(mistake) {
     expect 1 <= mistake.location.line <= text.replace("\r\n", "\n").replace("\r", "\n").lines().size
     return
   }

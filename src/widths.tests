@@ -5,15 +5,14 @@ import ./compass
 import ./drawing { on_circle }
 import ./figure { Figure, construct }
 import ./geometry { Circle, Straight, distance, meet, point_on }
-import ./helpers { every_step, plan_of }
-import ./performance
+import ./helpers { marks_of, performance_of, plan_of }
 import ./plan { Step }
 import ./sketch { Recipe, generated }
 
 // Says which steps begin "Keep the width", once the teacher's own captions are taken away.
 fn told_to_keep(take plan: Plan) -> List<Bool> {
   plan.notes.clear()
-  captions.instructions(plan, drawing.draw(plan, construct(plan)))
+  captions.instructions(plan, marks_of(plan))
     .map(sentence => sentence.starts_with("Keep the width"))
 }
 
@@ -90,8 +89,7 @@ fn are_chained(pairs: [(Length, Length)], from: Length, to: Length) -> Bool {
 // The width is kept just when a chain leads to the last circle's. Otherwise the compass is set,
 // even if it has that width already.
 fn check_with_chains(plan: Plan) {
-  (told, marks) = (told_to_keep(plan), drawing.draw(plan, construct(plan)))
-  show = performance.perform(plan, marks, marks.map(_ => ""), every_step(plan))
+  (told, marks, show) = (told_to_keep(plan), marks_of(plan), performance_of(plan))
   var last: Id? = none
   for id, cue in show.cues {
     :circle(center, width) = plan.steps[id].action else continue
