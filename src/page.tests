@@ -22,33 +22,34 @@ data Label { text: Text, middle: Point, pointer: List<Point>, showing: Showing }
 // All that one step leaves on the page. A dot has no strokes.
 data Drawn { dot: Point?, strokes: List<Stroke>, showing: Showing, label: Label? }
 
-// There's a card for each step that was drawn, and then one for the end.
-data Page { document: Document, cards: List<Card>, drawn: List<Drawn> }
+// There's a card for each step that's played, and then one for the ending. `drawn` has the marks by
+// their steps, in order, and a clip may leave some of them out.
+data Page { document: Document, cards: List<Card>, drawn: Map<Id, Drawn> }
 
-// A clip has cards for just its own steps, and may leave out any step's mark.
-data Slide { document: Document, cards: List<Card>, drawn: List<Drawn?> }
-
+// Reads the whole animation, which has a mark for each step that was carried out.
 fn page_of(plan: Plan) -> Page {
-  Slide { document, cards, drawn } = slide_of(plan, every_step(plan))
-  Page { document, cards, drawn: drawn.map(it => it else panic("a step's mark is missing")) }
+  page = page_of_clip(plan, every_step(plan))
+  expect page.drawn.size == construct(plan).objects.size
+  page
 }
 
-fn slide_of(plan: Plan, clip: Clip) -> Slide {
+fn page_of_clip(plan: Plan, clip: Clip) -> Page {
   document = viewer.load(svg_of(plan, clip, "A title"))
   labels = document.find_all(it => it.has_class("label")).map(at => label_at(document, at))
-  drawn = List.filled_by(
-    construct(plan).objects.size,
-    id => drawn_by(document, id, labels.filter(it => plan.steps[id].label == it.text)),
-  )
+  var drawn = Map<Id, Drawn>()
+  for id in 0..construct(plan).objects.size {
+    own_labels = labels.filter(it => plan.steps[id].label == it.text)
+    if drawn_by(document, id, own_labels) is some(mark) { drawn[id] = mark }
+  }
 
   // The page has no dot, ink or label but those of the steps that were carried out.
-  shown = drawn.filter_map(it => it)
+  shown = drawn.values()
   expect document.find_all(it => it.has_class("dot")).size == shown.count(it => it.dot is not none)
   expect document.find_all(it => it.has_class("ink")).size == shown.sum(it => it.strokes.size)
   expect labels.size == shown.count(it => it.label is not none)
 
   cards = document.find_all(it => it.has_class("card")).map(at => card_at(document, at))
-  Slide { document, cards, drawn }
+  Page { document, cards, drawn }
 }
 
 fn drawn_by(document: Document, id: Id, labels: [Label]) -> Drawn? {
@@ -205,7 +206,7 @@ test "a helper fades as the caption of its last use goes, and any other mark sta
 // This goes by the words on the page, and not by the plan's idea of what a step uses.
 test "no heading or caption names a mark that has faded" (recipe: Recipe) {
   page = page_of(generated(recipe))
-  labels = page.drawn.filter_map(drawn => drawn.label)
+  labels = page.drawn.filter_map((_, drawn) => drawn.label)
   texts = Set.of(labels.map(label => label.text))
   for card in page.cards {
     for label in labels.filter(it => card.words.any(word => names(word, it.text, texts))) {
@@ -582,7 +583,7 @@ fn check_labels(plan: Plan) -> List<Text> {
       expect distance(start, label.middle) < half_width + 10.0 and distance(start, end) > 12.0
       expect own.any(point => distance(point, end) < 0.52)
       if drawn.dot is none and has_clear_stretch(page, id) {
-        dots = page.drawn.filter(other => label.is_shown_with(other)).filter_map(other => other.dot)
+        dots = page.shown_with(label).filter_map(other => other.dot)
         expect dots.all(dot => distance(dot, end) > 6.0)
         expect rival_ink(page, label, own, end, 6.0) == []
       }
@@ -597,9 +598,7 @@ fn check_labels(plan: Plan) -> List<Text> {
       expect rival_ink(page, label, own, label.middle, reach + 2.0) == []
     }
 
-    for other in page.drawn {
-      dot = other.dot else continue
-      if not label.is_shown_with(other) { continue }
+    for dot in page.shown_with(label).filter_map(other => other.dot) {
       match drawn.dot {
         some(named) if distance(dot, named) < 2.0 => {}
         some(named) =>
@@ -616,16 +615,18 @@ fn Drawn.points(self) -> List<Point> {
   if @dot is some(dot) { [dot] } else { @ink() }
 }
 
-fn Label.is_shown_with(self, other: Drawn) -> Bool {
-  appears = other.strokes.first()?.start else other.showing.appears
-  appears < @showing.gone and @showing.appears < other.showing.gone
+// Returns the marks that can be seen at some time when a label can.
+fn Page.shown_with(self, label: Label) -> List<Drawn> {
+  @drawn.values().filter(mark => {
+    appears = mark.strokes.first()?.start else mark.showing.appears
+    appears < label.showing.gone and label.showing.appears < mark.showing.gone
+  })
 }
 
 // Returns the ink that's near a place while a label is showing, apart from any that runs along the
 // label's own.
 fn rival_ink(page: Page, label: Label, own: [Point], place: Point, radius: F64) -> List<Point> {
-  page.drawn
-    .filter(other => label.is_shown_with(other))
+  page.shown_with(label)
     .flat_map(other => other.ink().filter(point => distance(point, place) < radius))
     .filter(point => own.all(it => distance(it, point) > 4.5))
 }
@@ -633,7 +634,7 @@ fn rival_ink(page: Page, label: Label, own: [Point], place: Point, radius: F64) 
 // Whether some part of a shape is well away from every other mark, so that a pointer could end
 // there.
 fn has_clear_stretch(page: Page, id: Id) -> Bool {
-  others = (page.drawn[..id] + page.drawn[id + 1..]).flat_map(other => other.points())
+  others = page.drawn.keys().filter(it => it != id).flat_map(other => page.drawn[other].points())
   page.drawn[id].ink().any(point => others.all(other => distance(other, point) > 20.0))
 }
 
@@ -700,7 +701,7 @@ test "no label seems to name another mark, in a triangle's medians or its incirc
 
 // These compare a clip with the whole animation, which the tests above have checked.
 fn check_clip(plan: Plan, clip: Clip) {
-  (page, slide) = (page_of(plan), slide_of(plan, clip))
+  (page, slide) = (page_of(plan), page_of_clip(plan, clip))
   check_clip_marks(page, slide, clip)
   check_clip_cards(plan, page, slide, clip)
   check_clip_instruments(plan, page, slide, clip)
@@ -713,7 +714,7 @@ fn Drawn.layout(self) -> (Point?, List<Point>, (Text, Point, List<Point>)?) {
   (@dot, @ink(), @label.map(it => (it.text, it.middle, it.pointer)))
 }
 
-fn check_clip_marks(page: Page, slide: Slide, clip: Clip) {
+fn check_clip_marks(page: Page, slide: Page, clip: Clip) {
   // The page is as large, and so are the bands that place the picture on it.
   frames = [page.document, slide.document].map(document => {
     document.elements
@@ -725,8 +726,8 @@ fn check_clip_marks(page: Page, slide: Slide, clip: Clip) {
 
   for id, whole in page.drawn {
     has_faded = whole.showing.fades <= page.cards[clip.first].showing.appears
-    expect (slide.drawn[id] is none) == (id >= clip.end or has_faded)
-    drawn = slide.drawn[id] else continue
+    expect slide.drawn.has(id) == (id < clip.end and not has_faded)
+    drawn = slide.drawn.get(id) else continue
     expect drawn.layout() == whole.layout()
     if id < clip.first {
       expect drawn.showing.whole == already and drawn.strokes.all(it => it.end == already)
@@ -744,7 +745,7 @@ fn check_clip_marks(page: Page, slide: Slide, clip: Clip) {
   }
 }
 
-fn check_clip_cards(plan: Plan, page: Page, slide: Slide, clip: Clip) {
+fn check_clip_cards(plan: Plan, page: Page, slide: Page, clip: Clip) {
   var expected = page.cards.first_items(clip.end)[clip.first..].map(it => (it.number, it.words))
   if clip.end == plan.steps.size == page.drawn.size {
     expected.push((none, page.cards[clip.end].words))
@@ -759,7 +760,7 @@ fn check_clip_cards(plan: Plan, page: Page, slide: Slide, clip: Clip) {
   }
 }
 
-fn check_clip_instruments(plan: Plan, page: Page, slide: Slide, clip: Clip) {
+fn check_clip_instruments(plan: Plan, page: Page, slide: Page, clip: Clip) {
   document = slide.document
   for tool in document.find_all(it => it.attributes.get("id") is some("compass" | "ruler")) {
     values = document.opacity(tool).values
@@ -768,7 +769,7 @@ fn check_clip_instruments(plan: Plan, page: Page, slide: Slide, clip: Clip) {
 
   var has_compass = false
   for id in clip.first..min(clip.end, page.drawn.size) {
-    drawn = slide.drawn[id] else panic("a chosen step's mark is missing")
+    drawn = slide.drawn.get(id) else panic("a chosen step's mark is missing")
     check_tips(document, plan.steps[id].action, drawn)
     if plan.steps[id].action is not :circle(_, _) { continue }
 
@@ -796,7 +797,7 @@ fn compass_poses(document: Document, card: Card, drawn: Drawn) -> List<Point> {
 }
 
 // The same marks light up under each step's caption, and none under the closing words.
-fn check_clip_glows(page: Page, slide: Slide, clip: Clip) {
+fn check_clip_glows(page: Page, slide: Page, clip: Clip) {
   for at, card in slide.cards {
     expect lit_under(slide.document, card)
       == if card.number is none {
@@ -816,7 +817,7 @@ fn lit_under(document: Document, card: Card) -> List<Map<Text, Text>> {
 
 // This goes by the clip alone. A class has to see all that a step works from, and any earlier mark
 // that its words name.
-fn check_nothing_is_missing(plan: Plan, slide: Slide, clip: Clip) {
+fn check_nothing_is_missing(plan: Plan, slide: Page, clip: Clip) {
   labels = Set.of(plan.steps.filter_map(step => step.label))
   for at, card in slide.cards {
     if card.number is none { continue }
@@ -825,7 +826,7 @@ fn check_nothing_is_missing(plan: Plan, slide: Slide, clip: Clip) {
     for earlier, step in plan.steps[..id] {
       is_named = step.label is some(label) and card.words.any(word => names(word, label, labels))
       if is_named or used.has(earlier) {
-        expect slide.drawn[earlier] is some(drawn)
+        expect slide.drawn.get(earlier) is some(drawn)
           and drawn.finished_at() < card.showing.appears
           and drawn.showing.fades >= card.showing.gone
       }
@@ -861,21 +862,21 @@ test "a clip leaves out an earlier helper, unless that's still to be used" {
   (number, shown) =
     each((5, "A B c d P"), (6, "A B d P l"), (7, "A B d P l"), (8, "A B d P l Q"), (9, "A B P Q"))
 
-  slide = slide_of(plan, Clip { first: number - 1, end: number })
-  expect slide.drawn.filter_map(it => it?.label?.text).join(" ") == shown
+  slide = page_of_clip(plan, Clip { first: number - 1, end: number })
+  expect slide.drawn.filter_map((_, it) => it.label?.text).join(" ") == shown
 }
 
 // A viewer that can't animate goes by the attributes alone, and may take dashes to be in pixels
 // whatever `pathLength` says.
-fn check_still(slide: Slide) {
-  document = slide.document
+fn check_still(page: Page) {
+  document = page.document
   for element in document.elements {
     for Animation { property, values, .. } in element.animations {
       if property == "opacity" { expect values.last() == [element.number("opacity")] }
     }
   }
 
-  for stroke in slide.drawn.filter_map(it => it).flat_map(drawn => drawn.strokes) {
+  for stroke in page.drawn.values().flat_map(drawn => drawn.strokes) {
     length = distance(stroke.points[0], stroke.points[1]) * F64(stroke.points.size - 1)
     for element in document.lineage(stroke.element).map(at => document.elements[at]) {
       expect not element.attributes.has("stroke-dashoffset")
@@ -888,5 +889,5 @@ fn check_still(slide: Slide) {
 
 test "a still viewer shows the ink that the animation ends on" (recipe: Recipe, seed: u32) {
   plan = generated(recipe)
-  for clip in [every_step(plan), any_clip(plan, seed)] { check_still(slide_of(plan, clip)) }
+  for clip in [every_step(plan), any_clip(plan, seed)] { check_still(page_of_clip(plan, clip)) }
 }
