@@ -3,139 +3,14 @@ import math { tau }
 import vectors { vec2 }
 import ./clip { Clip }
 import ./drawing
-import ./figure { construct }
 import ./geometry { Point, distance }
-import ./helpers { every_step, plan_of, standard_methods, svg_of, textbook_methods, two_circles }
+import ./helpers { every_step, plan_of, standard_methods, textbook_methods, two_circles }
 import ./lookahead
+import ./page/reader { Card, Drawn, Label, Page, already, page_of, page_of_clip }
+import ./page/viewer { Animation, Document }
+import ./page/watch { Watch, watch_compass }
 import ./plan { Action, Id, Plan, Width }
 import ./sketch { Recipe, any_clip, generated }
-import ./viewer { Animation, Document }
-
-// When something starts to appear, is fully there, starts to fade and is gone. The first two are
-// minus infinity if it's there from the start, and the last two are infinite if it stays.
-data Showing { appears: F64, whole: F64, fades: F64, gone: F64 }
-
-data Card { showing: Showing, number: Text?, words: List<Text> }
-data Stroke { points: List<Point>, start: F64, end: F64, element: Size }
-data Label { text: Text, middle: Point, pointer: List<Point>, showing: Showing }
-
-// All that one step leaves on the page. A dot has no strokes.
-data Drawn { dot: Point?, strokes: List<Stroke>, showing: Showing, label: Label? }
-
-// There's a card for each step that's played, and then one for the ending. `drawn` has the marks by
-// their steps, in order, and a clip may leave some of them out.
-data Page { document: Document, cards: List<Card>, drawn: Map<Id, Drawn> }
-
-// Reads the whole animation, which has a mark for each step that was carried out.
-fn page_of(plan: Plan) -> Page {
-  page = page_of_clip(plan, every_step(plan))
-  expect page.drawn.size == construct(plan).objects.size
-  page
-}
-
-fn page_of_clip(plan: Plan, clip: Clip) -> Page {
-  document = viewer.load(svg_of(plan, clip, "A title"))
-  labels = document.find_all(it => it.has_class("label")).map(at => label_at(document, at))
-  var drawn = Map<Id, Drawn>()
-  for id in 0..construct(plan).objects.size {
-    own_labels = labels.filter(it => plan.steps[id].label == it.text)
-    if drawn_by(document, id, own_labels) is some(mark) { drawn[id] = mark }
-  }
-
-  // The page has no dot, ink or label but those of the steps that were carried out.
-  shown = drawn.values()
-  expect document.find_all(it => it.has_class("dot")).size == shown.count(it => it.dot is not none)
-  expect document.find_all(it => it.has_class("ink")).size == shown.sum(it => it.strokes.size)
-  expect labels.size == shown.count(it => it.label is not none)
-
-  cards = document.find_all(it => it.has_class("card")).map(at => card_at(document, at))
-  Page { document, cards, drawn }
-}
-
-fn drawn_by(document: Document, id: Id, labels: [Label]) -> Drawn? {
-  dot = document.find_all(it => it.attributes.get("id") == "point-{id + 1}").first()
-  paths = document.find_all(it => it.has_class("step-{id + 1}"))
-  showing = showing_of(document, try (dot else paths.first()))
-  expect paths.all(at => showing_of(document, at) == showing) and labels.size <= 1
-  Drawn {
-    dot: dot.map(
-      at => vec2(document.elements[at].number("cx"), document.elements[at].number("cy"))
-    ),
-    strokes: paths.map(at => stroke_at(document, at)),
-    showing,
-    label: labels.first(),
-  }
-}
-
-// Nothing flickers, and a viewer that can't animate shows each thing as it ends.
-fn showing_of(document: Document, element: Size) -> Showing {
-  Animation { times, values, .. } = document.opacity(element)
-  first = values.find([1.0]) else panic("it's never shown")
-  last = values.find_last_where(it => it == [1.0]) else panic("it's never shown")
-  for at, value in values {
-    expect value == [if first <= at <= last { 1.0 } else { 0.0 }]
-  }
-
-  group = if document.elements[element].tag == "g" {
-    element
-  } else {
-    document.elements[element].parent else panic("it has no group")
-  }
-
-  expect [document.elements[group].number("opacity")] == values[values.size - 1]
-
-  gone = times.get(last + 1) else F64.infinity()
-  fades = if gone == F64.infinity() { gone } else { times[last] }
-  (appears, whole) = change_to(first, times)
-  Showing { appears, whole, fades, gone }
-}
-
-const already = -F64.infinity()
-
-// Returns when the change to a keyframe starts and ends.
-fn change_to(key: Int, times: [F64]) -> (F64, F64) {
-  if key == 0 { (already, already) } else { (times[key - 1], times[key]) }
-}
-
-// A stroke is one dash as long as its path, which is out of sight while its offset is 1 or more.
-fn stroke_at(document: Document, element: Size) -> Stroke {
-  path = document.elements[element]
-  expect path.attributes["pathLength"] == "1" and path.while_playing["stroke-dasharray"] == "1 2"
-  [Animation { property, times, values, .. }] = path.animations else panic("expected one animation")
-  done = values.find([0.0]) else panic("the stroke is never finished")
-  expect property == "stroke-dashoffset"
-  expect values[..done].all(it => 1.0 <= it[0] < 2.0) and values[done..].all(it => it == [0.0])
-  (start, end) = change_to(done, times)
-  Stroke { points: viewer.traced(path.attributes["d"]), start, end, element }
-}
-
-// The middle of a letter is about 6 pixels above its baseline.
-fn label_at(document: Document, at: Size) -> Label {
-  element = document.elements[at]
-  middle = vec2(element.number("x"), element.number("y") - 6.0)
-  pointer = document
-    .find_all(it => it.parent == element.parent and it.has_class("pointer"))
-    .flat_map(path => viewer.traced(document.elements[path].attributes["d"]))
-  Label { text: element.text, middle, pointer, showing: showing_of(document, at) }
-}
-
-fn card_at(document: Document, at: Size) -> Card {
-  texts = document.find_all(it => it.parent == at).map(it => document.elements[it])
-  lines = texts.filter(it => it.has_class("heading") or it.has_class("caption")).map(it => it.text)
-  Card {
-    showing: showing_of(document, at),
-    number: texts.first_where(it => it.has_class("number"))?.text,
-    words: lines.join(" ").words().map(word => "{word.trim_chars(punctuation)}"),
-  }
-}
-
-const punctuation = ascii_set(".,:()")
-
-fn Drawn.finished_at(self) -> F64 {
-  var time = max(@showing.whole, @label?.showing.whole else already)
-  for stroke in @strokes { time = max(time, stroke.end) }
-  time
-}
 
 test "each step is drawn under its own number, from objects that are finished" (recipe: Recipe) {
   plan = generated(recipe)
@@ -209,7 +84,7 @@ test "no heading or caption names a mark that has faded" (recipe: Recipe) {
   labels = page.drawn.filter_map((_, drawn) => drawn.label)
   texts = Set.of(labels.map(label => label.text))
   for card in page.cards {
-    for label in labels.filter(it => card.words.any(word => names(word, it.text, texts))) {
+    for label in labels.filter(it => card.names(it.text, texts)) {
       expect label.showing.fades >= card.showing.gone
     }
   }
@@ -221,20 +96,6 @@ test "a helper stays for as long as a heading names it" {
   expect page.cards[11].number == "12"
     and page.drawn[2].showing.fades == page.cards[11].showing.gone
 }
-
-// A word may be one label, or two that are run together, as in "line AB".
-fn names(word: Str, label: Str, labels: Set<Text>) -> Bool {
-  word == label
-    or (word.strip_prefix(label) is some(rest) and labels.has(rest))
-    or (word.strip_suffix(label) is some(rest) and labels.has(rest))
-}
-
-fn Drawn.at(self) -> Point { @dot else panic("expected a dot") }
-
-fn Drawn.ink(self) -> List<Point> { @strokes.flat_map(stroke => stroke.points) }
-
-// The points of a stroke are up to a pixel apart.
-fn Drawn.passes_through(self, point: Point) -> Bool { @ink().any(it => distance(it, point) < 0.52) }
 
 // The given points fix the page's scale and position, so they're compared with the furthest two.
 fn check_given_points(plan: Plan, page: Page) {
@@ -365,12 +226,6 @@ fn check_tips(document: Document, action: Action, drawn: Drawn) {
   }
 }
 
-// The pieces of a stroke are all of one length, so its points are evenly spaced.
-fn Stroke.point_at(self, share: F64) -> Point {
-  last = @points.size - 1
-  @points[(share * F64(last)).round().to_int(0, last) else panic("a share is from 0 to 1")]
-}
-
 fn check_picture(plan: Plan) {
   page = page_of(plan)
   check_given_points(plan, page)
@@ -398,29 +253,6 @@ test "so are circles that are tiny on the page, and arcs that pass through angle
     {two_circles}; P, Q = intersect(c, d); {far}; l = line(A, D); R, S = intersect(l, c)
     e = circle(A, D); m = line(A, B); T = intersect(m, e) rightmost
     """))
-}
-
-// The compass's parts, and the corners of the picture, which lies between the two bands.
-data Watch { needle: Size, hinge: Size, pencil: Size, low: Point, high: Point }
-
-fn watch_compass(document: Document) -> Watch {
-  [title, caption] = document.find_all(it => it.has_class("band")) else panic("expected two bands")
-  band = document.elements[title]
-  Watch {
-    needle: document.find_all(it => it.tag == "path" and it.has_class("steel"))[0],
-    hinge: document.find_all(it => it.tag == "circle" and it.has_class("brass"))[0],
-    pencil: document.find_all(it => it.attributes.get("id") == "compass-tip")[0],
-    low: document.on_screen(title, vec2(0.0, band.number("height")), 0.0),
-    high: document.on_screen(caption, vec2(band.number("width"), 0.0), 0.0),
-  }
-}
-
-fn Watch.sees(self, point: Point, margin: F64 = 0.0) -> Bool {
-  @low.x + margin <= point.x <= @high.x - margin and @low.y + margin <= point.y <= @high.y - margin
-}
-
-fn Document.origin_of(self, element: Size, time: F64) -> Point {
-  @on_screen(element, vec2(0.0, 0.0), time)
 }
 
 fn moments(start: F64, end: F64) -> List<F64> {
@@ -473,16 +305,6 @@ fn check_hinge(plan: Plan) {
     // Even if neither way suits all of the move, one may suit the width that it ends on.
     watch.check_move(document, [end])
   }
-}
-
-// Returns when each setting of the width starts and ends. The hinge's own joint turns just then.
-fn Watch.settings(self, document: Document) -> List<(F64, F64)> {
-  joint = document.elements[@hinge].parent else panic("the hinge has no joint")
-  Animation { times, values, .. } = document.elements[joint].animations[0]
-  List
-    .filled_by(times.size - 1, at => at)
-    .filter(at => values[at] != values[at + 1])
-    .map(at => (times[at], times[at + 1]))
 }
 
 test "the hinge is in view while the compass works, if either way up allows it" (recipe: Recipe) {
@@ -548,10 +370,6 @@ fn check_settings(plan: Plan) {
   }
 }
 
-fn Drawn.is_there(self, start: F64, end: F64) -> Bool {
-  @finished_at() < start and end < @showing.fades
-}
-
 test "the compass is set on the marks that give its width, or else on its own center" (
   recipe: Recipe,
 ) {
@@ -609,18 +427,6 @@ fn check_labels(plan: Plan) -> List<Text> {
   }
 
   pointing
-}
-
-fn Drawn.points(self) -> List<Point> {
-  if @dot is some(dot) { [dot] } else { @ink() }
-}
-
-// Returns the marks that can be seen at some time when a label can.
-fn Page.shown_with(self, label: Label) -> List<Drawn> {
-  @drawn.values().filter(mark => {
-    appears = mark.strokes.first()?.start else mark.showing.appears
-    appears < label.showing.gone and label.showing.appears < mark.showing.gone
-  })
 }
 
 // Returns the ink that's near a place while a label is showing, apart from any that runs along the
@@ -824,7 +630,7 @@ fn check_nothing_is_missing(plan: Plan, slide: Page, clip: Clip) {
     id = clip.first + at
     used = plan.steps[id].action.points_used() + plan.steps[id].action.shapes_used()
     for earlier, step in plan.steps[..id] {
-      is_named = step.label is some(label) and card.words.any(word => names(word, label, labels))
+      is_named = step.label is some(label) and card.names(label, labels)
       if is_named or used.has(earlier) {
         expect slide.drawn.get(earlier) is some(drawn)
           and drawn.finished_at() < card.showing.appears

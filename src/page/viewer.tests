@@ -150,6 +150,10 @@ pub fn Document.on_screen(self, element: Size, local: Point, time: F64) -> Point
   point
 }
 
+pub fn Document.origin_of(self, element: Size, time: F64) -> Point {
+  @on_screen(element, vec2(0.0, 0.0), time)
+}
+
 fn moved(point: Point, kind: Str, by: [F64]) -> Point {
   match (kind, by) {
     ("translate", [x, y]) => point + vec2(x, y)
