@@ -32,6 +32,13 @@ pub const two_circles = "{two_points}; c = circle(A, B); d = circle(B, A)"
 pub const standard_methods: Str = embed "../examples/methods.geo"
 pub const textbook_methods: Str = embed "../examples/textbook-methods.geo"
 
+const examples = embed "../examples/"
+
+// Returns the examples that have steps of their own. Some of them need a file of methods.
+pub fn example_lessons() -> List<Text> {
+  examples.filter(it => not it.0.ends_with("methods.geo")).map(it => it.1.utf8_lossy())
+}
+
 pub const midpoint = """
   method bisector(A, B) -> l \{
     c = circle(A, B); d = circle(B, A); P, Q = intersect(c, d); l = line(P, Q)

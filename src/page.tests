@@ -1,259 +1,16 @@
 // Checks the rules of NOTES.md on the SVG that's written, as a viewer plays it.
-import math { tau }
-import vectors { vec2 }
 import ./clip { Clip }
 import ./drawing
 import ./geometry { Point, distance }
-import ./helpers { every_step, plan_of, standard_methods, textbook_methods, two_circles }
-import ./lookahead
+import ./helpers {
+  every_step, example_lessons, plan_of, standard_methods, textbook_methods, two_circles,
+}
+import ./page/ink { center_of, check_picture, check_tips, radius_for }
 import ./page/reader { Card, Drawn, Label, Page, already, page_of, page_of_clip }
 import ./page/viewer { Animation, Document }
 import ./page/watch { Watch, watch_compass }
-import ./plan { Action, Id, Plan, Width }
+import ./plan { Id, Plan }
 import ./sketch { Recipe, any_clip, generated }
-
-test "each step is drawn under its own number, from objects that are finished" (recipe: Recipe) {
-  plan = generated(recipe)
-  page = page_of(plan)
-  for id, drawn in page.drawn {
-    card = page.cards[id]
-    expect card.number == "{id + 1}"
-    expect card.showing.gone == page.cards[id + 1].showing.appears
-    expect card.showing.appears <= drawn.showing.appears and drawn.finished_at() < card.showing.gone
-
-    // If the compass is in place already, a stroke can start while its mark is still fading in.
-    expect drawn.strokes.all(
-      it => drawn.showing.appears <= it.start and drawn.showing.whole < it.end
-    )
-
-    action = plan.steps[id].action
-    for used in action.points_used() + action.shapes_used() {
-      expect page.drawn[used].finished_at() < card.showing.appears
-      expect page.drawn[used].showing.fades >= card.showing.gone
-    }
-  }
-}
-
-test "a construction that stops ends on that step's number, with all that it uses" (
-  recipe: Recipe,
-) {
-  plan = generated(recipe)
-  page = page_of(plan)
-  count = page.drawn.size
-  expect page.cards.size == count + 1 and page.cards[count].showing.fades == F64.infinity()
-  expect page.cards[count].words.has("stops") == (count < plan.steps.size)
-  if plan.steps.get(count) is some(step) {
-    expect page.cards[count].number == "{count + 1}"
-    for used in step.action.points_used() + step.action.shapes_used() {
-      expect page.drawn[used].showing.fades == F64.infinity()
-    }
-  }
-}
-
-test "each label is written once, and comes and goes with its own mark" (recipe: Recipe) {
-  plan = generated(recipe)
-  page = page_of(plan)
-  for id, drawn in page.drawn {
-    expect drawn.label?.text == plan.steps[id].label
-    label = drawn.label else continue
-    expect drawn.strokes.all(stroke => stroke.end <= label.showing.appears)
-    if drawn.dot is not none { expect label.showing == drawn.showing }
-    expect (label.showing.fades, label.showing.gone) == (drawn.showing.fades, drawn.showing.gone)
-  }
-}
-
-test "a helper fades as the caption of its last use goes, and any other mark stays" (
-  recipe: Recipe,
-) {
-  plan = generated(recipe)
-  page = page_of(plan)
-  (helpers, last_uses) = (lookahead.helpers(plan), lookahead.last_uses(plan))
-  for id, drawn in page.drawn {
-    if helpers[id] and last_uses[id] < page.drawn.size {
-      expect drawn.showing.fades == page.cards[last_uses[id]].showing.gone
-      expect drawn.showing.gone - drawn.showing.fades <= 1.0
-    } else {
-      expect drawn.showing.fades == F64.infinity()
-    }
-  }
-}
-
-// This goes by the words on the page, and not by the plan's idea of what a step uses.
-test "no heading or caption names a mark that has faded" (recipe: Recipe) {
-  page = page_of(generated(recipe))
-  labels = page.drawn.filter_map((_, drawn) => drawn.label)
-  texts = Set.of(labels.map(label => label.text))
-  for card in page.cards {
-    for label in labels.filter(it => card.names(it.text, texts)) {
-      expect label.showing.fades >= card.showing.gone
-    }
-  }
-}
-
-test "a helper stays for as long as a heading names it" {
-  given = "V = point(0, 0); A = point(4, 0); helper B = point(3, 4); ray(V, A); ray(V, B)"
-  page = page_of(plan_of("{given}; r = bisect_angle(A, V, B); {standard_methods}"))
-  expect page.cards[11].number == "12"
-    and page.drawn[2].showing.fades == page.cards[11].showing.gone
-}
-
-// The given points fix the page's scale and position, so they're compared with the furthest two.
-fn check_given_points(plan: Plan, page: Page) {
-  var pairs = List<(Point, Point)>()
-  for id, drawn in page.drawn {
-    if plan.steps[id].action is :point(given) { pairs.push((given * vec2(1.0, -1.0), drawn.at())) }
-  }
-
-  first = pairs[0]
-  furthest = pairs.max_by(pair => distance(pair.0, first.0)) else first
-  scale = distance(furthest.1, first.1) / distance(furthest.0, first.0)
-  for (given, dot) in pairs {
-    expect distance(dot, first.1 + (given - first.0) * scale) < 0.01
-  }
-}
-
-fn check_shapes(plan: Plan, page: Page) {
-  for id, drawn in page.drawn {
-    match plan.steps[id].action {
-      :point(_) => {}
-      :point_on(shape, at) => {
-        expect page.drawn[shape].passes_through(drawn.at())
-        if plan.steps[shape].action is :straight(_, start, end) {
-          expect distance(drawn.at(), page.drawn[start].at().mix(page.drawn[end].at(), at)) < 0.01
-        } else {
-          // The page's y runs downward.
-          center = page.drawn[center_of(plan, shape)].at()
-          rightmost = center + vec2(distance(center, drawn.at()), 0.0)
-          expect distance(drawn.at(), turned(rightmost, center, -at.to_radians())) < 0.01
-        }
-      }
-      :straight(extent, start, end) => {
-        (a, b) = (page.drawn[start].at(), page.drawn[end].at())
-        expect drawn.passes_through(a) and drawn.passes_through(b)
-
-        // The ink is straight, and only runs past the ends that its kind of shape does.
-        for point in drawn.ink() {
-          (to_a, to_b, between) = (distance(point, a), distance(point, b), distance(a, b))
-          expect (to_a + to_b).is_near(between, 0.01)
-            or (extent != :segment and (to_a - to_b).is_near(between, 0.01))
-            or (extent == :line and (to_b - to_a).is_near(between, 0.01))
-        }
-      }
-      :circle(center, width) => {
-        radius = page.radius_for(plan, center, width)
-        expect drawn.ink().all(it => distance(it, page.drawn[center].at()).is_near(radius, 0.01))
-      }
-      :intersect(first, second, _) => {
-        expect page.drawn[first].passes_through(drawn.at())
-        expect page.drawn[second].passes_through(drawn.at())
-      }
-    }
-  }
-}
-
-fn Page.apart(self, a: Id, b: Id) -> F64 { distance(@drawn[a].at(), @drawn[b].at()) }
-
-// Works out a width in pixels from the dots on the page, as README.md describes it.
-fn Page.radius_for(self, plan: Plan, center: Id, width: Width) -> F64 {
-  match width {
-    :between(a, b) => @apart(a, b)
-    :over_half(a, b) => @apart(a, b) * 2.0 / 3.0
-    :short_of(a, b) => min(@apart(center, a), @apart(center, b else a)) / 2.0
-    :across(shape) => {
-      :straight(extent, start, end) = plan.steps[shape].action else panic("expected a line")
-      (o, a, b) = (@drawn[center].at(), @drawn[start].at(), @drawn[end].at())
-      foot = a.mix(b, (o - a).dot(b - a) / (b - a).dot(b - a))
-      var each_side = max(distance(o, foot) * 3.0 / 4.0, distance(a, b) / 5.0)
-      if extent != :line { each_side = min(each_side, distance(foot, a) * 3.0 / 4.0) }
-      if extent == :segment { each_side = min(each_side, distance(foot, b) * 3.0 / 4.0) }
-      distance(o, foot + (b - a).normalize_or_zero() * each_side)
-    }
-    :like(circle, _) => distance(@drawn[center_of(plan, circle)].at(), @drawn[circle].ink()[0])
-  }
-}
-
-fn center_of(plan: Plan, circle: Id) -> Id {
-  :circle(center, _) = plan.steps[circle].action else panic("expected a circle")
-  center
-}
-
-// An arc runs 30 pixels past a crossing, or less on a small circle, and small gaps are closed.
-fn check_arcs(plan: Plan, page: Page) {
-  helpers = lookahead.helpers(plan)
-  at_fault: List<Id> = plan.steps.get(page.drawn.size)?.action.shapes_used() else []
-  for id, drawn in page.drawn {
-    :circle(center_id, _) = plan.steps[id].action else continue
-    (center, ink) = (page.drawn[center_id].at(), drawn.ink())
-    crossings = List
-      .filled_by(page.drawn.size, at => at)
-      .filter(at => plan.steps[at].action.taken_from().has(id))
-      .map(at => page.drawn[at].at())
-
-    if helpers[id] and not crossings.is_empty() and not at_fault.has(id) {
-      expect ink.all(point => crossings.any(crossing => distance(point, crossing) < 45.1))
-
-      // The arc is seen to cross on both sides, and doesn't just end at the point.
-      overhang = min(0.5, 29.0 / distance(center, ink[0]))
-      for crossing in crossings {
-        for angle in [-overhang, overhang] {
-          expect drawn.passes_through(turned(crossing, center, angle))
-        }
-      }
-    } else {
-      for twelfth in 0..12 {
-        expect drawn.passes_through(turned(ink[0], center, tau * F64(twelfth) / 12.0))
-      }
-    }
-  }
-}
-
-fn turned(point: Point, center: Point, radians: F64) -> Point {
-  center + (point - center).rotate(vec2(radians.cos(), radians.sin()))
-}
-
-// Follows each stroke of a step, and the joints of the instrument that draws it.
-fn check_tips(document: Document, action: Action, drawn: Drawn) {
-  name = if action is :circle(_, _) { "compass-tip" } else { "pencil-tip" }
-  for stroke in drawn.strokes {
-    tip = document.find_all(it => it.attributes.get("id") == name)[0]
-    for share in [0.01, 0.3, 0.8, 0.99] {
-      time = stroke.start + (stroke.end - stroke.start) * share
-      done = max(0.0, 1.0 - document.elements[stroke.element].animations[0].at(time)[0])
-      end = document.on_screen(stroke.element, stroke.point_at(done), time)
-      expect distance(document.on_screen(tip, vec2(0.0, 0.0), time), end) < 2.0
-      expect document.opacity(tip).at(time) == [1.0]
-    }
-  }
-}
-
-fn check_picture(plan: Plan) {
-  page = page_of(plan)
-  check_given_points(plan, page)
-  check_shapes(plan, page)
-  check_arcs(plan, page)
-  for id, drawn in page.drawn { check_tips(page.document, plan.steps[id].action, drawn) }
-}
-
-test "the dots, lines and arcs are where their steps say, and are drawn by a tip" (recipe: Recipe) {
-  check_picture(generated(recipe))
-}
-
-const examples = embed "../examples/"
-
-test "so are those of the examples" {
-  methods = each(standard_methods, textbook_methods)
-  for (name, bytes) in examples {
-    if not name.ends_with("methods.geo") { check_picture(plan_of(bytes.utf8_lossy() + methods)) }
-  }
-}
-
-test "so are circles that are tiny on the page, and arcs that pass through angle zero" {
-  far = "D = point({each("8", "400", "40000", "4000000")}, 1)"
-  check_picture(plan_of("""
-    {two_circles}; P, Q = intersect(c, d); {far}; l = line(A, D); R, S = intersect(l, c)
-    e = circle(A, D); m = line(A, B); T = intersect(m, e) rightmost
-    """))
-}
 
 fn moments(start: F64, end: F64) -> List<F64> {
   List.filled_by(61, at => start + (end - start) * F64(at) / 60.0)
@@ -338,7 +95,7 @@ fn check_settings(plan: Plan) {
   var before: F64? = none
   for id, drawn in page.drawn {
     :circle(center, width) = plan.steps[id].action else continue
-    (card, radius) = (page.cards[id].showing, page.radius_for(plan, center, width))
+    (card, radius) = (page.cards[id].showing, radius_for(page, plan, center, width))
     own = settings.filter(((start, _)) => card.appears <= start < card.gone)
     expect own.size <= 1
     if before is some(last) and not last.is_near(radius, 0.1) { expect own.size == 1 }
@@ -459,10 +216,8 @@ const nine_point_circle = """
 
 test "the nine-point circle and the examples have room for each label beside its own mark" {
   expect check_labels(plan_of("{nine_point_circle}; {standard_methods}")) == []
-  for (name, bytes) in examples {
-    if not name.ends_with("methods.geo") {
-      expect check_labels(plan_of(bytes.utf8_lossy() + standard_methods)) == []
-    }
+  for lesson in example_lessons() {
+    expect check_labels(plan_of(lesson + standard_methods)) == []
   }
 }
 
