@@ -29,6 +29,14 @@ pub fn svg_of(plan: Plan, clip: Clip? = none, title: Text? = none, repeats: Bool
 pub const two_points = "A = point(0, 0); B = point(4, 0)"
 pub const two_circles = "{two_points}; c = circle(A, B); d = circle(B, A)"
 
+pub data Triangle { base: Length, x: Offset, height: Length }
+pub type Length = Int where 1 <= it <= 9
+pub type Offset = Int where -3 <= it <= 12
+
+pub fn Triangle.corners(self) -> Text {
+  "A = point(0, 0); B = point({@base}, 0); C = point({@x}, {@height})"
+}
+
 pub const standard_methods: Str = embed "../examples/methods.geo"
 pub const textbook_methods: Str = embed "../examples/textbook-methods.geo"
 
