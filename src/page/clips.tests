@@ -1,15 +1,47 @@
-// Checks the rules of NOTES.md on the SVG that's written, as a viewer plays it.
-import ./clip { Clip }
-import ./geometry { Point, distance }
-import ./helpers { every_step, plan_of, two_circles }
-import ./page/ink { check_tips }
-import ./page/reader { Card, Drawn, Page, already, page_of, page_of_clip }
-import ./page/viewer { Animation, Document }
-import ./page/watch { watch_compass }
-import ./plan { Plan }
-import ./sketch { Recipe, any_clip, generated }
+// Compares a clip with the whole animation, which the other tests in this folder check. `page` is
+// the whole one throughout, and `slide` is the clip.
+import ../clip { Clip }
+import ../geometry { Point, distance }
+import ../helpers { plan_of, two_circles }
+import ../plan { Plan }
+import ../sketch { Recipe, any_clip, generated }
+import ./ink { check_tips }
+import ./reader { Card, Drawn, Page, already, page_of, page_of_clip }
+import ./viewer { Document }
+import ./watch { watch_compass }
 
-// These compare a clip with the whole animation, which the tests above have checked.
+test "a clip plays its own steps on the figure so far, each where it is in the whole" (
+  recipe: Recipe,
+  seed: u32,
+) {
+  plan = generated(recipe)
+  check_clip(plan, any_clip(plan, seed))
+}
+
+// Step 4 keeps a width, step 8 copies an arc from long before, and step 10 stops under a caption
+// that needs a taller band than any other.
+test "every clip of a construction that stops matches the whole animation" {
+  plan = plan_of("""
+    {two_circles}; P = intersect(c, d) upper; helper line(A, P); circle(B) short of A
+    circle(P) like d; s = segment(A, P); fall_off(s); line(A, B)
+    method fall_off(s) "{"Go on and on. ".repeat(20)}" \{; X = point(s) at 2; }
+    """)
+  first = each(0..10)
+  check_clip(plan, Clip { first, end: each(first + 1..12) })
+}
+
+test "a clip leaves out an earlier helper, unless that's still to be used" {
+  plan = plan_of("""
+    {two_circles}; P = intersect(c, d) upper; helper l = line(A, P); segment(A, B)
+    Q = intersect(l, d) lower; segment(B, P)
+    """)
+  (number, shown) =
+    each((5, "A B c d P"), (6, "A B d P l"), (7, "A B d P l"), (8, "A B d P l Q"), (9, "A B P Q"))
+
+  slide = page_of_clip(plan, Clip { first: number - 1, end: number })
+  expect slide.drawn.filter_map((_, it) => it.label?.text).join(" ") == shown
+}
+
 fn check_clip(plan: Plan, clip: Clip) {
   (page, slide) = (page_of(plan), page_of_clip(plan, clip))
   check_clip_marks(page, slide, clip)
@@ -142,62 +174,4 @@ fn check_nothing_is_missing(plan: Plan, slide: Page, clip: Clip) {
       }
     }
   }
-}
-
-test "a clip plays its own steps on the figure so far, each where it is in the whole" (
-  recipe: Recipe,
-  seed: u32,
-) {
-  plan = generated(recipe)
-  check_clip(plan, any_clip(plan, seed))
-}
-
-// Step 4 keeps a width, step 8 copies an arc from long before, and step 10 stops under a caption
-// that needs a taller band than any other.
-test "so does every clip of a construction that stops" {
-  plan = plan_of("""
-    {two_circles}; P = intersect(c, d) upper; helper line(A, P); circle(B) short of A
-    circle(P) like d; s = segment(A, P); fall_off(s); line(A, B)
-    method fall_off(s) "{"Go on and on. ".repeat(20)}" \{; X = point(s) at 2; }
-    """)
-  first = each(0..10)
-  check_clip(plan, Clip { first, end: each(first + 1..12) })
-}
-
-test "a clip leaves out an earlier helper, unless that's still to be used" {
-  plan = plan_of("""
-    {two_circles}; P = intersect(c, d) upper; helper l = line(A, P); segment(A, B)
-    Q = intersect(l, d) lower; segment(B, P)
-    """)
-  (number, shown) =
-    each((5, "A B c d P"), (6, "A B d P l"), (7, "A B d P l"), (8, "A B d P l Q"), (9, "A B P Q"))
-
-  slide = page_of_clip(plan, Clip { first: number - 1, end: number })
-  expect slide.drawn.filter_map((_, it) => it.label?.text).join(" ") == shown
-}
-
-// A viewer that can't animate goes by the attributes alone, and may take dashes to be in pixels
-// whatever `pathLength` says.
-fn check_still(page: Page) {
-  document = page.document
-  for element in document.elements {
-    for Animation { property, values, .. } in element.animations {
-      if property == "opacity" { expect values.last() == [element.number("opacity")] }
-    }
-  }
-
-  for stroke in page.drawn.values().flat_map(drawn => drawn.strokes) {
-    length = distance(stroke.points[0], stroke.points[1]) * F64(stroke.points.size - 1)
-    for element in document.lineage(stroke.element).map(at => document.elements[at]) {
-      expect not element.attributes.has("stroke-dashoffset")
-      if element.attributes.has("stroke-dasharray") {
-        expect element.number("stroke-dasharray") >= length
-      }
-    }
-  }
-}
-
-test "a still viewer shows the ink that the animation ends on" (recipe: Recipe, seed: u32) {
-  plan = generated(recipe)
-  for clip in [every_step(plan), any_clip(plan, seed)] { check_still(page_of_clip(plan, clip)) }
 }
