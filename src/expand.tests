@@ -130,7 +130,7 @@ test "a construction can have 100,000 steps, and no more" {
   expect complaint("{start}P, Q = intersect(c, d); {rest}") == "1099: {too_long}"
 }
 
-test "it can have 100,000 uses of methods, and no more" {
+test "a construction can have 100,000 uses of methods, and no more" {
   start = "{two_points}; {"nothing(); ".repeat(100_000 - 98 * 1011)}"
   rest = thousands(98, "nothing()")
   too_long = "the construction is too long: the limit is 100,000 uses of methods"

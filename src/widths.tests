@@ -139,7 +139,7 @@ const ways_to_four: List<Text> = [
   "(C) like e", "(C) like f", "(A) over half A D", "(A) short of E",
 ]
 
-test "so it is for any two circles that are equally wide" {
+test "of two equally wide circles, the second keeps the width just when the steps say so" {
   plan = plan_of("{fours}; circle{each(ways_to_four)}; line(A, B); circle{each(ways_to_four)}")
   expect construct(plan).stop is none
   check_with_student(plan, 1)
