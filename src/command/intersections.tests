@@ -3,6 +3,37 @@ import server/scenarios { run_command, write_file }
 import ../helpers { standard_methods }
 import ../main { steps_of, triangle, with_tool }
 
+test "a caption says how its intersection is chosen" with scenarios {
+  input = """
+    A = point(0, 0)
+    B = point(8, 0)
+    R = point(0, 5)
+    c = circle(A, R)
+    d = circle(B, A, R)
+    P = intersect(c, d) nearest R
+    Q = intersect(c, d) right of A B
+    l = line(A, B)
+    S = intersect(l, c) rightmost
+    m = line(A, R)
+    T = intersect(m, c) lower
+    """
+  listing = """
+    1. Start with point A.
+    2. Start with point B.
+    3. Start with point R.
+    4. Put the needle on A, open the compass to R and draw 4 arcs of circle c.
+    5. Keep the width AR, put the needle on B and draw 2 arcs of circle d.
+    6. Mark P where circle c and circle d meet, nearest R.
+    7. Mark Q where circle c and circle d meet, right of AB.
+    8. Draw line l through A and B.
+    9. Mark S where line l and circle c meet, at the rightmost point.
+    10. Draw line m through A and R.
+    11. Mark T where line m and circle c meet, at the lower point.
+
+    """
+  with_tool(() => { expect steps_of(input) == listing })
+}
+
 test "a step that could mean either point is told how to choose" with scenarios {
   with_tool(() => {
     result = run_command("- --steps", input: triangle.replace(" upper", ""))

@@ -56,6 +56,20 @@ test "given points that are too far from the origin are a mistake in the text" w
   })
 }
 
+test "given points at one place can be far from the origin, however they're written"
+    with scenarios {
+  input = """
+    A = point(5000000000, 0)
+    B = point(05000000000.00, -0.0)
+    """
+  listing = """
+    1. Start with point A.
+    2. Start with point B.
+
+    """
+  with_tool(() => { expect steps_of(input) == listing })
+}
+
 test "thirty methods that each use the next twice are too long, whichever steps are chosen"
     with scenarios {
   var input = "A = point(0, 0)\nB = point(1, 0)\nm30(A, B)\n"
