@@ -5,25 +5,20 @@ import ./figure
 import ./plan {
   Action, Call, CallId, Id, Note, Pick, Plan, Step, TooLong, Width, can_follow, makes,
 }
+import ./roles
 import ./syntax { Choice, Location, Method, Mistake, Role, Script, Statement, Template }
 
 // The top level of the script, or the inside of one call.
 type Scope {
   ids: Map<Text, Id> = Map(),
   call: CallId? = none,
-  role: Role = :unstated,               // The role of the call as a whole.
+  context: roles.Context = :top_level,
   results: Map<Text, Purpose> = Map(),  // What the caller wants of each of the method's results.
 }
 
-// What an object is for. A name that was given inside a method needs a number in the picture, since
-// the method may be used again.
-data Purpose {
-  name: Text,
-  is_inner: Bool,
-  owner: CallId?,
-  role: Role,  // What the outermost line makes it, which also decides whether a call is a helper.
-  word: Role,  // What overrules that for this object alone, unless it's unstated.
-}
+// What an object is for. Its name is the outermost that it's given. Unless that's the teacher's
+// own, at the top level, it needs a number in the picture, since a method may be used again.
+data Purpose { name: Text?, is_teachers: Bool, owner: CallId?, wish: roles.Wish }
 
 // A call whose method is being expanded, and the scope to go back to.
 type OpenCall { method: Text, statement: Statement, caller: Scope, lines_done: Size = 0 }
@@ -110,7 +105,7 @@ fn Expander.with_trail(self, mistake: Mistake, scope: Scope) -> Mistake {
   mistake.location.mistake(mistake.message + @plan.trail(scope.call))
 }
 
-// Checks a call, and returns the scope that the method's body starts in.
+// Adds a call to the plan, and returns the scope that its method's body starts in.
 fn Expander.open_call(
   edit self,
   methods: Map<Text, Method>,
@@ -119,49 +114,52 @@ fn Expander.open_call(
   name: Str,
   arguments: [Text],
 ) -> Scope {
-  Statement { location, role, names, .. } = statement
-  check_unused(scope, names, location)
+  location = statement.location
+  check_unused(scope, statement.names, location)
   method = methods.get(name) else fail location.mistake("there's no step or method called {name}")
+  @check_call(method, statement, arguments)
+
+  inner = scope.enter(@plan.calls.size, method, statement, arguments)
+  @plan.add_call(Call { method: name, location, parent: scope.call })
+  @open_methods.add(name)
+  inner
+}
+
+fn Expander.check_call(self, method: Method, statement: Statement, arguments: [Text]) {
+  Method { name, parameters, results, .. } = method
+  Statement { location, names, .. } = statement
   if @open_methods.has(name) {
     fail location.mistake("{name} uses itself, so it would never end")
   }
 
-  if arguments.size != method.parameters.size {
-    fail location.mistake("{name} needs {method.parameters.size.with_noun("object", "objects")}")
+  if arguments.size != parameters.size {
+    fail location.mistake("{name} needs {parameters.size.with_noun("object", "objects")}")
   }
 
-  if names.size != 0 and names.size != method.results.size {
-    fail location.mistake("{name} gives {method.results.size.with_noun("result", "results")}")
+  if names.size != 0 and names.size != results.size {
+    fail location.mistake("{name} gives {results.size.with_noun("result", "results")}")
   }
+}
 
-  purposes = if names.is_empty() {
-    method.results.map(result => Purpose {
-      name: result,
-      is_inner: true,
-      owner: scope.call,
-      role: scope.unnamed_role(role),
-      word: if scope.role == :helper { :helper } else { role },
-    })
-  } else {
-    names.map(label => scope.purpose(label, role))
-  }
-
-  // A call is only a helper if all of its results are.
-  call_role = if names.is_empty() {
-    scope.unnamed_role(role)
-  } else {
-    purposes.first_where(purpose => purpose.role != :helper)?.role else Role.helper
-  }
-
-  var inner = Scope { call: @plan.calls.size, role: call_role }
+// Returns the scope inside a call, which has its arguments and knows what its results are for.
+fn Scope.enter(
+  self,
+  call: CallId,
+  method: Method,
+  statement: Statement,
+  arguments: [Text],
+) -> Scope {
+  var ids = Map<Text, Id>(), results = Map<Text, Purpose>()
   for at, parameter in method.parameters {
-    inner.ids[parameter] = scope.object(arguments[at], location)
+    ids[parameter] = @object(arguments[at], statement.location)
   }
 
-  for at, purpose in purposes { inner.results[method.results[at]] = purpose }
-  @plan.add_call(Call { method: name, location, parent: scope.call })
-  @open_methods.add(name)
-  inner
+  for at, name in method.results {
+    results[name] = @purpose(statement.names.get(at), statement.role)
+  }
+
+  context = roles.inside_call(@context, statement.role, results.map((_, purpose) => purpose.wish))
+  Scope { ids, call, context, results }
 }
 
 // Gives the caller a method's results, and the call its heading.
@@ -236,21 +234,19 @@ fn Expander.add_step(
 ) -> Id {
   proved require can_follow(action, @plan.steps, @plan.steps.size)
 
-  var label: Text? = none, role = scope.unnamed_role(statement.role), owner = scope.call
-  if name is some(local) {
-    purpose = scope.purpose(local, statement.role)
-    role = purpose.word.or_else(purpose.role)
-    owner = purpose.owner
-    if action.makes_point() or not purpose.is_inner { label = @unused_label(purpose) }
+  purpose = scope.purpose(name, statement.role)
+  var label: Text? = none
+  if purpose.name is some(wanted) and (action.makes_point() or purpose.is_teachers) {
+    label = @unused_label(wanted, purpose.is_teachers)
   }
 
   id = @plan.add(Step {
     action,
     label,
-    role,
+    role: purpose.wish.role(),
     location: statement.location,
     call: scope.call,
-    owner,
+    owner: purpose.owner,
   })
 
   if name is some(local) { scope.ids[local] = id }
@@ -258,17 +254,17 @@ fn Expander.add_step(
 }
 
 // A teacher can't write a subscript, so numbering never takes a label that a later line wants.
-fn Expander.unused_label(edit self, purpose: Purpose) -> Text {
+fn Expander.unused_label(edit self, name: Str, is_teachers: Bool) -> Text {
   claim not @plan.has_label(result) and identical(@plan, old @plan)
 
-  if not purpose.is_inner and not @plan.has_label(purpose.name) { return purpose.name }
+  if is_teachers and not @plan.has_label(name) { return name }
   loop {
-    edit number = @last_numbers.get_or_insert(purpose.name, 0)
+    edit number = @last_numbers.get_or_insert(name, 0)
     number += 1
-    label = purpose.name + subscript(number)
+    label = name + subscript(number)
 
     // P₁ is passed over if the teacher has a P1, which sounds the same in class.
-    sounds_taken = @top_level_names.has("{purpose.name}{number}")
+    sounds_taken = @top_level_names.has("{name}{number}")
     if not sounds_taken and not @plan.has_label(label) { return label }
   }
 }
@@ -295,21 +291,16 @@ fn fill(plan: Plan, scope: Scope, template: Template, location: Location) -> Not
   note
 }
 
-// Inside a method, a named mark is a helper unless it's a result or the method says to keep it. For
-// a result, the outermost `keep` or `helper` holds.
-fn Scope.purpose(self, name: Str, stated: Role) -> Purpose {
-  if @results.get(name) is some(purpose) {
-    return Purpose { ..purpose, word: purpose.word.or_else(stated) }
+// Returns the purpose of an object that one of this scope's lines makes. For the method's results,
+// the caller has had its say first.
+fn Scope.purpose(self, name: Text?, word: Role) -> Purpose {
+  if name is some(local) and @results.get(local) is some(callers) {
+    return Purpose { ..callers, name: callers.name else local, wish: callers.wish.after(word) }
   }
 
-  is_inner = @call is not none
-  role = if is_inner and stated == :unstated { Role.helper } else { @unnamed_role(stated) }
-  Purpose { name, is_inner, owner: @call, role, word: role }
-}
-
-// Nothing can use a mark that has no name, so it's there to be seen, as the call's results are.
-fn Scope.unnamed_role(self, stated: Role) -> Role {
-  if stated == :unstated or @role == :helper { @role } else { stated }
+  is_named = name is not none
+  wish = roles.wish_for(@context, is_named, word)
+  Purpose { name, is_teachers: is_named and @call is none, owner: @call, wish }
 }
 
 fn check_unused(scope: Scope, names: [Text], location: Location) {

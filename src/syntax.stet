@@ -78,10 +78,6 @@ const reserved_words: List<Text> = [
 
 const digits = ascii_set("0123456789")
 
-pub fn Role.or_else(self, other: Role) -> Role {
-  if self == :unstated { other } else { self }
-}
-
 pub fn Location.text(self) -> Text { "{@file}:{@line}" }
 
 pub fn Location.mistake(self, message: Str) -> Mistake { Mistake { location: self, message } }
