@@ -1,7 +1,7 @@
 // Turns a script into a plan, by expanding its methods and looking up what each label names.
 import unicode
 import ./captions
-import ./figure
+import ./given_points
 import ./plan {
   Action, Call, CallId, Id, Note, Pick, Plan, Step, TooLong, Width, can_follow, makes,
 }
@@ -28,7 +28,6 @@ type Expander {
   top_level_names: Set<Text>,
   last_numbers: Map<Text, Int> = Map(),
   open_methods: Set<Text> = Set(),
-  given_places: Set<Text> = Set(),  // The digits of each given point.
 }
 
 pub fn expand(script: Script) -> Plan {
@@ -52,12 +51,12 @@ pub fn expand(script: Script) -> Plan {
     }
   }
 
-  if expander.given_places.size > 1 { check_in_reach(expander.plan) }
+  check_in_reach(expander.plan)
   expander.plan
 }
 
 fn check_in_reach(plan: Plan) {
-  id = figure.first_too_far(plan) else return
+  id = given_points.first_too_far(plan) else return
   Step { location, call, .. } = plan.steps[id]
   reason = "more than a million times the spread of the given points"
   fail location.mistake(
@@ -197,7 +196,7 @@ fn Expander.add_basic_steps(edit self, edit scope: Scope, statement: Statement) 
   Statement { location, names, operation, caption, .. } = statement
   check_unused(scope, names, location)
   match operation {
-    :point(_, _) | :point_on(_, _) if names.size != 1 => {
+    :point(_) | :point_on(_, _) if names.size != 1 => {
       fail location.mistake("a point needs one label")
     }
     :intersect(_, _, _) if names.size is not 1..=2 => {
@@ -209,7 +208,6 @@ fn Expander.add_basic_steps(edit self, edit scope: Scope, statement: Statement) 
     else => {}
   }
 
-  if operation is :point(_, digits) { @given_places.add(digits) }
   action = resolve(@plan, scope, statement)
   id = @add_step(edit scope, action, names.first(), statement)
 
@@ -316,7 +314,7 @@ fn check_unused(scope: Scope, names: [Text], location: Location) {
 fn resolve(plan: Plan, scope: Scope, statement: Statement) -> Action {
   here = statement.location
   match statement.operation {
-    :point(position, _) => :point(position)
+    :point(given) => :point(given)
     :point_on(shape, at) => :point_on(scope.shape(plan, shape, here), at)
     :straight(extent, start, end) => {
       :straight(extent, scope.point(plan, start, here), scope.point(plan, end, here))

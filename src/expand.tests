@@ -1,13 +1,9 @@
 import vectors { vec2 }
 import ./figure { construct }
 import ./geometry { coincide, meet }
-import ./helpers { midpoint, plan_of, two_circles, two_points }
+import ./helpers { complaint, midpoint, plan_of, two_circles, two_points }
 import ./sketch { Block, Line, Recipe, Sketch, Slot, sketched }
-
-fn complaint(text: Str) -> Text {
-  _ = plan_of(text) catch e { return "{e.location.line}: {e.message}" }
-  "accepted"
-}
+import ./syntax { Coordinates }
 
 test "labels become the steps that made them" {
   steps = plan_of("{two_circles}; P, Q = intersect(d, c); segment(Q, A)").steps
@@ -52,24 +48,6 @@ test "a width needs the right kinds of object" {
     == "5: {wrong} isn't a line, a ray or a segment"
   expect complaint("{two_circles}; circle(A) like B") == "5: B isn't a circle"
   expect complaint("{two_points}; c = circle(A) like c") == "3: c hasn't been constructed yet"
-}
-
-test "a given point that's too far is refused at its own line, even in a method or after a stop" {
-  too_far = "is too far from (0, 0), at more than a million times the spread of the given points"
-  expect complaint("A = point(0, -1000000); line(A, A); B = point(0, -1000001)") == "3: B {too_far}"
-  expect complaint("f(); B = point(3000001, 0); method f() \{; A = point(3000000, 0); }")
-    == "4: A₁ {too_far} (in f, used at f:1)"
-
-  (tiny, huge) = ("0.{"0".repeat(290)}", "0".repeat(300))
-  expect complaint("A = point({tiny}10000000, 0); B = point({tiny}10000001, 0)") == "1: A {too_far}"
-  expect complaint("A = point(10000000{huge}, 0); B = point(10000001{huge}, 0)") == "1: A {too_far}"
-}
-
-test "given points that are all at one place can be anywhere, however they're written" {
-  far = "1{"0".repeat(each(9, 30))}"
-  others = each("", "B = point({far}, 0)", "B = point(00{far}.00, -0.0)")
-  expect complaint("A = point({far}, 0); {others}") == "accepted"
-  expect complaint("A = point({far}, 0); B = point({far}.000000000001, 0)").contains("too far")
 }
 
 fn labels(text: Str) -> Text {
@@ -259,7 +237,7 @@ fn model(
 
 fn actions_of(line: Line, ids: [Id], earlier: [Expected]) -> List<Action> {
   match line.move {
-    :point(x, y) => [:point(vec2(x, y))]
+    :point(x, y) => [:point(Coordinates { point: vec2(x, y), written: ("{x}", "{y}") })]
     :point_on(shape, at) => [:point_on(ids[shape], at)]
     :straight(extent, a, b) => [:straight(extent, ids[a], ids[b])]
     :circle(center, from, to) => [:circle(ids[center], :between(ids[from], ids[to]))]

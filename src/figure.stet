@@ -3,8 +3,10 @@ part figure_rules
 
 import vectors { vec2 }
 import ./geometry {
-  Circle, Extent, Meeting, Point, Shape, Straight, coincide, distance, meet, point_on, tolerance,
+  Circle, Extent, Meeting, Point, Shape, Straight, coincide, distance, meet, point_on, reach,
+  tolerance,
 }
+import ./given_points { Frame, frame_for }
 import ./plan { Action, Id, Pick, Plan, Step, Width, encloses }
 import ./syntax { Choice }
 
@@ -23,13 +25,6 @@ pub type Stop =
 
 // The objects are in the order of their steps. If there's a stop, it's at the step after the last.
 pub data Figure { objects: List<Object> = [], stop: Stop? = none }
-
-// Farther out than this, rounding errors approach the tolerance, and a touch could pass for a miss.
-const reach = 1e6
-
-// Moves and scales the given points to be about one unit wide, so that one tolerance suits them
-// all.
-type Frame { origin: Point, unit: F64 }
 
 pub fn Figure.point(self, id: Id) -> Point {
   claim identical(result, position(@objects, id))
@@ -124,37 +119,6 @@ fn points_drawn_through(action: Action) -> List<Id> {
   }
 }
 
-fn frame_for(plan: Plan) -> Frame {
-  Frame { origin, unit } = spread_of(plan)
-  Frame { origin, unit: if unit > 0.0 { unit } else { 1.0 } }
-}
-
-// Returns the first given point that's so far from (0, 0), for the spread of them all, that reading
-// its numbers may have rounded it by about the tolerance.
-pub fn first_too_far(plan: Plan) -> Id? {
-  unit = spread_of(plan).unit
-  plan.steps.find_where(step => {
-    step.action is :point(at) and (at.x / 2.0).hypot(at.y / 2.0) > reach * unit
-  })
-}
-
-// The unit is half of the given points' spread, which may be nothing.
-fn spread_of(plan: Plan) -> Frame {
-  given = plan.steps.filter_map(step => if step.action is :point(at) { some(at) } else { none })
-  origin = given.first() else vec2(0.0, 0.0)
-  var unit = 0.0
-  for point in given {
-    unit = max(unit, half_offset(origin, point).max_abs_component())
-  }
-
-  Frame { origin, unit }
-}
-
-// Halving first means that the difference of two huge coordinates can't overflow.
-fn half_offset(from: Point, to: Point) -> Point { to / 2.0 - from / 2.0 }
-
-fn Frame.place(self, given: Point) -> Point { half_offset(@origin, given) / @unit }
-
 // Carries out the step after the figure's last object.
 fn carry_out(figure: Figure, plan: Plan, frame: Frame, points_on: [List<Id>]) -> Object {
   proved require figure.objects.size < plan.steps.size
@@ -163,7 +127,7 @@ fn carry_out(figure: Figure, plan: Plan, frame: Frame, points_on: [List<Id>]) ->
   claim if fails stop { is_stopped_by(stop, plan, figure.objects) }
 
   match plan.steps[figure.objects.size].action {
-    :point(given) => :point(frame.place(given))
+    :point(given) => :point(frame.place(given.point))
     :point_on(shape, at) => {
       point = point_on(figure.shape(shape), at) else fail Stop.off_shape
       if not point.length() <= reach { fail Stop.out_of_reach }

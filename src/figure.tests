@@ -205,49 +205,6 @@ test "an intersection is in reach at half a million times the spread, and not at
   expect outcome("{start}; D = point(1, 1.0000005); {rest}") == "step 7: out_of_reach"
 }
 
-test "the size of the coordinates doesn't matter" {
-  size = each("1", "0.{"0".repeat(300)}1", "1{"7".repeat(308)}")
-  text = "A = point(-{size}, 0); B = point({size}, 0); c = circle(A, B); d = circle(B, A)"
-  figure = construct(plan_of("{text}; C = intersect(c, d) upper"))
-  expect figure.stop is none and coincide(figure.point(4), vec2(0.5, 0.75.sqrt()))
-}
-
-type Digits = Int where -999 <= it <= 999
-type Power = Int where 0 <= it <= 15
-type Stride = Int where 1 <= it <= 9
-
-// Writes a whole number with its decimal point moved to the left, so that it's exact.
-fn decimal(number: Int, places: Int) -> Text {
-  digits = number.abs().zero_pad(places + 2)
-  point = digits.size - places - 1
-  "{if number < 0 { "-" } else { "" }}{digits[..point]}.{digits[point..]}"
-}
-
-// A, B and C are evenly spaced along a line, so the circles about A and C touch at B.
-test "a touch is a touch wherever it's drawn, or else its numbers are refused" (
-  x: Digits,
-  y: Digits,
-  stride: Stride,
-  places: Power,
-) {
-  power = 10.pow(each(0..16))
-  given = ["A", "B", "C"].map(name => {
-    along = stride * Int(name[0] - 'A')
-    "{name} = point({decimal(x * power + 3 * along, places)}, {decimal(y * power + 4 * along, places)})"
-  })
-
-  circles = each("c = circle(A, B); d = circle(C, A, B)", "c = circle(A, B, C); d = circle(C, B)")
-  spreads_away = F64(x * power).hypot(F64(y * power)) / F64(8 * stride)
-  plan = plan_of("{given.join("; ")}; {circles}; P = intersect(c, d)") catch mistake {
-    expect spreads_away > 0.99e6 and mistake.message.contains("too far from (0, 0)")
-    return
-  }
-
-  figure = construct(plan)
-  expect figure.stop is none and coincide(figure.point(5), figure.point(1))
-  expect spreads_away < 1.01e6
-}
-
 const pentagon: Str = embed "../examples/pentagon.geo"
 
 type Coordinate = Int where -6 <= it <= 6

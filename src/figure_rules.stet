@@ -7,7 +7,7 @@ part of figure
 spec fn is_asked_for(object: Object, plan: Plan, earlier: [Object], frame: Frame) -> Bool {
   step = plan.steps.get(earlier.size) else return false
   match step.action {
-    :point(given) => object is :point(point) and identical(point, frame.place(given))
+    :point(given) => object is :point(point) and identical(point, frame.place(given.point))
     :point_on(shape, at) => place_on(earlier, shape, at) is some(place)
       and object is :point(point)
       and identical(point, place)

@@ -6,6 +6,9 @@ pub type Point = Vec2<F64>
 // Lengths that differ by less than this are equal. It suits a figure that's about one unit wide.
 pub const tolerance = 1e-9
 
+// Farther out than this, rounding errors approach the tolerance, and a touch could pass for a miss.
+pub const reach = 1e6
+
 // How far a straight shape runs beyond the two points that it's drawn through.
 pub table Extent | runs_back: Bool | runs_on: Bool {
   line           | true            | true

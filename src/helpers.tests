@@ -11,6 +11,12 @@ import ./syntax
 // Tests write `; ` between lines, to keep a construction short.
 pub fn plan_of(text: Str) -> Plan { expand.expand(syntax.parse("f", text.replace("; ", "\n"))) }
 
+// Returns the line of the mistake in a script, and its message.
+pub fn complaint(text: Str) -> Text {
+  _ = plan_of(text) catch e { return "{e.location.line}: {e.message}" }
+  "accepted"
+}
+
 pub fn every_step(plan: Plan) -> Clip { Clip { first: 0, end: plan.steps.size } }
 
 pub fn marks_of(plan: Plan) -> List<Mark> { drawing.draw(plan, construct(plan)) }

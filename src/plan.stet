@@ -1,12 +1,12 @@
 // A construction as a flat list of basic steps. Each step makes one object.
-import ./geometry { Extent, Point }
-import ./syntax { Choice, Location, Role }
+import ./geometry { Extent }
+import ./syntax { Choice, Coordinates, Location, Role }
 
 // An object is known by the position of the step that makes it. People count steps from 1.
 pub type Id = Size
 
 pub type Action =
-  | point(Point)
+  | point(Coordinates)
   | point_on(shape: Id, at: F64)  // A fraction of a straight shape, or degrees around a circle.
   | straight(Extent, Id, Id)
   | circle(center: Id, Width)

@@ -42,12 +42,15 @@ pub type Template = List<Piece>
 pub type Piece = words(Text) | label(Text)
 
 pub type Operation =
-  | point(Point, digits: Text)  // The digits tell apart two places that round to one Point.
+  | point(Coordinates)
   | point_on(shape: Text, at: F64)
   | straight(Extent, Text, Text)
   | circle(center: Text, Width)
   | intersect(Text, Text, Choice<Text>?)
   | call(method: Text, arguments: List<Text>)
+
+// Where a given point is, and its two numbers as they were written, before any rounding.
+pub data Coordinates { point: Point, written: (Text, Text) }
 
 // The ways to say how far the compass is opened.
 pub type Width =
@@ -209,7 +212,7 @@ fn parse_point(edit input: Scanner) -> Operation {
   input.expect_token(",")
   y = parse_number(edit input)
   input.expect_token(")")
-  :point(vec2(x.value, y.value), "{x.digits} {y.digits}")
+  :point(Coordinates { point: vec2(x.value, y.value), written: (x.written, y.written) })
 }
 
 // Reads the words after `circle(O)`.
@@ -296,8 +299,7 @@ fn eat_phrase(edit input: Scanner, phrase: Str) -> Bool {
   true
 }
 
-// `digits` is exact, and is the same however the number is written, as with 1.5 and 01.50.
-data Number { value: F64, digits: Text }
+data Number { value: F64, written: Text }
 
 fn parse_number(edit input: Scanner) -> Number {
   _ = input.skip_to_token()
@@ -308,9 +310,7 @@ fn parse_number(edit input: Scanner) -> Number {
   written = input.text_since(start)
   if written.find_in(digits) is none { fail input.error("expected a number, such as -2.5") }
   value = written.to_float() else fail input.error("this number is too large")
-  (whole, fraction) = written.trim_prefix("-").cut('.')
-  size: Text = "{whole}.{fraction else ""}".trim_chars("0")
-  Number { value, digits: if written.starts_with("-") and size != "." { "-{size}" } else { size } }
+  Number { value, written }
 }
 
 fn parse_caption(edit input: Scanner) -> Template? {

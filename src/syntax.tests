@@ -6,7 +6,8 @@ fn complaint(text: Str) -> Text {
 }
 
 test "each basic step is read" {
-  expect operation_of("A = point(-1.5, 2)") == :point(vec2(-1.5, 2.0), "-1.5 2.")
+  expect operation_of("A = point(-1.5, 2)")
+    == :point(Coordinates { point: vec2(-1.5, 2.0), written: ("-1.5", "2") })
   expect operation_of("ray(A, B')") == :straight(:ray, "A", "B'")
   expect operation_of("ω = circle(O, P)") == :circle("O", :between("O", "P"))
   expect operation_of("circle(O, A, B)") == :circle("O", :between("A", "B"))

@@ -38,7 +38,9 @@ pub fn check_picture(plan: Plan) {
 fn check_given_points(plan: Plan, page: Page) {
   var pairs = List<(Point, Point)>()
   for id, drawn in page.drawn {
-    if plan.steps[id].action is :point(given) { pairs.push((given * vec2(1.0, -1.0), drawn.at())) }
+    if plan.steps[id].action is :point(given) {
+      pairs.push((given.point * vec2(1.0, -1.0), drawn.at()))
+    }
   }
 
   first = pairs[0]
