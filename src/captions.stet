@@ -6,7 +6,6 @@ import ./figure { Figure, Stop }
 import ./geometry { Shape, Straight, meet }
 import ./plan { CallId, Id, Note, Plan, Width }
 import ./syntax { Choice }
-import ./widths
 
 // Returns an object's label, or describes a shape that has none by its points.
 pub fn name_of(plan: Plan, id: Id) -> Text { plan.steps[id].label else noun_phrase(plan, id) }
@@ -85,11 +84,10 @@ fn printable(words: Str) -> Text {
 
 // Tells a student how to do each step that was drawn.
 pub fn instructions(plan: Plan, marks: [Mark]) -> List<Text> {
-  keeps_width = widths.kept(plan)
-  List.filled_by(marks.size, id => instruction(plan, id, marks[id], keeps_width[id]))
+  List.filled_by(marks.size, id => instruction(plan, id, marks[id]))
 }
 
-fn instruction(plan: Plan, id: Id, mark: Mark, keeps_width: Bool) -> Text {
+fn instruction(plan: Plan, id: Id, mark: Mark) -> Text {
   if plan.notes.get(id) is some(note) { return note.text }
 
   step = plan.steps[id]
@@ -106,7 +104,7 @@ fn instruction(plan: Plan, id: Id, mark: Mark, keeps_width: Bool) -> Text {
       }
     }
     :circle(center, width) => {
-      setup = compass_setup(plan, center, width, keeps_width)
+      setup = compass_setup(plan, center, width, mark.reuses_width)
       circle = if step.label is none { "the circle" } else { noun_phrase(plan, id) }
       if mark.ink is :swung(_, arcs) and not arcs[0].is_whole() {
         part = if arcs.size == 1 { "an arc" } else { "{arcs.size} arcs" }
@@ -128,10 +126,10 @@ fn instruction(plan: Plan, id: Id, mark: Mark, keeps_width: Bool) -> Text {
 }
 
 // Says how to open the compass, and where its needle goes.
-fn compass_setup(plan: Plan, center: Id, width: Width, keeps_width: Bool) -> Text {
+fn compass_setup(plan: Plan, center: Id, width: Width, reuses_width: Bool) -> Text {
   needle = name_of(plan, center)
   opening = match width {
-    :between(from, to) if keeps_width => "Keep the width {pair(plan, from, to)}"
+    :between(from, to) if reuses_width => "Keep the width {pair(plan, from, to)}"
     :between(from, to) if from == center => {
       return "Put the needle on {needle}, open the compass to {name_of(plan, to)}"
     }
@@ -142,7 +140,7 @@ fn compass_setup(plan: Plan, center: Id, width: Width, keeps_width: Bool) -> Tex
       "Open the compass to any width short of {name_of(plan, a)} and {name_of(plan, b)}"
     }
     :across(shape) => "Open the compass wide enough to cross {noun_phrase(plan, shape)} twice"
-    :like(circle, _) if keeps_width => "Keep the width of {noun_phrase(plan, circle)}"
+    :like(circle, _) if reuses_width => "Keep the width of {noun_phrase(plan, circle)}"
     :like(circle, _) => "Open the compass to the width of {noun_phrase(plan, circle)}"
   }
 

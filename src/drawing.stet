@@ -6,6 +6,7 @@ import ./figure { Figure }
 import ./geometry { Circle, Point, Straight, distance }
 import ./lookahead
 import ./plan { Id, Plan }
+import ./widths
 
 pub const page_width = 960.0
 pub const page_height = 620.0
@@ -18,8 +19,9 @@ const kept_line_overhang = 54.0
 
 pub type Ink = dot(Point) | ruled(from: Point, to: Point) | swung(Circle, List<Arc>)
 
-// What one step leaves on the page.
-pub data Mark { ink: Ink, is_helper: Bool, last_use: Id }
+// What one step leaves on the page. A circle that reuses the last one's width is drawn without
+// setting the compass, and its caption says so.
+pub data Mark { ink: Ink, is_helper: Bool, last_use: Id, reuses_width: Bool }
 
 pub fn Mark.dot(self) -> Point {
   :dot(point) = @ink else panic("a plan never takes a shape for a point")
@@ -95,10 +97,15 @@ pub fn draw(plan: Plan, figure: Figure) -> List<Mark> {
       and lookahead.is_last_use(plan, id, mark.last_use)
   }
 
+  claim every id, mark in result {
+    if mark.reuses_width { widths.suits_every_student(plan, id) }
+  }
+
   count = figure.objects.size
   taken = lookahead.points_taken(plan, count)
   last_uses = lookahead.last_uses(plan)
   is_helper = lookahead.helpers(plan)
+  reuses_width = widths.reused(plan)
 
   // Shapes that stop the construction are drawn in full, to show what went wrong.
   at_fault: List<Id> = plan.steps.get(count)?.action.shapes_used() else []
@@ -124,7 +131,12 @@ pub fn draw(plan: Plan, figure: Figure) -> List<Mark> {
       }
     }
 
-    marks.push(Mark { ink, is_helper: is_helper[id], last_use: last_uses[id] })
+    marks.push(Mark {
+      ink,
+      is_helper: is_helper[id],
+      last_use: last_uses[id],
+      reuses_width: reuses_width[id],
+    })
   }
 
   marks

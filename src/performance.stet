@@ -8,7 +8,6 @@ import ./geometry { distance }
 import ./motion { Span, Stroke, Time, fade_time, spend }
 import ./plan { Id, Plan }
 import ./ruler { Ruler }
-import ./widths
 
 // A step's caption is shown for its span, and its mark is complete at `drawn_at`.
 pub data Cue { span: Span, strokes: List<Stroke>, drawn_at: Time, fade: Span? = none }
@@ -69,7 +68,6 @@ pub fn perform(plan: Plan, marks: [Mark], captions: [Text], clip: Clip) -> Perfo
 
   var compass = Compass.new(widest_circle(marks)), ruler = Ruler.new(widest_pair(plan, marks))
   var cues = List<Cue>(), clock = 0, opening = 0
-  keeps_width = widths.kept(plan)
   performed = marks.first_items(clip.end)
   for id, mark in performed {
     invariant cues.size == id and clock >= 0 and take_turns(cues, clock)
@@ -82,7 +80,7 @@ pub fn perform(plan: Plan, marks: [Mark], captions: [Text], clip: Clip) -> Perfo
 
     strokes: List<Stroke> = match (plan.steps[id].action, mark.ink) {
       (:circle(_, width), :swung(circle, arcs)) => {
-        if not keeps_width[id] {
+        if not mark.reuses_width {
           match width {
             :between(from, to) => compass.measure(edit clock, marks[from].dot(), marks[to].dot())
             :over_half(_, _) | :short_of(_, _) | :across(_) => {

@@ -47,7 +47,7 @@ spec fn is_last_circle(plan: Plan, circle: Id, before: Int) -> Bool {
 }
 
 // Whether every student's compass is right for a step, just as their last circle left it.
-spec fn suits_every_student(plan: Plan, id: Id) -> Bool {
+pub spec fn suits_every_student(plan: Plan, id: Id) -> Bool {
   any last: Id {
     is_last_circle(plan, last, id) and every sheet: Sheet {
       if sheet.follows(plan, id + 1) { sheet.radius(id) == sheet.radius(last) }
@@ -56,10 +56,10 @@ spec fn suits_every_student(plan: Plan, id: Id) -> Bool {
 }
 
 // Says which steps draw a circle that has to be as wide as the circle before.
-pub fn kept(plan: Plan) -> List<Bool> {
+pub fn reused(plan: Plan) -> List<Bool> {
   claim result.size == plan.steps.size
-  claim every id, keeps in result {
-    if keeps { suits_every_student(plan, id) }
+  claim every id, is_reused in result {
+    if is_reused { suits_every_student(plan, id) }
   }
 
   var sources = Map<Id, Source>(), last: Id? = none, answers = List<Bool>()
