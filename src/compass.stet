@@ -4,9 +4,7 @@ import vectors { vec2 }
 import ./arcs { Arc }
 import ./drawing { on_circle, page_height, page_middle, page_width }
 import ./geometry { Circle, Point, distance }
-import ./motion {
-  Span, Stroke, Time, Track, drawing_time, fade_time, heading, moving_time, nearest_angle, spend,
-}
+import ./motion { Stroke, Time, Track, drawing_time, heading, moving_time, nearest_angle, spend }
 
 // The compass is seen lying flat. `angle` points from the needle to the pencil. With a `side` of 1,
 // the hinge is above them when the pencil is on the right, and with -1 it's turned over.
@@ -92,8 +90,7 @@ pub fn Compass.swing(edit self, edit clock: Time, circle: Circle, drawn: [Arc]) 
 }
 
 pub fn Compass.put_away(edit self, at: Time) {
-  if @track.current().opacity == 0.0 { return }
-  @track.change(Span { start: at, end: at + fade_time }, Pose { ..@track.current(), opacity: 0.0 })
+  @track.fade_out(at, Pose { ..@track.current(), opacity: 0.0 })
 }
 
 // Moves the compass with its pencil lifted. It fades in on the way, if it was put away.

@@ -38,6 +38,11 @@ pub fn Track.change<T: Copy>(edit self, span: Span, take value: T) {
   @keys.push(Keyframe { time: span.end, value })
 }
 
+// Starts to fade an instrument to its hidden pose, unless it's there already. Nothing waits for it.
+pub fn Track.fade_out<T: Copy + Equal>(edit self, at: Time, take hidden: T) {
+  if @current() != hidden { @change(Span { start: at, end: at + fade_time }, hidden) }
+}
+
 // Moves the clock on, and returns the time that passed.
 pub fn spend(edit clock: Time, duration: Time) -> Span {
   require duration >= 0

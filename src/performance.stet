@@ -1,13 +1,13 @@
-// Sets the steps in time: when each is shown, which instrument moves, and when helpers fade.
+// Sets the steps in time: when each is shown, when a clip opens, and when helpers fade.
 import ./clip { Clip }
 import ./compass { Compass }
 import ./drawing { Mark }
 import ./figure { Figure }
 import ./lookahead
-import ./geometry { distance }
 import ./motion { Span, Stroke, Time, fade_time, spend }
 import ./plan { Id, Plan }
 import ./ruler { Ruler }
+import ./tools { Tools }
 
 // A step's caption is shown for its span, and its mark is complete at `drawn_at`.
 pub data Cue { span: Span, strokes: List<Stroke>, drawn_at: Time, fade: Span? = none }
@@ -22,8 +22,13 @@ pub data Performance {
   finale: Span,
 }
 
+const pause_after_mark = 450
 const helper_fade_time = 900
 const finale_time = 5000
+
+// A caption takes a glance to find, and then some time for each character.
+const glance_time = 300
+const time_per_character = 38
 
 // Whether each step is complete before it ends, and ends before any later one starts.
 spec fn take_turns(cues: [Cue], end: Time) -> Bool {
@@ -66,75 +71,50 @@ pub fn perform(plan: Plan, marks: [Mark], captions: [Text], clip: Clip) -> Perfo
     if cue.fade is some(fade) { fade.end < result.finale.end }
   }
 
-  var compass = Compass.new(widest_circle(marks)), ruler = Ruler.new(widest_pair(plan, marks))
-  var cues = List<Cue>(), clock = 0, opening = 0
-  performed = marks.first_items(clip.end)
-  for id, mark in performed {
+  var tools = Tools.new(plan, marks), cues = List<Cue>(), clock = 0, opening = 0
+  for id in 0..min(marks.size, clip.end) {
     invariant cues.size == id and clock >= 0 and take_turns(cues, clock)
-    invariant every cue in cues { cue.fade is none }
     invariant opening <= clock and if clip.first <= id { opens_on(clip.first, opening, cues) }
 
-    start = clock
-    if mark.ink is not :swung(_, _) { compass.put_away(start) }
-    if mark.ink is not :ruled(_, _) { ruler.put_away(start) }
-
-    strokes: List<Stroke> = match (plan.steps[id].action, mark.ink) {
-      (:circle(_, width), :swung(circle, arcs)) => {
-        if not mark.reuses_width {
-          match width {
-            :between(from, to) => compass.measure(edit clock, marks[from].dot(), marks[to].dot())
-            :over_half(_, _) | :short_of(_, _) | :across(_) => {
-              compass.open_for(edit clock, circle, arcs)
-            }
-            :like(other, _) => {
-              :swung(copied, ink) = marks[other].ink else panic("a step's ink suits its action")
-              compass.measure_circle(edit clock, copied, ink)
-            }
-          }
-        }
-
-        compass.swing(edit clock, circle, arcs)
-      }
-      (:straight(_, _, second), :ruled(from, to)) =>
-        ruler.draw(edit clock, from, to, marks[second].dot())
-      (:point(_), :dot(_)) => {
-        clock += 400
-        []
-      }
-      // The shapes light up before a point is marked on them.
-      (:point_on(_, _) | :intersect(_, _, _), :dot(_)) => {
-        clock += 1000
-        []
-      }
-      else => panic("a step's ink suits its action")
-    }
-
-    drawn_at = clock
-    clock = max(clock + 450, start + reading_time(captions[id]))
-    cues.push(Cue { span: Span { start, end: clock }, strokes, drawn_at })
-
-    // A clip opens with no instrument in view.
-    if cues.size == clip.first {
-      compass.put_away(clock)
-      ruler.put_away(clock)
-      clock += fade_time
-      opening = clock
-    }
+    cues.push(perform_step(edit tools, edit clock, plan, marks, id, captions[id]))
+    if cues.size == clip.first { opening = open_clip(edit tools, edit clock) }
   }
 
-  compass.put_away(clock)
-  ruler.put_away(clock)
+  tools.put_away(clock)
+  for id in 0..cues.size { cues[id].fade = fade_of(marks[id], cues) }
 
-  // A helper whose last use comes after a stop, or after the clip, isn't finished with, so it
-  // stays.
-  for id, mark in performed {
-    if mark.is_helper and mark.last_use < cues.size {
-      start = cues[mark.last_use].span.end
-      cues[id].fade = Span { start, end: start + helper_fade_time }
-    }
-  }
-
+  Tools { compass, ruler } = take tools
   Performance { cues, compass, ruler, opening, finale: spend(edit clock, finale_time) }
+}
+
+// A step lasts until its mark has been seen and its caption has been read.
+fn perform_step(
+  edit tools: Tools,
+  edit clock: Time,
+  plan: Plan,
+  marks: [Mark],
+  id: Id,
+  caption: Str,
+) -> Cue {
+  start = clock
+  strokes = tools.make_mark(edit clock, plan, marks, id)
+  drawn_at = clock
+  reading_time = glance_time + time_per_character * caption.char_count()
+  clock = max(drawn_at + pause_after_mark, start + reading_time)
+  Cue { span: Span { start, end: clock }, strokes, drawn_at }
+}
+
+// Returns when a clip opens, which is once no instrument is in view.
+fn open_clip(edit tools: Tools, edit clock: Time) -> Time {
+  tools.put_away(clock)
+  spend(edit clock, fade_time).end
+}
+
+// A helper whose last use comes after a stop, or after the clip, isn't finished with, so it stays.
+fn fade_of(mark: Mark, cues: [Cue]) -> Span? {
+  if not mark.is_helper { return none }
+  start = (try cues.get(mark.last_use)).span.end
+  Span { start, end: start + helper_fade_time }
 }
 
 // From the plan to the times: whatever a step works from is complete before the step starts, and
@@ -184,27 +164,4 @@ pub proof fn a_copied_circle_is_there(
 
 spec fn is_there(cue: Cue, during: Span) -> Bool {
   cue.drawn_at < during.start and if cue.fade is some(fade) { fade.start >= during.end }
-}
-
-fn reading_time(caption: Str) -> Time { 300 + 38 * caption.char_count() }
-
-fn widest_circle(marks: [Mark]) -> F64 {
-  var widest = 0.0
-  for mark in marks {
-    if mark.ink is :swung(circle, _) { widest = max(widest, circle.radius) }
-  }
-
-  widest
-}
-
-// The greatest distance between two points that a line is drawn through.
-fn widest_pair(plan: Plan, marks: [Mark]) -> F64 {
-  var widest = 0.0
-  for step in plan.steps[..marks.size] {
-    if step.action is :straight(_, a, b) {
-      widest = max(widest, distance(marks[a].dot(), marks[b].dot()))
-    }
-  }
-
-  widest
 }

@@ -1,10 +1,10 @@
 import vectors { vec2 }
-import ./drawing { on_circle }
-import ./geometry { Point }
-import ./helpers { marks_of, midpoint, performance_of, plan_of, two_circles, two_points }
-import ./sketch { Recipe, generated }
-import ./motion { Track }
 import ./arcs
+import ./drawing { on_circle }
+import ./geometry { Point, distance }
+import ./helpers { marks_of, midpoint, performance_of, plan_of, two_circles, two_points }
+import ./motion { Track }
+import ./sketch { Recipe, generated }
 
 // Returns the poses at a span's ends, which have to be neighbors for the move to be a single one.
 fn poses<T: Copy>(track: Track<T>, span: Span) -> (T, T) {

@@ -2,9 +2,7 @@
 import math { pi }
 import ./drawing { page_middle }
 import ./geometry { Point, distance }
-import ./motion {
-  Span, Stroke, Time, Track, drawing_time, fade_time, heading, moving_time, nearest_angle, spend,
-}
+import ./motion { Stroke, Time, Track, drawing_time, heading, moving_time, nearest_angle, spend }
 
 // `middle` is the middle of the ruler's drawing edge, and `tip` is the point of the pencil.
 pub data Pose { middle: Point, angle: F64, tip: Point, opacity: F64 }
@@ -56,8 +54,7 @@ pub fn Ruler.draw(
 }
 
 pub fn Ruler.put_away(edit self, at: Time) {
-  if @track.current().opacity == 0.0 { return }
-  @track.change(Span { start: at, end: at + fade_time }, Pose { ..@track.current(), opacity: 0.0 })
+  @track.fade_out(at, Pose { ..@track.current(), opacity: 0.0 })
 }
 
 // Splits a line into strokes that the ruler can reach. The first takes in both of the line's
