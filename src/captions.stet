@@ -1,11 +1,14 @@
 // The words that a student or a teacher reads about each step.
 import unicode
-import ./clip { Clip }
+import ./clip { Clip, Ending }
 import ./drawing { Mark }
 import ./figure { Figure, Stop }
 import ./geometry { Shape, Straight, meet }
 import ./plan { CallId, Id, Note, Plan, Width }
 import ./syntax { Choice }
+
+// What a viewer calls an animation that the teacher gave no title.
+pub const plain_title = "A construction with compass and straightedge"
 
 // Returns an object's label, or describes a shape that has none by its points.
 pub fn name_of(plan: Plan, id: Id) -> Text { plan.steps[id].label else noun_phrase(plan, id) }
@@ -47,6 +50,15 @@ pub fn plain_heading(plan: Plan, method: Str, arguments: [Id]) -> Note {
 
   Note { text: heading, mentions: arguments }
 }
+
+// Names the methods that a step is inside, from the outermost.
+pub fn headings_over(plan: Plan, id: Id) -> Text {
+  calls = plan.enclosing_calls(plan.steps[id].call).reversed()
+  calls.map(call => plan.calls[call].heading.text).join(" › ")
+}
+
+// What stands under a step's number.
+pub fn out_of(plan: Plan) -> Text { "of {plan.steps.size}" }
 
 // Lists the clip's steps that were drawn, indented under the headings of their methods.
 pub fn listing(plan: Plan, marks: [Mark], clip: Clip) -> Text {
@@ -150,6 +162,14 @@ fn compass_setup(plan: Plan, center: Id, width: Width, reuses_width: Bool) -> Te
 // For example, "other than P" or "left of AB".
 fn choice_phrase(plan: Plan, choice: Choice<Id>) -> Text {
   "{choice.rule.words} {choice.points.map(id => name_of(plan, id)).join("")}"
+}
+
+pub fn closing_words(plan: Plan, figure: Figure, ending: Ending) -> Text {
+  match ending {
+    :complete => "The construction is complete, in {plan.steps.size.with_noun("step", "steps")}."
+    :stopped(stop) => "The construction stops here: {explanation(plan, figure, stop)}."
+    :continued(next) => "To be continued at step {next + 1}."
+  }
 }
 
 // Says why the construction stopped, at the step after the figure's last object.

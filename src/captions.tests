@@ -1,5 +1,5 @@
 import ./figure { construct }
-import ./helpers { every_step, marks_of, plan_of, two_circles, two_points }
+import ./helpers { marks_of, plan_of, two_circles, two_points }
 import ./sketch { Recipe, any_clip, generated }
 
 fn last_instruction(text: Str) -> Text {
@@ -76,7 +76,7 @@ test "a teacher's captions use the labels that the picture shows" {
     }
     {two_points}; C = step_out(A, B)
     """)
-  expect listing(plan, marks_of(plan), every_step(plan)).lines() == [
+  expect listing(plan, marks_of(plan), Clip.whole(plan)).lines() == [
     "1. Start with point A.",
     "2. Start with point B.",
     "Step out (A, B)",
@@ -98,7 +98,7 @@ fn listed_with(words: Str) -> Text {
     method outer() \{; inner(); }
     outer() "{words}"
     """)
-  listing(plan, marks_of(plan), every_step(plan))
+  listing(plan, marks_of(plan), Clip.whole(plan))
 }
 
 test "the listing shows a tab as a space, and any other control character as U+FFFD" (codes: [u8]) {
@@ -119,7 +119,7 @@ test "a clip lists its own steps, under every heading that they're in" (recipe: 
   plan = generated(recipe)
   (marks, clip) = (marks_of(plan), any_clip(plan, seed))
   var expected = "", unlisted = List<Text>()
-  for line in listing(plan, marks, every_step(plan)).lines() {
+  for line in listing(plan, marks, Clip.whole(plan)).lines() {
     unlisted.retain(heading => indent_of(heading) < indent_of(line))
     number = line.trim().cut('.').0.to_int() else {
       unlisted.push(line)

@@ -1,6 +1,6 @@
 // The steps that a teacher has chosen to show.
 import ./drawing { Mark }
-import ./figure { Figure }
+import ./figure { Figure, Stop }
 import ./lookahead
 import ./plan { Id, Plan }
 
@@ -9,6 +9,11 @@ pub data Clip { first: Id, end: Size }
 
 // As a caption gives it.
 pub type StepNumber = Int where it >= 1, "has to be a whole number from 1 up"
+
+// What the picture rests on, once the steps have been played.
+pub type Ending = complete | stopped(Stop) | continued(next: Id)
+
+pub fn Clip.whole(plan: Plan) -> Clip { Clip { first: 0, end: plan.steps.size } }
 
 // Includes both `from` and `to`. Returns none if either is past the last step.
 pub fn Clip.of(plan: Plan, from: StepNumber?, to: StepNumber?) -> Clip? {
@@ -24,6 +29,13 @@ pub fn Clip.of(plan: Plan, from: StepNumber?, to: StepNumber?) -> Clip? {
 }
 
 pub fn Clip.has(self, id: Id) -> Bool { @first <= id < @end }
+
+// A clip ends as the construction does, unless it runs out first.
+pub fn Clip.ending(self, plan: Plan, figure: Figure) -> Ending {
+  reaches_a_stop = @end > figure.objects.size
+  if @end < plan.steps.size and not reaches_a_stop { return :continued(@end) }
+  if figure.stop is some(stop) { :stopped(stop) } else { :complete }
+}
 
 // Whether a step's mark is on the page at some time in the clip. An earlier helper is left out,
 // unless it's still to be used.

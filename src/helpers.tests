@@ -17,18 +17,16 @@ pub fn complaint(text: Str) -> Text {
   "accepted"
 }
 
-pub fn every_step(plan: Plan) -> Clip { Clip { first: 0, end: plan.steps.size } }
-
 pub fn marks_of(plan: Plan) -> List<Mark> { drawing.draw(plan, construct(plan)) }
 
 // The captions are empty, so that only the instruments set the pace.
 pub fn performance_of(plan: Plan) -> Performance {
   marks = marks_of(plan)
-  performance.perform(plan, marks, marks.map(_ => ""), every_step(plan))
+  performance.perform(plan, marks, marks.map(_ => ""), Clip.whole(plan))
 }
 
 pub fn svg_of(plan: Plan, clip: Clip? = none, title: Text? = none, repeats: Bool = false) -> Text {
-  options = svg.Options { title, speed: 1.0, repeats, clip: clip else every_step(plan) }
+  options = svg.Options { title, speed: 1.0, repeats, clip: clip else Clip.whole(plan) }
   svg.animation(plan, construct(plan), marks_of(plan), options)
 }
 

@@ -2,7 +2,7 @@
 import markup
 import math { pi }
 import ./captions
-import ./clip { Clip }
+import ./clip { Clip, Ending }
 import ./drawing { Mark, on_circle, page_height, page_width }
 import ./figure { Figure }
 import ./geometry { Point }
@@ -35,7 +35,8 @@ pub fn animation(plan: Plan, figure: Figure, marks: [Mark], options: Options) ->
   show = performance.perform(plan, marks, sentences, clip)
   span = Span { start: show.opening, end: show.finale.end }
   playback = Playback { span, speed: options.speed, repeats: options.repeats }
-  cards = cards_for(plan, figure, sentences)
+  var cards = List.filled_by(sentences.size, id => step_card(plan, id, sentences[id]))
+  cards.push(closing_card(plan, figure, Clip.whole(plan).ending(plan, figure)))
 
   title_lines = title_column.wrap(options.title else "")
   top = if title_lines.is_empty() { 0 } else { 22 + 30 * title_lines.size }
@@ -53,18 +54,23 @@ pub fn animation(plan: Plan, figure: Figure, marks: [Mark], options: Options) ->
   picture = picture_of(playback, plan, marks, clip, show.cues, show.finale)
   ruler = instruments.ruler_of(playback, show.ruler)
   compass = instruments.compass_of(playback, show.compass)
-  captions = cards_in(clip, plan, cards, show.cues, show.finale)
-    .map(((card, during)) => card_of(playback, card, during, plan.steps.size))
+  var shown_cards = List<Html>()
+  for id in clip.first..show.cues.size {
+    shown_cards.push(card_of(playback, plan, cards[id], show.cues[id].span))
+  }
+
+  closing = closing_card(plan, figure, clip.ending(plan, figure))
+  shown_cards.push(card_of(playback, plan, closing, show.finale))
   document: Html = """
     <svg xmlns="http://www.w3.org/2000/svg" viewBox="0 0 {width} {height}" width="{width}" height="{height}">
-    <title>{options.title else "A construction with compass and straightedge"}</title>
+    <title>{options.title else captions.plain_title}</title>
     {style}<rect class="paper" width="{width}" height="{height}"/>
     <g transform="translate(0 {top})">
     {picture}{ruler}{compass}</g>
     <rect class="band" width="{width}" height="{top}"/>{title}
     <g transform="translate(0 {number(F64(top) + page_height)})">
     <rect class="band" width="{width}" height="{band}"/>
-    {captions}</g>
+    {shown_cards}</g>
     </svg>
 
     """
@@ -204,52 +210,18 @@ fn glow_of(playback: Playback, mark: Mark, cue: Cue, opacity: Track<F64>) -> Htm
     """
 }
 
-// Returns the whole animation's cards: one for each step that was drawn, and one for the ending.
-fn cards_for(plan: Plan, figure: Figure, sentences: [Text]) -> List<Card> {
-  count = sentences.size
-  var cards = List.filled_by(count, id => {
-    Card { step: id + 1, heading: heading_of(plan, id), lines: caption_column.wrap(sentences[id]) }
-  })
-
-  if figure.stop is some(stop) {
-    lines = caption_column.wrap(
-      "The construction stops here: {captions.explanation(plan, figure, stop)}."
-    )
-    cards.push(Card { step: count + 1, heading: heading_of(plan, count), lines, is_fault: true })
-  } else {
-    lines: List<Text> = ["The construction is complete, in {count.with_noun("step", "steps")}."]
-    cards.push(Card { step: none, heading: [], lines })
-  }
-
-  cards
+fn step_card(plan: Plan, id: Id, words: Str) -> Card {
+  heading = heading_column.wrap(captions.headings_over(plan, id))
+  Card { step: id + 1, heading, lines: caption_column.wrap(words) }
 }
 
-// Returns the cards that a clip shows, and when.
-fn cards_in(
-  clip: Clip,
-  plan: Plan,
-  cards: [Card],
-  cues: [Cue],
-  finale: Span,
-) -> List<(Card, Span)> {
-  var timed = List<(Card, Span)>()
-  for id in clip.first..cues.size { timed.push((cards[id], cues[id].span)) }
-
-  // A clip that has fewer cues than steps has come to a stop.
-  ending = if cues.size == clip.end < plan.steps.size {
-    Card { step: none, heading: [], lines: ["To be continued at step {clip.end + 1}."] }
-  } else {
-    cards[cues.size]
+// A stop is shown as the step that couldn't be done.
+fn closing_card(plan: Plan, figure: Figure, ending: Ending) -> Card {
+  words = captions.closing_words(plan, figure, ending)
+  match ending {
+    :stopped(_) => Card { ..step_card(plan, figure.objects.size, words), is_fault: true }
+    :complete | :continued(_) => Card { step: none, heading: [], lines: caption_column.wrap(words) }
   }
-
-  timed.push((ending, finale))
-  timed
-}
-
-// Names the methods that a step is inside, from the outermost.
-fn heading_of(plan: Plan, id: Id) -> List<Text> {
-  calls = plan.enclosing_calls(plan.steps[id].call).reversed()
-  heading_column.wrap(calls.map(call => plan.calls[call].heading.text).join(" › "))
 }
 
 // Every card has room for one line of heading and one of caption.
@@ -257,7 +229,7 @@ fn Card.height(self) -> Int {
   32 + heading_line_height * max(1, @heading.size) + line_height * max(1, @lines.size)
 }
 
-fn card_of(playback: Playback, card: Card, span: Span, step_count: Int) -> Html {
+fn card_of(playback: Playback, plan: Plan, card: Card, span: Span) -> Html {
   var opacity = Track.new(0.0), texts = List<Html>()
   opacity.change(Span { start: span.start, end: span.start + 60 }, 1.0)
   if span.end < playback.span.end {
@@ -266,7 +238,7 @@ fn card_of(playback: Playback, card: Card, span: Span, step_count: Int) -> Html 
 
   if card.step is some(step) {
     texts.push("""
-      <text class="number" x="52" y="38">{step}</text><text class="count" x="52" y="59">of {step_count}</text>
+      <text class="number" x="52" y="38">{step}</text><text class="count" x="52" y="59">{captions.out_of(plan)}</text>
       """)
   }
 

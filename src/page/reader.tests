@@ -4,7 +4,7 @@ import vectors { vec2 }
 import ../clip { Clip }
 import ../figure { construct }
 import ../geometry { Point, distance }
-import ../helpers { every_step, svg_of }
+import ../helpers { svg_of }
 import ../plan { Id, Plan }
 import ./viewer { Animation, Document }
 
@@ -25,7 +25,7 @@ pub data Page { document: Document, cards: List<Card>, drawn: Map<Id, Drawn> }
 
 // Reads the whole animation, which has a mark for each step that was carried out.
 pub fn page_of(plan: Plan) -> Page {
-  page = page_of_clip(plan, every_step(plan))
+  page = page_of_clip(plan, Clip.whole(plan))
   expect page.drawn.size == construct(plan).objects.size
   page
 }

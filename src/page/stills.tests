@@ -1,13 +1,13 @@
 // What a viewer that can't animate shows. test/still.py tries a real one.
+import ../clip { Clip }
 import ../geometry { distance }
-import ../helpers { every_step }
 import ../sketch { Recipe, any_clip, generated }
 import ./reader { Page, page_of_clip }
 import ./viewer { Animation }
 
 test "a still viewer shows the ink that the animation ends on" (recipe: Recipe, seed: u32) {
   plan = generated(recipe)
-  for clip in [every_step(plan), any_clip(plan, seed)] { check_still(page_of_clip(plan, clip)) }
+  for clip in [Clip.whole(plan), any_clip(plan, seed)] { check_still(page_of_clip(plan, clip)) }
 }
 
 // A viewer that can't animate goes by the attributes alone, and may take dashes to be in pixels
