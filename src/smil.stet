@@ -57,6 +57,8 @@ pub fn Playback.animate<T>(
     """)
 }
 
+pub fn Playback.fade(self, opacity: Track<F64>) -> Html { @animate(:opacity, opacity, it => [it]) }
+
 // While a value holds still, it needs a keyframe only at each end of the pause.
 fn add_key(edit keys: List<Keyframe<Text>>, time: Time, take value: Text) {
   if keys.size >= 2 and keys.last_items(2).all(key => key.value == value) { _ = keys.pop() }

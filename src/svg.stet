@@ -1,14 +1,14 @@
 // Writes the animation. A viewer that can't animate shows the picture as it ends.
 import markup
 import math { pi }
+import ./bands
 import ./captions
-import ./clip { Clip, Ending }
+import ./clip { Clip }
 import ./drawing { Mark, on_circle, page_height, page_width }
 import ./figure { Figure }
 import ./geometry { Point }
 import ./instruments
 import ./labels
-import ./lettering { Column }
 import ./motion { Span, Time, Trace, Track }
 import ./performance { Cue }
 import ./plan { Id, Plan }
@@ -16,17 +16,8 @@ import ./smil { Playback, number }
 
 pub data Options { title: Text?, speed: F64, repeats: Bool, clip: Clip }
 
-// What the band below the picture says for a while.
-data Card { step: Int?, heading: List<Text>, lines: List<Text>, is_fault: Bool = false }
-
 const style: Html = embed "style.html"
 
-const title_column = Column { width: 930.0, font_size: 25.0 }
-const caption_column = Column { width: 846.0, font_size: 20.0 }
-const heading_column = Column { width: 846.0, font_size: 15.0 }
-
-const line_height = 26
-const heading_line_height = 20
 const appear_time = 200
 
 pub fn animation(plan: Plan, figure: Figure, marks: [Mark], options: Options) -> Text {
@@ -35,42 +26,24 @@ pub fn animation(plan: Plan, figure: Figure, marks: [Mark], options: Options) ->
   show = performance.perform(plan, marks, sentences, clip)
   span = Span { start: show.opening, end: show.finale.end }
   playback = Playback { span, speed: options.speed, repeats: options.repeats }
-  var cards = List.filled_by(sentences.size, id => step_card(plan, id, sentences[id]))
-  cards.push(closing_card(plan, figure, Clip.whole(plan).ending(plan, figure)))
 
-  title_lines = title_column.wrap(options.title else "")
-  top = if title_lines.is_empty() { 0 } else { 22 + 30 * title_lines.size }
-
-  // The band has room for cards outside the clip too, so that all clips are one size.
-  band = cards.map(card => card.height()).max() else panic("the ending has a card")
-  (width, height) = (number(page_width), number(F64(top + band) + page_height))
-
-  title = List<Html>.filled_by(title_lines.size, at => {
-    """
-      <text class="title" x="{number(page_width / 2.0)}" y="{35 + 30 * at}">{title_lines[at]}</text>
-      """
-  })
+  top = bands.title_band(options.title else "")
+  bottom = bands.caption_band(playback, plan, figure, sentences, clip, show)
+  (width, height) = (number(page_width), number(F64(top.height + bottom.height) + page_height))
 
   picture = picture_of(playback, plan, marks, clip, show.cues, show.finale)
   ruler = instruments.ruler_of(playback, show.ruler)
   compass = instruments.compass_of(playback, show.compass)
-  var shown_cards = List<Html>()
-  for id in clip.first..show.cues.size {
-    shown_cards.push(card_of(playback, plan, cards[id], show.cues[id].span))
-  }
-
-  closing = closing_card(plan, figure, clip.ending(plan, figure))
-  shown_cards.push(card_of(playback, plan, closing, show.finale))
   document: Html = """
     <svg xmlns="http://www.w3.org/2000/svg" viewBox="0 0 {width} {height}" width="{width}" height="{height}">
     <title>{options.title else captions.plain_title}</title>
     {style}<rect class="paper" width="{width}" height="{height}"/>
-    <g transform="translate(0 {top})">
+    <g transform="translate(0 {top.height})">
     {picture}{ruler}{compass}</g>
-    <rect class="band" width="{width}" height="{top}"/>{title}
-    <g transform="translate(0 {number(F64(top) + page_height)})">
-    <rect class="band" width="{width}" height="{band}"/>
-    {shown_cards}</g>
+    <rect class="band" width="{width}" height="{top.height}"/>{top.texts}
+    <g transform="translate(0 {number(F64(top.height) + page_height)})">
+    <rect class="band" width="{width}" height="{bottom.height}"/>
+    {bottom.texts}</g>
     </svg>
 
     """
@@ -130,13 +103,9 @@ fn shown(playback: Playback, mark: Mark, cue: Cue, from: Time, content: [Html]) 
   if cue.fade is some(fade) { opacity.change(fade, 0.0) }
   class = if mark.is_helper { "helper" } else { "kept" }
   """
-    <g class="{class}" opacity="{number(opacity.current())}">{fading(playback, opacity)}{content}</g>
+    <g class="{class}" opacity="{number(opacity.current())}">{playback.fade(opacity)}{content}</g>
 
     """
-}
-
-fn fading(playback: Playback, opacity: Track<F64>) -> Html {
-  playback.animate(:opacity, opacity, it => [it])
 }
 
 // Each stroke is one dash, which slides onto its path as the pencil moves. It starts a little way
@@ -205,59 +174,7 @@ fn glow_of(playback: Playback, mark: Mark, cue: Cue, opacity: Track<F64>) -> Htm
   }
 
   """
-    <g opacity="{number(opacity.current())}">{fading(playback, opacity)}{shape}</g>
-
-    """
-}
-
-fn step_card(plan: Plan, id: Id, words: Str) -> Card {
-  heading = heading_column.wrap(captions.headings_over(plan, id))
-  Card { step: id + 1, heading, lines: caption_column.wrap(words) }
-}
-
-// A stop is shown as the step that couldn't be done.
-fn closing_card(plan: Plan, figure: Figure, ending: Ending) -> Card {
-  words = captions.closing_words(plan, figure, ending)
-  match ending {
-    :stopped(_) => Card { ..step_card(plan, figure.objects.size, words), is_fault: true }
-    :complete | :continued(_) => Card { step: none, heading: [], lines: caption_column.wrap(words) }
-  }
-}
-
-// Every card has room for one line of heading and one of caption.
-fn Card.height(self) -> Int {
-  32 + heading_line_height * max(1, @heading.size) + line_height * max(1, @lines.size)
-}
-
-fn card_of(playback: Playback, plan: Plan, card: Card, span: Span) -> Html {
-  var opacity = Track.new(0.0), texts = List<Html>()
-  opacity.change(Span { start: span.start, end: span.start + 60 }, 1.0)
-  if span.end < playback.span.end {
-    opacity.change(Span { start: span.end - 60, end: span.end }, 0.0)
-  }
-
-  if card.step is some(step) {
-    texts.push("""
-      <text class="number" x="52" y="38">{step}</text><text class="count" x="52" y="59">{captions.out_of(plan)}</text>
-      """)
-  }
-
-  for at, line in card.heading {
-    texts.push("""
-      <text class="heading" x="104" y="{27 + heading_line_height * at}">{line}</text>
-      """)
-  }
-
-  baseline = if card.heading.is_empty() { 46 } else { 35 + heading_line_height * card.heading.size }
-  for at, line in card.lines {
-    texts.push("""
-      <text class="caption" x="104" y="{baseline + line_height * at}">{line}</text>
-      """)
-  }
-
-  class = if card.is_fault { "card fault" } else { "card" }
-  """
-    <g class="{class}" opacity="{number(opacity.current())}">{fading(playback, opacity)}{texts}</g>
+    <g opacity="{number(opacity.current())}">{playback.fade(opacity)}{shape}</g>
 
     """
 }
