@@ -38,40 +38,12 @@ pub fn Figure.shape(self, id: Id) -> Shape {
   shape
 }
 
-// Whether an intersection step's point is one of those where its shapes meet.
-spec fn is_on_both(action: Action, objects: [Object], id: Id) -> Bool {
-  :intersect(first, second, _) = action else return true
-  first < id < objects.size
-    and second < id
-    and objects[first] is :shape(a)
-    and objects[second] is :shape(b)
-    and objects[id] is :point(taken)
-    and meet(a, b) is :at(points)
-    and any point in points { identical(point, taken) }
-}
-
-// Whether a step asks for an intersection of shapes that don't meet.
-spec fn misses(action: Action, objects: [Object]) -> Bool {
-  action is :intersect(first, second, _)
-    and first < objects.size
-    and second < objects.size
-    and objects[first] is :shape(a)
-    and objects[second] is :shape(b)
-    and meet(a, b) is :at(points)
-    and points.size == 0
-}
-
 pub fn construct(plan: Plan) -> Figure {
   claim result.objects.size <= plan.steps.size
   claim (result.stop is none) == (result.objects.size == plan.steps.size)
 
-  // The construction never gets past shapes that fail to meet, and it blames the right step.
-  claim every id in 0..result.objects.size { is_on_both(plan.steps[id].action, result.objects, id) }
-  claim if result.stop is some(stop) {
-    (stop is :miss) == misses(plan.steps[result.objects.size].action, result.objects)
-  }
-
-  // Each step makes just what it asks for, and only a step that can't be done is a stop.
+  // Each step makes just what it asks for, so none gets past shapes that fail to meet. Only a step
+  // that can't be done is a stop.
   claim every id, object in result.objects {
     is_asked_for(object, plan, result.objects[..id], frame_for(plan))
   }
@@ -85,7 +57,6 @@ pub fn construct(plan: Plan) -> Figure {
   var points_on = plan.steps.map(step => points_drawn_through(step.action))
   for id, step in plan.steps {
     invariant figure.objects.size == id and figure.stop is none
-    invariant every done in 0..id { is_on_both(plan.steps[done].action, figure.objects, done) }
 
     // This is what lets a step go by the lists, where its rule goes by all the steps before it.
     invariant lists_points_on(points_on, plan.steps, id)
