@@ -85,8 +85,6 @@ pub spec fn is_last_use(plan: Plan, id: Id, last: Id) -> Bool {
 // caption and its headings name.
 pub fn objects_needed(plan: Plan, id: Id) -> List<Id> {
   require id < plan.steps.size
-  claim every used in plan.steps[id].action.points_used() { result.has(used) }
-  claim every used in plan.steps[id].action.shapes_used() { result.has(used) }
   claim every used: Id { result.has(used) == is_used_by(plan, used, id) }
 
   named = objects_named(plan, id)
@@ -101,7 +99,6 @@ pub fn objects_needed(plan: Plan, id: Id) -> List<Id> {
 }
 
 fn objects_named(plan: Plan, id: Id) -> List<Id> {
-  claim every shape in plan.steps[id].action.shapes_used() { result.has(shape) }
   claim every object: Id { result.has(object) == is_named_by(plan, object, id) }
 
   step = plan.steps[id]
@@ -126,13 +123,7 @@ fn points_in_name(plan: Plan, id: Id) -> List<Id> {
 pub fn last_uses(plan: Plan) -> List<Id> {
   claim result.size == plan.steps.size
 
-  // Nothing is given up while a later step still works from it.
-  claim every user, step in plan.steps {
-    (every id in step.action.points_used() { result[id] >= user })
-      and (every id in step.action.shapes_used() { result[id] >= user })
-  }
-
-  // Nor is anything kept any longer than it's used.
+  // Nothing is given up while a later step still uses it, or kept any longer than that.
   claim every id, last in result { is_last_use(plan, id, last) }
 
   var last: List<Id> = List.filled_by(plan.steps.size, id => id)
