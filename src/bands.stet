@@ -64,13 +64,14 @@ pub fn caption_band(
   show: Performance,
 ) -> Band {
   cards = List.filled_by(sentences.size, id => step_card(plan, id, sentences[id]))
+  out_of = captions.out_of(plan)
   var texts = List<Html>()
   for id in clip.first..show.cues.size {
-    texts.push(cards[id].write(playback, plan, show.cues[id].span))
+    texts.push(cards[id].write(playback, out_of, show.cues[id].span))
   }
 
   closing = closing_card(plan, figure, clip.ending(plan, figure))
-  texts.push(closing.write(playback, plan, show.finale))
+  texts.push(closing.write(playback, out_of, show.finale))
 
   // The band has room for all of the whole animation's cards, so that all clips are one size.
   var height = closing_card(plan, figure, Clip.whole(plan).ending(plan, figure)).height()
@@ -97,7 +98,7 @@ fn Card.height(self) -> Int {
   caption_rows(max(1, @heading.size)).baseline(max(1, @lines.size) - 1) + card_bottom_margin
 }
 
-fn Card.write(self, playback: Playback, plan: Plan, span: Span) -> Html {
+fn Card.write(self, playback: Playback, out_of: Str, span: Span) -> Html {
   var opacity = Track.new(0.0), texts = List<Html>()
   opacity.change(Span { start: span.start, end: span.start + card_fade_time }, 1.0)
   if span.end < playback.span.end {
@@ -107,7 +108,7 @@ fn Card.write(self, playback: Playback, plan: Plan, span: Span) -> Html {
   if @step is some(step) {
     x = card_left_margin / 2
     texts.push("""
-      <text class="number" x="{x}" y="{number_rows.baseline(0)}">{step}</text><text class="count" x="{x}" y="{number_rows.baseline(1)}">{captions.out_of(plan)}</text>
+      <text class="number" x="{x}" y="{number_rows.baseline(0)}">{step}</text><text class="count" x="{x}" y="{number_rows.baseline(1)}">{out_of}</text>
       """)
   }
 
