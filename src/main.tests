@@ -70,3 +70,11 @@ test "trouble with files has its own exit codes" with scenarios {
     expect run_command("in -o missing/out").exit_code == 3
   })
 }
+
+const readme: Str = embed "../README.md"
+const first_lesson: Str = embed "../examples/midpoint.geo"
+
+test "README.md's first lesson is the example, and prints what's shown" with scenarios {
+  expect readme.contains("```\n{first_lesson}```")
+  with_tool(() => { expect readme.contains("```\n{steps_of(first_lesson)}```") })
+}
